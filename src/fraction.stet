@@ -1,0 +1,89 @@
+// Exact fractions of any size, so that a run never rounds and no entry overflows.
+import big { Integer }
+
+// Always in lowest terms with a positive denominator, so `==` compares values.
+pub type Fraction { pub readonly numerator: Integer, pub readonly denominator: Integer }
+
+pub Fraction is Shown {
+  fn text(self) -> Text {
+    if @is_whole() { @numerator.decimal() } else { "{@numerator}/{@denominator}" }
+  }
+}
+
+pub fn whole(n: Int) -> Fraction {
+  Fraction { numerator: Integer.from_int(n), denominator: Integer.from_int(1) }
+}
+
+fn is_one(n: Integer) -> Bool {
+  not n.negative and n.magnitude.limbs.size == 1 and n.magnitude.limbs[0] == 1
+}
+
+fn quotient(dividend: Integer, divisor: Integer) -> Integer {
+  division = dividend.div_rem_truncated(divisor) else panic("a fraction has no zero denominator")
+  division.quotient
+}
+
+fn reduced(take numerator: Integer, take denominator: Integer) -> Fraction {
+  if is_one(denominator) { return Fraction { numerator, denominator } }
+  common = numerator.magnitude.gcd(denominator.magnitude)
+  divisor = Integer.from_sign_and_magnitude(denominator.negative, common)
+  Fraction { numerator: quotient(numerator, divisor), denominator: quotient(denominator, divisor) }
+}
+
+// Reads a number with no sign, such as 12 or 0.25.
+pub fn parse(text: Str) -> Fraction? {
+  (units, after_point) = text.cut('.')
+  if units.is_empty() or after_point is some("") { return none }
+  places = after_point else ""
+  digits = "{units}{places}"
+  numerator = try big.Nat.parse_decimal(digits, digits.size)
+  reduced(numerator.to_integer(), Integer.from_int(10).pow(places.size))
+}
+
+pub fn Fraction.is_whole(self) -> Bool { is_one(@denominator) }
+pub fn Fraction.is_zero(self) -> Bool { @numerator.is_zero() }
+pub fn Fraction.is_negative(self) -> Bool { @numerator.negative }
+
+// Returns none unless this is a whole number that fits in an Int.
+pub fn Fraction.to_int(self) -> Int? {
+  if @is_whole() { @numerator.to_int() } else { none }
+}
+
+pub fn Fraction.negated(self) -> Fraction { Fraction { ..self, numerator: @numerator.neg() } }
+pub fn Fraction.abs(self) -> Fraction { Fraction { ..self, numerator: @numerator.abs() } }
+
+pub fn Fraction.plus(self, other: Fraction) -> Fraction {
+  if @denominator == other.denominator {
+    return reduced(@numerator.add(other.numerator), @denominator)
+  }
+
+  numerator = @numerator.mul(other.denominator).add(other.numerator.mul(@denominator))
+  reduced(numerator, @denominator.mul(other.denominator))
+}
+
+pub fn Fraction.minus(self, other: Fraction) -> Fraction { @plus(other.negated()) }
+
+pub fn Fraction.times(self, other: Fraction) -> Fraction {
+  reduced(@numerator.mul(other.numerator), @denominator.mul(other.denominator))
+}
+
+pub fn Fraction.over(self, divisor: Fraction) -> Fraction {
+  require not divisor.is_zero()
+
+  reduced(@numerator.mul(divisor.denominator), @denominator.mul(divisor.numerator))
+}
+
+// Writes 1/4 as 0.25. A number such as 1/3, whose decimals never end, stays a fraction.
+pub fn Fraction.decimal_text(self) -> Text {
+  if @is_whole() { return @text() }
+
+  // A denominator with no factors but 2 and 5 has fewer of each than it has bits.
+  places = @denominator.magnitude.bit_length()
+  scaled = reduced(@numerator.abs().mul(Integer.from_int(10).pow(places)), @denominator)
+  if not scaled.is_whole() { return @text() }
+  digits = scaled.text().pad_start(places + 1, '0')
+  point = digits.size - places
+  last = digits.bytes.find_last_where(digit => digit != '0') else panic("it isn't whole")
+  sign = if @is_negative() { "-" } else { "" }
+  "{sign}{digits[..point]}.{digits[point..last + 1]}"
+}
