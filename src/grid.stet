@@ -1,0 +1,133 @@
+// Cuts typed text into a rectangle of marks, working out which words are in the same column.
+import unicode
+import ./mark { Mark }
+import ./refusal { Refusal }
+
+// A stretch of a line as it appears on a screen. `end` is just past it.
+data Extent { start: Int, end: Int }
+data Word { mark: Mark, extent: Extent }
+data Line { number: Int, text: Str }
+
+const tab_width = 8
+
+// Returns one row or more, which all have the same number of marks.
+pub fn read(text: Str) -> List<List<Mark>> {
+  var lines = List<Line>()
+  for index, line in text.trim_prefix("\u{feff}").lines() {
+    if not unicode.trim(line).is_empty() { lines.push(Line { number: index + 1, text: line }) }
+  }
+
+  if lines.is_empty() { fail Refusal("the drawing is empty") }
+  if text.has('&') { return split_at_ampersands(lines) }
+  rows = lines.map(line => words_of(line))
+  is_rectangle = rows.all(row => row.size == rows[0].size)
+  if not (is_rectangle and rows.all(is_packed)) and line_up(rows) is some(grid) { return grid }
+  if is_rectangle { return rows.map(row => row.map(word => word.mark)) }
+  fail Refusal(
+    "the columns don't line up. Put each cell under the one above it, or put & between cells"
+  )
+}
+
+fn parse_mark(word: Str, line: Line) -> Mark {
+  mark.parse(word) else fail Refusal(
+    "line {line.number}: can't read \"{word}\". Write a number, an entry such as 2n-1, dots (... : \\ /) or a large zero (O)"
+  )
+}
+
+fn split_at_ampersands(lines: [Line]) -> List<List<Mark>> {
+  var rows =
+    lines.map(line => line.text.split('&').map(cell => parse_mark(unicode.trim(cell), line)))
+  width = rows.map(row => row.size).max() else panic("there's a line")
+  for edit row in rows { row.grow_to(width, :blank) }
+  rows
+}
+
+fn words_of(line: Line) -> List<Word> {
+  var words = List<Word>(), word = "", start = 0, at = 0
+  for char in "{line.text} ".chars {
+    if char.is_space() {
+      if not word.is_empty() {
+        words.push(Word { mark: parse_mark(word, line), extent: Extent { start, end: at } })
+        word.clear()
+      }
+
+      at = if char == '\t' { (at + 1).round_up(tab_width) } else { at + 1 }
+      start = at
+    } else {
+      word.push_char(char)
+      at += 1
+    }
+  }
+
+  words
+}
+
+// A row that's typed with single spaces, and not indented, can't be hiding a blank cell.
+fn is_packed(row: [Word]) -> Bool {
+  row[0].extent.start == 0
+    and (every k in 1..row.size { row[k].extent.start == row[k - 1].extent.end + 1 })
+}
+
+// Puts words that overlap on the screen in the same column. Returns none if two need the same cell.
+fn line_up(rows: [List<Word>]) -> List<List<Mark>>? {
+  columns = merged(rows.flat_map(row => row.filter_map(word => {
+    if word.mark is :large_zero { none } else { word.extent }
+  })))
+
+  var grid = List.filled(rows.size, List.filled(columns.size, Mark.blank))
+
+  // For each column, the rows that have a large zero just to its left. The last is for the far
+  // right.
+  var zeros_before = List.filled(columns.size + 1, List<Int>())
+  for row, words in rows {
+    for word in words {
+      column = columns.partition_point(extent => extent.end <= word.extent.start)
+      if column < columns.size and columns[column].start < word.extent.end {
+        if grid[row][column] is not :blank { return none }
+        grid[row][column] = word.mark
+      } else {
+        zeros_before[column].push(row)
+      }
+    }
+  }
+
+  for column, zero_rows in reverse zeros_before {
+    if not zero_rows.is_empty() and not place_zeros(edit grid, column, zero_rows) { return none }
+  }
+
+  grid
+}
+
+fn merged(extents: [Extent]) -> List<Extent> {
+  var columns = List<Extent>()
+  for extent in extents.sorted_by(extent => extent.start) {
+    if edit columns.last() is some(last) and extent.start < last.end {
+      last.end = max(last.end, extent.end)
+    } else {
+      columns.push(extent)
+    }
+  }
+
+  columns
+}
+
+// Large zeros are often typed between two columns. They get a column of their own, unless that
+// would cut through dots, and then each moves to a blank beside it. Returns false if one has no
+// blank.
+fn place_zeros(edit grid: List<List<Mark>>, column: Size, zero_rows: [Int]) -> Bool {
+  is_crossed = 0 < column < grid[0].size
+    and grid.any(row => leads_sideways(row[column - 1]) or leads_sideways(row[column]))
+  if not is_crossed {
+    for edit row in grid { row.insert(column, :blank) }
+  }
+
+  for row in zero_rows {
+    target = if is_crossed and grid[row][column] is not :blank { column - 1 } else { column }
+    if grid[row][target] is :entry(_) | :dots(_) { return false }
+    grid[row][target] = :large_zero
+  }
+
+  true
+}
+
+fn leads_sideways(cell: Mark) -> Bool { cell is :dots(direction) and direction.right != 0 }

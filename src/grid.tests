@@ -1,0 +1,44 @@
+// Writes the grid on one line, with _ for a blank and ; between rows.
+fn cells(text: Str) -> Text {
+  read(text)
+    .map(
+      row => row
+        .map(cell => match cell {
+          :blank => "_"
+          :entry(value) => value.text()
+          :dots(direction) => direction.name[..1]
+          :large_zero => "O"
+        })
+        .join(" ")
+    )
+    .join("; ")
+}
+
+test "words that overlap on the screen share a column" {
+  expect cells("10  ...  n-1\n     ⋱    ⋮\n\n O        1\r\n") == "10 h n - 1; _ d v; O _ 1"
+  expect cells("1\n\t2\n\t\t3") == "1 _ _; _ 2 _; _ _ 3"
+  expect cells("1 2\n  3 4") == "1 2 _; _ 3 4"
+}
+
+test "full rows needn't line up" {
+  expect cells("10 2\n3 4") == "10 2; 3 4"
+  expect cells(" 1 ... 1\n : \\ :\n 1 ... 1") == "1 h 1; v d v; 1 h 1"
+}
+
+test "ampersands separate cells, and short rows end in blanks" {
+  expect cells("\u{feff}n - 1\n & \\\nO && 1") == "n - 1 _ _; _ d _; O _ 1"
+}
+
+test "a large zero between columns doesn't cut a run" {
+  expect cells("1\n   \\ O\n O     1") == "1 _ _; _ d O; _ O 1"
+  expect cells("1   2\n  O\n3   4") == "1 _ 2; _ O _; 3 _ 4"
+  expect cells("1\n  \\   O\n    1") == "1 _ _ _; _ d _ O; _ _ 1 _"
+}
+
+test "what can't be read is refused" {
+  expect read(" \n\n") fails Refusal { reason: "the drawing is empty" }
+  expect read("1\n\nx") fails Refusal(refused)
+    and refused.reason.starts_with("line 3: can't read \"x\"")
+  expect read("1000\n1 2") fails Refusal(ragged)
+    and ragged.reason.starts_with("the columns don't line up")
+}
