@@ -1,0 +1,93 @@
+// A drawing as it was typed: its entries, the runs that join them, and its large zeros.
+import ./cell { Cell }
+import ./grid
+import ./mark { Direction, Mark }
+import ./polynomial { Polynomial }
+import ./refusal { Refusal }
+
+pub data Entry { cell: Cell, value: Polynomial }
+
+// `start` and `end` are indexes of entries. A run includes both.
+pub data Run { start: Size, end: Size, direction: Direction }
+
+// Entries and runs are in reading order.
+pub type Drawing {
+  pub readonly height: Int,
+  pub readonly width: Int,
+  pub readonly entries: List<Entry> = [],
+  pub readonly runs: List<Run> = [],
+  pub readonly large_zeros: List<Cell> = [],
+  entry_indexes: Map<Cell, Size> = Map(),
+}
+
+pub fn read(text: Str) -> Drawing {
+  marks = grid.read(text)
+  var drawing = Drawing { height: marks.size, width: marks[0].size }
+  var dots = List<(Cell, Direction)>()
+  for row, line in marks {
+    for column, content in line {
+      cell = Cell { row: row + 1, column: column + 1 }
+      match content {
+        :blank => {}
+        :large_zero => drawing.large_zeros.push(cell)
+        :entry(value) if value.is_zero() and is_lone(marks, cell) => drawing.large_zeros.push(cell)
+        :entry(value) => {
+          drawing.entry_indexes[cell] = drawing.entries.size
+          drawing.entries.push(Entry { cell, value })
+        }
+        :dots(direction) => dots.push((cell, direction))
+      }
+    }
+  }
+
+  for (cell, direction) in dots {
+    before = cell.moved(-direction.down, -direction.right)
+    if mark_at(marks, before) == :dots(direction) { continue }
+    var after = cell
+    while mark_at(marks, after) == :dots(direction) {
+      after = after.moved(direction.down, direction.right)
+    }
+
+    (some(start), some(end)) = (drawing.entry_at(before), drawing.entry_at(after))
+      else fail Refusal(
+        "the {direction.name} dots at {cell} in the drawing need a written entry at each end"
+      )
+    drawing.runs.push(Run { start, end, direction })
+  }
+
+  drawing.runs.sort_by(run => (run.start, Int(run.direction)))
+  drawing
+}
+
+pub fn Drawing.entry_at(self, cell: Cell) -> Size? { try @entry_indexes.get(cell) }
+
+// Names a run for a message.
+pub fn Drawing.describe_run(self, index: Size) -> Text {
+  run = @runs[index]
+  "the run drawn from {@entries[run.start].cell} to {@entries[run.end].cell}"
+}
+
+// Everything outside the grid is blank.
+fn mark_at(marks: [List<Mark>], cell: Cell) -> Mark {
+  line = marks.get(cell.row - 1) else return :blank
+  line.get(cell.column - 1) else :blank
+}
+
+// A cell is lone if no dots lead to it and no entry touches it. An entry at its corner doesn't
+// touch it if there are dots in both of the cells between them, as in the corner of a frame.
+fn is_lone(marks: [List<Mark>], cell: Cell) -> Bool {
+  for direction in Direction.all {
+    for sign in [-1, 1] {
+      down = sign * direction.down
+      right = sign * direction.right
+      neighbor = mark_at(marks, cell.moved(down, right))
+      is_fenced_off = mark_at(marks, cell.moved(down, 0)) is :dots(_)
+        and mark_at(marks, cell.moved(0, right)) is :dots(_)
+      if neighbor == :dots(direction) or (neighbor is :entry(_) and not is_fenced_off) {
+        return false
+      }
+    }
+  }
+
+  true
+}

@@ -1,0 +1,30 @@
+test "dots join the entries at their ends, however many cells they take" {
+  drawing = read("""
+    1 ... ... 2
+       ⋱   ⋰
+       ⋰   ⋱
+    3         4
+    """)
+  expect drawing.runs == [
+    Run { start: 0, end: 1, direction: :horizontal },
+    Run { start: 0, end: 3, direction: :diagonal },
+    Run { start: 1, end: 2, direction: :antidiagonal },
+  ]
+  expect drawing.describe_run(2) == "the run drawn from (1, 4) to (4, 1)"
+}
+
+test "dots that don't join two entries are refused" {
+  reason = "the horizontal dots at (1, 2) in the drawing need a written entry at each end"
+  expect read(each("1 ...", "O ... 1", "1 ... : 2", "1 & ... & & 2")) fails Refusal(refused)
+    and refused.reason == reason
+}
+
+test "a lone 0 is a large zero" {
+  expect read("1   0\n  ⋱\nO   1").large_zeros
+    == [Cell { row: 1, column: 3 }, Cell { row: 3, column: 1 }]
+  expect read("1 ⋯ 1\n⋮ 0 ⋮\n1 ⋯ 1").large_zeros == [Cell { row: 2, column: 2 }]
+}
+
+test "a 0 that ends a run or touches an entry is an entry" {
+  expect read(each("0 ⋯ 0", "1 0", "1\n0", "1\n  0")).large_zeros == []
+}
