@@ -79,6 +79,10 @@ pub fn Polynomial.to_constant(self) -> Fraction? {
   }
 }
 
+pub fn Polynomial.mentions(self, symbol: Symbol) -> Bool {
+  @terms.any(term => term.factors.has(symbol))
+}
+
 // Returns the symbols that it depends on, in order.
 pub fn Polynomial.symbols(self) -> List<Symbol> {
   var symbols = @terms.flat_map(term => term.factors).sorted_by(rank)
