@@ -21,15 +21,14 @@ pub fn Equations.step_for(self, left: Polynomial, right: Polynomial) -> Step? {
   Step { symbol, solution }
 }
 
-// Says whether taking a step would make a constant of a value that can still vary.
-pub fn Equations.would_fix(self, step: Step, value: Polynomial) -> Bool {
-  reduced = @reduce(value)
-  reduced.mentions(step.symbol) and step.applied_to(reduced).to_constant() is not none
+pub fn Equations.is_fixed(self, value: Polynomial) -> Bool {
+  @reduce(value).to_constant() is not none
 }
 
 pub fn Equations.apply(edit self, step: Step) {
+  values = Map.of_pairs([(step.symbol, step.solution)])
   for _, edit solution in @solutions {
-    if solution.mentions(step.symbol) { solution = step.applied_to(solution) }
+    if solution.mentions(step.symbol) { solution = solution.substituted(values) }
   }
 
   @solutions[step.symbol] = step.solution
@@ -37,8 +36,4 @@ pub fn Equations.apply(edit self, step: Step) {
 
 pub fn Equations.equate(edit self, left: Polynomial, right: Polynomial) {
   if @step_for(left, right) is some(step) { @apply(step) }
-}
-
-fn Step.applied_to(self, value: Polynomial) -> Polynomial {
-  value.substituted(Map.of_pairs([(@symbol, @solution)]))
 }

@@ -22,8 +22,8 @@ test "unknowns are written in terms of the size" {
   var equations = Equations.new()
   equations.equate(x.plus(y), variable(:n).plus_int(1))
   step = equations.step_for(x, y) else panic("it's new")
-  expect equations.would_fix(step, x.minus(y)) and not equations.would_fix(step, x)
   equations.apply(step)
+  expect equations.is_fixed(x.minus(y)) and not equations.is_fixed(x)
   expect equations.reduce(y).text() == "n/2 + 1/2"
   expect equations.step_for(y, x) is none
 }

@@ -1,0 +1,3 @@
+   1     ...   n
+   :           :
+mn-n+1   ...  mn

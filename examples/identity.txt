@@ -1,0 +1,3 @@
+1       O
+    \
+O       1

@@ -1,0 +1,3 @@
+1  ...  n
+    \   :
+O       1

@@ -1,0 +1,4 @@
+ 2  -1       O
+-1   ⋱   ⋱
+     ⋱   ⋱  -1
+ O      -1   2
