@@ -1,0 +1,75 @@
+// The size that the user asks for, and what it makes of the letters in a shape.
+import ./drawing { Drawing }
+import ./fraction { Fraction }
+import ./polynomial { Polynomial, Symbol, number }
+import ./refusal { Refusal }
+import ./shape { Shape }
+
+// Far more than can be printed, and little enough that sums of rows and columns can't overflow.
+pub const max_count = 1_000_000_000
+pub type Count = Int where 1 <= it <= max_count
+
+// One number gives both m and n, and the drawing decides the rest.
+pub type Dimensions = letters(Count) | exactly(rows: Count, columns: Count)
+
+pub Dimensions is Shown {
+  fn text(self) -> Text {
+    match self {
+      :letters(n) => "{n}"
+      :exactly(rows, columns) => "{rows}x{columns}"
+    }
+  }
+}
+
+pub Dimensions is FromText {
+  misfit = "must be a number from 1 to 1000000000, or two of them as in 3x5"
+
+  fn read(text: Str) -> Dimensions? {
+    (first, second) = text.cut('x')
+    rows = try Count.of(try first.parse_digits(10))
+    columns = second else return :letters(rows)
+    :exactly(rows, try Count.of(try columns.parse_digits(10)))
+  }
+}
+
+// `lengths` gives the choices by name.
+pub data Request { size: Dimensions, lengths: List<(Text, Count)> = [] }
+
+// A number for each letter that a shape uses.
+pub type Letters { pub readonly values: Map<Symbol, Polynomial> }
+
+// The value mustn't mention i or j.
+pub fn Letters.evaluate(self, value: Polynomial) -> Fraction {
+  value.substituted(@values).to_constant() else panic("every letter has a number")
+}
+
+pub fn Request.letters(self, drawing: Drawing, shape: Shape) -> Letters {
+  (m, n) = match @size {
+    :letters(n) => (n, n)
+    :exactly(rows, columns) => (rows, if shape.width.mentions(:n) { columns } else { rows })
+  }
+
+  var values = Map<Symbol, Polynomial>()
+  if shape.height.mentions(:m) { values[:m] = number(m) }
+  if shape.height.mentions(:n) or shape.width.mentions(:n) { values[:n] = number(n) }
+  for (name, length) in @lengths {
+    index = List.filled_by(shape.chosen_runs.size, index => Symbol.choice(index).text()).find(name)
+      else fail Refusal("the drawing has no length named {name} to choose")
+    if values.has(:choice(index)) { fail Refusal("the length {name} is given twice") }
+    values[:choice(index)] = number(length)
+  }
+
+  var missing = List<Text>()
+  for index, run in shape.chosen_runs {
+    name = Symbol.choice(index)
+    if not values.has(name) {
+      missing.push("--length {name}=N for {drawing.describe_run(run)}")
+    }
+  }
+
+  if not missing.is_empty() {
+    fail Refusal("the size doesn't settle the length of every run. Give {missing.join(", and ")}")
+  }
+
+  Letters { values }
+}
