@@ -49,12 +49,12 @@ pub fn Fraction.to_int(self) -> Int? {
   if @is_whole() { @numerator.to_int() } else { none }
 }
 
-pub fn Fraction.negated(self) -> Fraction { Fraction { ..self, numerator: @numerator.neg() } }
+pub fn Fraction.negated(take self) -> Fraction { Fraction { ..self, numerator: @numerator.neg() } }
 pub fn Fraction.abs(self) -> Fraction { Fraction { ..self, numerator: @numerator.abs() } }
 
 pub fn Fraction.plus(self, other: Fraction) -> Fraction {
   if @denominator == other.denominator {
-    return reduced(@numerator.add(other.numerator), @denominator)
+    return reduced(@numerator.add(other.numerator), copy @denominator)
   }
 
   numerator = @numerator.mul(other.denominator).add(other.numerator.mul(@denominator))
@@ -62,6 +62,8 @@ pub fn Fraction.plus(self, other: Fraction) -> Fraction {
 }
 
 pub fn Fraction.minus(self, other: Fraction) -> Fraction { @plus(other.negated()) }
+
+pub fn Fraction.is_below(self, other: Fraction) -> Bool { @minus(other).is_negative() }
 
 pub fn Fraction.times(self, other: Fraction) -> Fraction {
   reduced(@numerator.mul(other.numerator), @denominator.mul(other.denominator))

@@ -51,7 +51,7 @@ pub fn Request.letters(self, drawing: Drawing, shape: Shape) -> Letters {
 
   var values = Map<Symbol, Polynomial>()
   if shape.height.mentions(:m) { values[:m] = number(m) }
-  if shape.height.mentions(:n) or shape.width.mentions(:n) { values[:n] = number(n) }
+  if shape.can_stretch() { values[:n] = number(n) }
   for (name, length) in @lengths {
     index = List.filled_by(shape.chosen_runs.size, index => Symbol.choice(index).text()).find(name)
       else fail Refusal("the drawing has no length named {name} to choose")

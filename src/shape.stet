@@ -26,6 +26,8 @@ pub data Shape {
   chosen_runs: List<Size>,  // For each choice, the run whose length it is.
 }
 
+pub fn Shape.can_stretch(self) -> Bool { @height.mentions(:n) or @width.mentions(:n) }
+
 // An equation is solved for its last unknown, so these are numbered in the order of the fields:
 // positions are then written in terms of lengths, and lengths in terms of the size.
 type Solver {

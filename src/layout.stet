@@ -1,0 +1,162 @@
+// Puts a drawing's entries at their places in a matrix of one size, or says why they don't fit.
+import ./cell { Cell }
+import ./drawing { Drawing }
+import ./fraction { whole }
+import ./polynomial { Polynomial }
+import ./refusal { Refusal }
+import ./request { Count, Letters, Request, max_count }
+import ./shape { Shape }
+
+// `cells` has the place of each of the drawing's entries.
+pub data Layout { height: Int, width: Int, cells: List<Cell> }
+
+pub fn as_drawn(drawing: Drawing) -> Layout {
+  Layout {
+    height: drawing.height,
+    width: drawing.width,
+    cells: drawing.entries.map(entry => entry.cell),
+  }
+}
+
+pub fn place(drawing: Drawing, shape: Shape, request: Request) -> Layout {
+  claim if succeeds {
+    has_room_for_each(result) and result.cells.size == shape.positions.size
+  }
+
+  letters = request.letters(drawing, shape)
+  lay_out(drawing, shape, request, letters) catch misfit {
+    hint = if next_fitting_size(drawing, shape, request) is some(size) {
+      ". The next size that fits is {size}"
+    } else {
+      ""
+    }
+
+    verdict = if misfit.is_too_small { "is too small for" } else { "doesn't suit" }
+    fail Refusal("size {request.size} {verdict} the drawing: {misfit.reason}{hint}")
+  }
+}
+
+// Every entry is inside the matrix, and no two share a cell.
+pub spec fn has_room_for_each(layout: Layout) -> Bool {
+  (every cell in layout.cells {
+    1 <= cell.row <= layout.height and 1 <= cell.column <= layout.width
+  })
+    and (every a in 0..layout.cells.size {
+      every b in 0..a { layout.cells[a] != layout.cells[b] }
+    })
+}
+
+data Misfit { is_too_small: Bool, reason: Text }
+
+fn too_small(take reason: Text) -> Misfit { Misfit { is_too_small: true, reason } }
+fn unsuited(take reason: Text) -> Misfit { Misfit { is_too_small: false, reason } }
+
+fn lay_out(drawing: Drawing, shape: Shape, request: Request, letters: Letters) -> Layout {
+  claim if succeeds {
+    has_room_for_each(result) and result.cells.size == shape.positions.size
+  }
+
+  check_sides(shape, request, letters)
+  for run, length in shape.lengths {
+    _ = count(length, letters, 2, "the length of {drawing.describe_run(run)}")
+  }
+
+  height = count(shape.height, letters, 1, "the number of rows")
+  width = count(shape.width, letters, 1, "the number of columns")
+
+  var cells = List<Cell>(), owners = Map<Cell, Size>()
+  for index, position in shape.positions {
+    invariant cells.size == index
+    invariant every k in 0..cells.size { owners.get(cells[k]) == k }
+
+    drawn = drawing.entries[index].cell
+    (some(row), some(column)) = (
+      within(position.row, letters, height),
+      within(position.column, letters, width),
+    ) else fail too_small("the entry drawn at {drawn} would be at {position}, which is outside")
+    cell = Cell { row, column }
+    if owners.get(cell) is some(other) {
+      fail too_small(
+        "the entries drawn at {drawing.entries[other].cell} and {drawn} would share the cell {cell}"
+      )
+    }
+
+    owners[cell] = index
+    cells.push(cell)
+  }
+
+  check_order(drawing, cells)
+  Layout { height, width, cells }
+}
+
+fn check_sides(shape: Shape, request: Request, letters: Letters) {
+  height = letters.evaluate(shape.height)
+  width = letters.evaluate(shape.width)
+  is_met = match request.size {
+    :exactly(rows, columns) => height == whole(rows) and width == whole(columns)
+
+    // One number for a drawing that can't stretch has to be its longer side.
+    :letters(n) => shape.can_stretch()
+      or whole(n) == if height.is_below(width) { width } else { height }
+  }
+
+  if not is_met {
+    fail unsuited("its rows and columns are always {shape.height} by {shape.width}")
+  }
+}
+
+// Works out a number of cells, which has to be whole and no less than `least`.
+fn count(amount: Polynomial, letters: Letters, least: Int, name: Str) -> Int {
+  value = letters.evaluate(amount)
+  statement = "{name} is {amount}, which comes to {value}"
+  if value.is_below(whole(least)) {
+    fail too_small("{statement}, and it has to be at least {least}")
+  }
+
+  if not value.is_whole() {
+    fail unsuited("{statement}, and it has to be a whole number")
+  }
+
+  within(amount, letters, max_count)
+    else fail unsuited("{statement}, and it can't be over {max_count}")
+}
+
+fn within(amount: Polynomial, letters: Letters, most: Int) -> Int? {
+  value = try letters.evaluate(amount).to_int()
+  if 1 <= value <= most { value } else { none }
+}
+
+// Entries that share a row or a column, both in the drawing and in the matrix, keep their order.
+fn check_order(drawing: Drawing, cells: [Cell]) {
+  var last_in_row = Map<(Int, Int), Size>(), last_in_column = Map<(Int, Int), Size>()
+  for index, cell in cells {
+    drawn = drawing.entries[index].cell
+    left = last_in_row.get((drawn.row, cell.row)) else index
+    above = last_in_column.get((drawn.column, cell.column)) else index
+    for other in [left, above] {
+      if cells[other].column > cell.column or cells[other].row > cell.row {
+        fail too_small(
+          "the entries drawn at {drawing.entries[other].cell} and {drawn} would pass each other"
+        )
+      }
+    }
+
+    last_in_row[(drawn.row, cell.row)] = index
+    last_in_column[(drawn.column, cell.column)] = index
+  }
+}
+
+// Looks a little way above a size that was given as one number.
+fn next_fitting_size(drawing: Drawing, shape: Shape, request: Request) -> Count? {
+  :letters(refused) = request.size else return none
+  if not shape.can_stretch() { return none }
+  for extra in 1..=drawing.height + drawing.width {
+    size = try Count.of(refused + extra)
+    larger = Request { ..copy request, size: :letters(size) }
+    letters = larger.letters(drawing, shape) catch _ { panic("its choices were accepted before") }
+    _ = lay_out(drawing, shape, larger, letters) catch _ { continue }
+    return size
+  }
+
+  none
+}

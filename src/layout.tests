@@ -1,0 +1,47 @@
+import ./samples { sample }
+
+// Returns the entries' cells, or the reason for refusing.
+fn placed(text: Str, size: request.Dimensions, lengths: List<(Text, Count)> = []) -> Text {
+  {
+    drawn = drawing.read(text)
+    layout = place(drawn, shape.infer(drawn), Request { size, lengths })
+    "{layout.height}x{layout.width}: {layout.cells.map(cell => cell.text()).join(" ")}"
+  } catch refused {
+    refused.reason
+  }
+}
+
+test "entries move apart as the size grows, and together as it shrinks" {
+  expect placed(sample("tridiagonal"), :letters(9))
+    == "9x9: (1, 1) (1, 2) (2, 1) (8, 9) (9, 8) (9, 9)"
+  expect placed(sample("identity"), :letters(2)) == "2x2: (1, 1) (2, 2)"
+  expect placed(sample("counting"), :exactly(2, 5)) == "2x5: (1, 1) (1, 5) (2, 1) (2, 5)"
+  expect placed("1 ⋯ n", :letters(max_count)) == "1x1000000000: (1, 1) (1, 1000000000)"
+  expect placed("1 2", each(request.Dimensions.letters(2), :exactly(1, 2))) == "1x2: (1, 1) (1, 2)"
+}
+
+test "a run needs a cell for each of its ends" {
+  expect placed(sample("tridiagonal"), :letters(2))
+    == "size 2 is too small for the drawing: the length of the run drawn from (1, 2) to (3, 4) is n - 1, which comes to 1, and it has to be at least 2. The next size that fits is 3"
+}
+
+test "a run has a whole number of cells" {
+  expect placed(sample("cross"), :letters(4))
+    == "size 4 doesn't suit the drawing: the length of the run drawn from (1, 1) to (3, 3) is n/2 + 1/2, which comes to 5/2, and it has to be a whole number. The next size that fits is 5"
+}
+
+test "entries can't leave the matrix, share a cell or pass each other" {
+  expect placed("1 2 3 O", :letters(2))
+    == "size 2 is too small for the drawing: the entry drawn at (1, 3) would be at (1, 3), which is outside. The next size that fits is 3"
+  expect placed("1 2 O 3 4", :exactly(1, 3))
+    == "size 1x3 is too small for the drawing: the entries drawn at (1, 2) and (1, 4) would share the cell (1, 2)"
+  expect placed("1 ⋯ 1 O 1 ⋯ 1", :exactly(1, 6), [("p", 4), ("q", 4)])
+    == "size 1x6 is too small for the drawing: the entries drawn at (1, 3) and (1, 5) would pass each other"
+}
+
+test "the sides keep the relation that the drawing gives them" {
+  expect placed(sample("identity"), :exactly(3, 4))
+    == "size 3x4 doesn't suit the drawing: its rows and columns are always n by n"
+  expect placed("1 2\n3 4", :letters(3))
+    == "size 3 doesn't suit the drawing: its rows and columns are always 2 by 2"
+}
