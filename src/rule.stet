@@ -1,0 +1,107 @@
+// Formulas for the value at row i and column j, which step evenly along any straight line.
+import ./cell { Cell }
+import ./fraction { Fraction, whole }
+import ./mark { Direction }
+import ./polynomial { Polynomial, Symbol, number, variable }
+import ./request { Letters }
+import ./shape { Position }
+
+// A written entry, in terms of the size.
+pub data Point { at: Position, value: Polynomial }
+
+// The numerator is linear in i and j, and the denominator mentions neither.
+pub type Rule { numerator: Polynomial, denominator: Polynomial }
+
+pub Rule is Shown {
+  fn text(self) -> Text {
+    if @denominator == number(1) { return @numerator.text() }
+    "{grouped(@numerator)}/{grouped(@denominator)}"
+  }
+}
+
+// A rule at one size.
+pub data Plane { base: Fraction, per_row: Fraction, per_column: Fraction }
+
+pub fn Plane.at(self, cell: Cell) -> Fraction {
+  var value = @base
+  if not @per_row.is_zero() { value = value.plus(@per_row.times(whole(cell.row))) }
+  if not @per_column.is_zero() { value = value.plus(@per_column.times(whole(cell.column))) }
+  value
+}
+
+pub fn zero() -> Rule { Rule { numerator: number(0), denominator: number(1) } }
+
+// The rule for a run. It's written in j if the run is horizontal, and otherwise in i.
+pub fn between(start: Point, end: Point, direction: Direction) -> Rule {
+  (steps, taken) = if direction is :horizontal {
+    (end.at.column.minus(start.at.column), variable(:j).minus(start.at.column))
+  } else {
+    (end.at.row.minus(start.at.row), variable(:i).minus(start.at.row))
+  }
+
+  rise = end.value.minus(start.value)
+  simplified(start.value.times(steps).plus(rise.times(taken)), steps, [])
+}
+
+// The rule that passes through three points, or none if they're in line at this size. Any of
+// `likely_factors` that the two halves of the rule share is canceled.
+pub fn through(
+  a: Point,
+  b: Point,
+  c: Point,
+  letters: Letters,
+  likely_factors: [Polynomial],
+) -> Rule? {
+  whole_area = area(a.at, b.at, c.at)
+  if letters.evaluate(whole_area).is_zero() { return none }
+
+  // Each point counts in proportion to the triangle that (i, j) makes with the other two.
+  here = Position { row: variable(:i), column: variable(:j) }
+  weighted = a.value.times(area(here, b.at, c.at))
+    .plus(b.value.times(area(a.at, here, c.at)))
+    .plus(c.value.times(area(a.at, b.at, here)))
+  simplified(weighted, whole_area, likely_factors)
+}
+
+pub fn Rule.plane(self, letters: Letters) -> Plane {
+  numerator = @numerator.substituted(letters.values)
+  denominator = letters.evaluate(@denominator)
+  Plane {
+    base: numerator.coefficient([]).over(denominator),
+    per_row: numerator.coefficient([:i]).over(denominator),
+    per_column: numerator.coefficient([:j]).over(denominator),
+  }
+}
+
+// Twice the signed area of a triangle.
+fn area(a: Position, b: Position, c: Position) -> Polynomial {
+  b.row.minus(a.row)
+    .times(c.column.minus(a.column))
+    .minus(c.row.minus(a.row).times(b.column.minus(a.column)))
+}
+
+fn simplified(
+  take numerator: Polynomial,
+  take denominator: Polynomial,
+  likely_factors: [Polynomial],
+) -> Rule {
+  if numerator.divided_by(denominator) is some(exact) {
+    return Rule { numerator: exact, denominator: number(1) }
+  }
+
+  for factor in likely_factors {
+    if factor.to_constant() is none
+        and denominator.divided_by(factor) is some(bottom)
+        and numerator.divided_by(factor) is some(top) {
+      return simplified(top, bottom, likely_factors)
+    }
+  }
+
+  scale = denominator.terms[0].coefficient
+  Rule { numerator: numerator.over(scale), denominator: denominator.over(scale) }
+}
+
+fn grouped(value: Polynomial) -> Text {
+  is_simple = value.terms is [only] and only.factors.size == 1 and only.coefficient.is_whole()
+  if is_simple { value.text() } else { "({value})" }
+}
