@@ -96,12 +96,10 @@ pub fn Polynomial.coefficient(self, factors: [Symbol]) -> Fraction {
   term.coefficient
 }
 
-pub fn Polynomial.plus(take self, other: Polynomial) -> Polynomial {
-  sum_of(@terms + copy other.terms)
-}
+pub fn Polynomial.plus(take self, other: Polynomial) -> Polynomial { sum_of(@terms + other.terms) }
 
-pub fn Polynomial.plus_int(self, amount: Int) -> Polynomial { @plus(number(amount)) }
-pub fn Polynomial.minus(self, other: Polynomial) -> Polynomial { @plus(other.times_int(-1)) }
+pub fn Polynomial.plus_int(take self, amount: Int) -> Polynomial { @plus(number(amount)) }
+pub fn Polynomial.minus(take self, other: Polynomial) -> Polynomial { @plus(other.times_int(-1)) }
 pub fn Polynomial.times_int(self, factor: Int) -> Polynomial { @times(number(factor)) }
 
 pub fn Polynomial.times(self, other: Polynomial) -> Polynomial {
