@@ -1,0 +1,47 @@
+import ./request { Count, Request }
+import ./samples { sample }
+
+// Returns each region's rule, or the reason for refusing, without its advice.
+fn rules(text: Str, n: Count) -> Text {
+  fillings = of_regions(placed.read(text, Request { size: :letters(n) })) catch refused {
+    return refused.reason.cut('.').0
+  }
+
+  fillings.map(filling => if filling.is_large_zero { "O" } else { filling.rule.text() }).join("; ")
+}
+
+test "a large zero fills its region, and a closed region follows its border" {
+  expect rules(sample("triangle"), each(4, 5, 40)) == "O; j - i + 1"
+  expect rules(sample("circulant"), each(5, 6, 40)) == "j - i + 1; n - i + j + 1"
+  expect rules(sample("counting"), each(3, 40)) == "ni - n + j"
+  expect rules("O", 3) == "O"
+}
+
+test "a large zero overrules the border" { expect rules("1 ⋯ 1\n⋮ O ⋮\n1 ⋯ 1", each(3, 9)) == "O" }
+
+test "a large zero stops at a run that crosses its border" {
+  crossed = """
+    1 ⋯ ⋯ ⋯ ⋯ 1
+    ⋮ ⋱ O   ⋰ ⋮
+    ⋮   ⋱ ⋰   ⋮
+    ⋮   ⋰ ⋱   ⋮
+    ⋮ ⋰     ⋱ ⋮
+    1 ⋯ ⋯ ⋯ ⋯ 1
+    """
+  expect rules(crossed, each(5, 6, 7, 30)) == "O; 1; 1; 1"
+}
+
+test "a region between runs that have shrunk to their ends still follows them" {
+  expect rules("1 1 ⋯ 1\n1     1\n⋮     ⋮\n1 1 ⋯ 1", each(3, 4)) == "1"
+}
+
+test "a region with no determined value is refused" {
+  expect rules("1   O\n  ⋱\n    1", 3)
+    == "the region that starts at (2, 1) in the matrix has no determined value: no run closes it off from the edge"
+  expect rules("1 1 1\n1   1\n1 1 1", 3)
+    == "the region that starts at (2, 2) in the matrix has no determined value: no run borders it"
+
+  // At size 4, a half would fit between the two ones and the two zeros that the cell touches.
+  expect rules("1 0 ⋯ 0\n0 ⋱   ⋮\n⋮   ⋱ 0\n0 ⋯ 0 1", each(4, 9))
+    == "the region that starts at (2, 3) in the matrix has no determined value: no evenly stepping rule fits all of its border"
+}

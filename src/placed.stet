@@ -1,0 +1,31 @@
+// A drawing at one size, both in letters and in numbers.
+import ./drawing { Drawing }
+import ./fraction { Fraction }
+import ./layout { Layout }
+import ./request { Letters, Request }
+import ./rule { Point, Rule }
+import ./shape { Shape }
+
+pub data Placed { drawing: Drawing, shape: Shape, letters: Letters, layout: Layout }
+
+pub fn read(text: Str, request: Request) -> Placed {
+  drawn = drawing.read(text)
+  inferred = shape.infer(drawn)
+  Placed {
+    letters: request.letters(drawn, inferred),
+    layout: layout.place(drawn, inferred, request),
+    drawing: drawn,
+    shape: inferred,
+  }
+}
+
+pub fn Placed.point(self, entry: Size) -> Point {
+  Point { at: @shape.positions[entry], value: @shape.values[entry] }
+}
+
+pub fn Placed.value(self, entry: Size) -> Fraction { @letters.evaluate(@shape.values[entry]) }
+
+pub fn Placed.run_rule(self, index: Size) -> Rule {
+  run = @drawing.runs[index]
+  rule.between(@point(run.start), @point(run.end), run.direction)
+}
