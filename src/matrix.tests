@@ -1,0 +1,29 @@
+import ./request { Count, Request }
+import ./samples { sample }
+
+fn expanded(text: Str, n: Count) -> Text {
+  at_size = placed.read(text, Request { size: :letters(n) })
+  matrix = assemble(at_size, filling.of_regions(at_size))
+  List
+    .filled_by(matrix.spans.size, index => index + 1)
+    .map(row => matrix.row(row).map(value => value.text()).join(" "))
+    .join("; ")
+}
+
+test "every cell gets its value" {
+  expect expanded(sample("triangle"), 4) == "1 2 3 4; 0 1 2 3; 0 0 1 2; 0 0 0 1"
+  expect expanded(sample("companion"), 5) == "0 1 0 0 0; 0 0 1 0 0; 0 0 0 1 0; 0 0 0 0 1; 1 2 3 4 5"
+  expect expanded("1 ... 0", 4) == "1 2/3 1/3 0"
+}
+
+test "runs that cross have to agree, if they share a cell" {
+  crossed = "1 O O 2\nO ⋱ ⋰ O\nO ⋰ ⋱ O\n2 O O 1"
+  expect expanded(crossed, 4) == "1 0 0 2; 0 1 2 0; 0 2 1 0; 2 0 0 1"
+  expect expanded(crossed, 5) fails Clash {
+    cell: Cell { row: 3, column: 3 },
+    earlier: :run(0),
+    later: :run(1),
+  }
+
+  expect expanded("1 O O 2\nO ⋱ ⋰ O\nO ⋰ ⋱ O\n2 O O 3", 3) == "1 0 2; 0 2 0; 2 0 3"
+}
