@@ -1,0 +1,64 @@
+// The whole job, from typed text to a matrix that's known to have a value in every cell.
+import ./filling { Filling }
+import ./fraction { Fraction }
+import ./matrix { Clash, Matrix }
+import ./placed { Placed }
+import ./refusal { Refusal }
+import ./request { Request }
+import ./span { Piece }
+
+pub type Expansion {
+  pub readonly placed: Placed,
+  pub readonly fillings: List<Filling>,
+  pub readonly matrix: Matrix,
+  column_widths: List<Size>,
+}
+
+// Every row is worked out here, so that a refusal comes before anything is printed.
+pub fn expand(text: Str, request: Request) -> Expansion {
+  at_size = placed.read(text, request)
+  fillings = filling.of_regions(at_size)
+  full = matrix.assemble(at_size, fillings)
+  var column_widths = List<Size>.filled(full.width, 0)
+  for row in 1..=full.spans.size {
+    values = full.row(row) catch clash { fail explain(clash, at_size, full) }
+    for column, value in values {
+      column_widths[column] = max(column_widths[column], written(value, at_size).size)
+    }
+  }
+
+  Expansion { placed: at_size, fillings, matrix: full, column_widths }
+}
+
+// One row of the matrix, with its line break. The columns are aligned on the right.
+pub fn Expansion.line(self, row: Int) -> Text {
+  values = @matrix.row(row) catch _ { panic("expand has checked every row") }
+  var line = ""
+  for column, value in values {
+    if column > 0 { line.add("  ") }
+    line.add(written(value, @placed).pad_start(@column_widths[column]))
+  }
+
+  line + "\n"
+}
+
+fn written(value: Fraction, at_size: Placed) -> Text {
+  if at_size.drawing.has_decimals { value.decimal_text() } else { value.text() }
+}
+
+fn explain(clash: Clash, at_size: Placed, full: Matrix) -> Refusal {
+  sides = [clash.earlier, clash.later].map(piece => {
+    value = full.value(piece, clash.cell.row, clash.cell.column)
+    "{describe(piece, at_size)} gives {written(value, at_size)}"
+  })
+
+  Refusal("the drawing disagrees with itself at {clash.cell} in the matrix: {sides.join(", but ")}")
+}
+
+fn describe(piece: Piece, at_size: Placed) -> Text {
+  match piece {
+    :entry(index) => "the entry drawn at {at_size.drawing.entries[index].cell}"
+    :run(index) => at_size.drawing.describe_run(index)
+    :region(_) => panic("a region shares no cell")
+  }
+}
