@@ -1,8 +1,10 @@
-// The dots command: reads a drawing, and prints its matrix at the size that's asked for.
+// The dots command: reads a drawing, and prints its matrix and its rules at the size that's asked
+// for.
 import cli
 import io
 import system
 import ./expansion { Expansion }
+import ./report
 import ./request { Count, Dimensions, Request }
 
 // Expands a matrix that's drawn with dots. It reads FILE, or else standard input.
@@ -12,19 +14,21 @@ data Options {
   size: Dimensions,
   file: cli.FileOrDash?,
   lengths: List<(Text, Count)>,  // the length of a run that the size doesn't settle, as in p=3
+  matrix_only: Bool,             // leave out the rules
 }
 
 Options is cli.Cli {
-  size as "SIZE", file as "FILE", lengths as "-l --length NAME=N"
+  size as "SIZE", file as "FILE", lengths as "-l --length NAME=N", matrix_only as "-m --matrix-only"
 }
 
 const refused: u8 = 1
 const unreadable: u8 = 2
 const output_lost: u8 = 3
 
-fn print(expanded: Expansion) {
+fn print(expanded: Expansion, matrix_only: Bool) {
   io.with_stdout(add => {
     for row in 1..=expanded.matrix.spans.size { add(expanded.line(row)) }
+    if not matrix_only { add("\n{report.text(expanded)}") }
   })
 }
 
@@ -42,6 +46,9 @@ fn main() -> u8 {
   text = input.utf8() else return stop(unreadable, "the drawing isn't UTF-8 text")
   request = Request { size: options.size, lengths: options.lengths }
   expanded = expansion.expand(text, request) catch refusal { return stop(refused, refusal.reason) }
-  print(expanded) catch e { return stop(output_lost, "the output is incomplete: {e}") }
+  print(expanded, options.matrix_only) catch e {
+    return stop(output_lost, "the output is incomplete: {e}")
+  }
+
   0
 }

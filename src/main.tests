@@ -12,19 +12,38 @@ fn refusal(reason: Str) -> CommandResult {
 
 test "the matrix is printed with its columns aligned" with scenarios {
   with_tool(() => {
-    expect run_command("3 in") == CommandResult { stdout: "1  2  3\n" }
-    expect run_command("3", input: sample("tridiagonal")).stdout
+    expect run_command("-m 3 in") == CommandResult { stdout: "1  2  3\n" }
+    expect run_command("-m 3", input: sample("tridiagonal")).stdout
       == " 2  -1   0\n-1   2  -1\n 0  -1   2\n"
-    expect run_command("2x5 -", input: sample("counting")).stdout
+    expect run_command("-m 2x5 -", input: sample("counting")).stdout
       == "1  2  3  4   5\n6  7  8  9  10\n"
-    expect run_command("5 -l p=2", input: "1 ... 1 2 ... 2").stdout == "1  1  2  2  2\n"
+    expect run_command("-m 5 -l p=2", input: "1 ... 1 2 ... 2").stdout == "1  1  2  2  2\n"
   })
 }
 
 test "a drawing with decimals is answered in decimals" with scenarios {
   with_tool(() => {
-    expect run_command("3", input: "0.5 ... 1").stdout == "0.5  0.75  1\n"
-    expect run_command("3", input: "1/2 ... 1").stdout == "1/2  3/4  1\n"
+    expect run_command("-m 3", input: "0.5 ... 1").stdout == "0.5  0.75  1\n"
+    expect run_command("-m 3", input: "1/2 ... 1").stdout == "1/2  3/4  1\n"
+  })
+}
+
+test "the rules follow the matrix" with scenarios {
+  with_tool(() => {
+    expect run_command("3 in") == CommandResult {
+      stdout: """
+        1  2  3
+
+        Size: 1 by n, where n = 3
+
+        Lengths of the runs:
+          A = n = 3
+
+        Runs:
+          A  a(1, j) = j  for 1 <= j <= n
+
+        """,
+    }
   })
 }
 
