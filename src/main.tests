@@ -47,6 +47,17 @@ test "the rules follow the matrix" with scenarios {
   })
 }
 
+test "whole entries that step through fractions get a note" with scenarios {
+  with_tool(() => {
+    expect run_command("-m 4", input: "0 1 ... 0") == CommandResult {
+      stdout: "0  1  1/2  0\n",
+      stderr: "dots: note: the run drawn from (1, 2) to (1, 4) goes from 1 to 0 in steps of -1/2. For a constant run, write the same entry at both ends\n",
+    }
+
+    expect run_command("-m 3", input: each("1 ... 5", "1/2 ... 1", "0.0 ... 1")).stderr == ""
+  })
+}
+
 test "a refusal explains itself, and prints no part of the matrix" with scenarios {
   with_tool(() => {
     expect run_command("5", input: "1 O O 2\nO ⋱ ⋰ O\nO ⋰ ⋱ O\n2 O O 1") == refusal(

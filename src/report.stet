@@ -23,6 +23,21 @@ pub fn text(expanded: Expansion) -> Text {
     .join("\n")
 }
 
+// People often write 1 ... 0 to mean a one and then zeros, so say when that has been read as steps.
+pub fn warning(placed: Placed) -> Text? {
+  if placed.drawing.has_decimals { return none }
+  for index, run in placed.drawing.runs {
+    first = placed.value(run.start)
+    last = placed.value(run.end)
+    step = last.minus(first).over(placed.letters.evaluate(placed.shape.lengths[index].plus_int(-1)))
+    if first.is_whole() and last.is_whole() and not step.is_whole() {
+      return "{placed.drawing.describe_run(index)} goes from {first} to {last} in steps of {step}. For a constant run, write the same entry at both ends"
+    }
+  }
+
+  none
+}
+
 fn section(title: Str, rows: [List<Text>]) -> Text {
   if rows.is_empty() { return "" }
   var lines = "{title}\n"
