@@ -1,0 +1,142 @@
+// Compares whole matrices with plain models, which are written from what each drawing means.
+import ./report
+import ./request { Count }
+import ./samples { sample }
+import ./shape
+import ./drawing
+
+type Small = Int where -9 <= it <= 9
+type Growth = Int where 0 <= it <= 9
+
+// Types a drawing whose cell (row, column) is given by a function.
+fn draw(height: Int, width: Int, cell: fn(Int, Int) -> Text) -> Text {
+  List
+    .filled_by(
+      height,
+      row => List.filled_by(width, column => cell(row + 1, column + 1).pad_start(8)).join(""),
+    )
+    .join("\n")
+}
+
+fn printed(typed: Str, request: Request) -> List<List<Text>> {
+  expanded = expand(typed, request)
+  List.filled_by(
+    expanded.matrix.spans.size,
+    row => expanded.line(row + 1).words().map(word => "{word}"),
+  )
+}
+
+fn model(height: Int, width: Int, cell: fn(Int, Int) -> Int) -> List<List<Text>> {
+  List.filled_by(height, row => List.filled_by(width, column => "{cell(row + 1, column + 1)}"))
+}
+
+type Diagonals = List<Small> where it.size <= 3
+
+test "a band matrix" (main: Small, above: Diagonals, below: Diagonals, growth: Growth) {
+  band = below.reversed() + [main] + above
+  reach = max(above.size, below.size)
+  drawn = reach + 4
+  typed = draw(drawn, drawn, (i, j) => {
+    value = band.get(j - i + below.size)
+      else return if (i - j).abs() == drawn - 1 { "O" } else { "" }
+    if min(i, j) == 1 or max(i, j) == drawn { "{value}" } else { "\\" }
+  })
+
+  n = reach + 2 + growth
+  expect printed(typed, Request { size: :letters(n) })
+    == model(n, n, (i, j) => band.get(j - i + below.size) else 0)
+  expect expand(typed, Request { size: :letters(reach + 1) }) fails Refusal(refused)
+    and refused.reason.contains("too small")
+}
+
+test "a rectangle that steps both ways" (
+  base: Small,
+  down: Small,
+  right: Small,
+  taller: Growth,
+  wider: Growth,
+) {
+  m = 2 + taller
+  n = 2 + wider
+  corners = model(m, n, (i, j) => base + down * i + right * j)
+  typed = "{corners[0][0]} & ... & {corners[0][n - 1]}\n: & & :\n{corners[m - 1][0]} & ... & {corners[m - 1][n - 1]}"
+  expect printed(typed, Request { size: :exactly(m, n) }) == corners
+}
+
+// Which of eight slices a cell is in, going round from the right. The even numbers are the spokes.
+fn bearing(down: Int, right: Int) -> Int {
+  if down < 0 or (down == 0 and right < 0) { return 8 + bearing(-down, -right) }
+  if down == 0 { return 0 }
+  if right > 0 { return 2 + (down - right).sign() }
+  if right == 0 { 4 } else { 6 + (-right - down).sign() }
+}
+
+// A frame of ones has any of eight spokes, and a large zero in any of the slices between them.
+test "a large zero fills its region and no other" (
+  has_spoke: [Bool; 8],
+  has_zero: [Bool; 8],
+  growth: Growth,
+) {
+  typed = draw(9, 9, (i, j) => {
+    down = i - 5
+    right = j - 5
+    if down % 4 == 0 and right % 4 == 0 { return "1" }
+    if down.abs() == 4 { return "..." }
+    if right.abs() == 4 { return ":" }
+    at = bearing(down, right)
+    if at % 2 == 0 {
+      return if has_spoke[at / 2] { ["...", "\\", ":", "/"][at / 2 % 4] } else { "" }
+    }
+
+    if has_zero[at / 2] and (down * right).abs() == 2 { "O" } else { "" }
+  })
+
+  half = 1 + growth
+  n = 2 * half + 1
+  choices = shape.infer(drawing.read(typed)).chosen_runs.size
+  lengths =
+    List<(Text, Count)>.filled_by(choices, index => ("pqrstuvw"[index..index + 1], half + 1))
+  expect printed(typed, Request { size: :letters(n), lengths }) == model(n, n, (i, j) => {
+    down = i - half - 1
+    right = j - half - 1
+    if max(down.abs(), right.abs()) == half or (down == 0 and right == 0) { return 1 }
+
+    // Walk round the center both ways, until a spoke or a large zero is reached.
+    for turn in [1, 15] {
+      for step in 0..16 {
+        at = (bearing(down, right) + turn * step) % 16
+        if at % 2 == 0 and has_spoke[at / 2] { break }
+        if at % 2 == 1 and has_zero[at / 2] { return 0 }
+      }
+    }
+
+    1
+  })
+}
+
+table Stray  | text: Str {
+  nothing    | ""
+  space      | " "
+  tab        | "\t"
+  line_break | "\n"
+  ampersand  | "&"
+  zero       | "0"
+  letter     | "n"
+  large_zero | "O"
+  across     | "⋯"
+  down       | ":"
+  slash      | "/"
+  backslash  | "\\"
+}
+
+test "a damaged drawing is expanded or refused, and never crashes" (
+  example: u8,
+  edits: List<(u8, Stray)>,
+  growth: Growth,
+) {
+  names = ["triangle", "tridiagonal", "circulant", "companion", "counting", "cross"]
+  var chars = sample(names[Int(example) % names.size]).char_list().map(char => "{char}")
+  for (at, stray) in edits.first_items(3) { chars[Int(at) % chars.size] = stray.text }
+  expanded = expand(chars.join(""), Request { size: :letters(1 + growth) }) catch _ { return }
+  expect report.text(expanded).starts_with("Size: ")
+}
