@@ -65,24 +65,81 @@ pub fn Matrix.row(self, row: Int) -> List<Fraction> {
     }
   }
 
-  spans = @spans[row - 1]
-  var values = List<Fraction?>.filled(@width, none)
-  for span in spans {
-    for column in span.first..=span.last {
-      value = @value(span.piece, row, column)
-      if values[column - 1] is none {
-        values[column - 1] = value
-      } else if values[column - 1] != value {
-        earlier = spans.first_where(other => other.has(column)) else panic("this span has it")
-        fail Clash { cell: Cell { row, column }, earlier: earlier.piece, later: span.piece }
+  // A row is refused only where two pieces do disagree.
+  claim if fails {
+    any span in @spans[row - 1] {
+      any column in span.first..=span.last {
+        any other in @spans[row - 1] {
+          other.has(column) and @value(other.piece, row, column) != @value(span.piece, row, column)
+        }
       }
     }
   }
 
-  var filled = List<Fraction>()
-  for value in take values {
-    filled.push(value else panic("the regions cover what's left"))
+  spans = @spans[row - 1]
+  var painted = List<Painted?>.filled(@width, none)
+  for index, span in spans {
+    invariant painted.size == @width and @is_faithful(row, painted)
+    invariant @agrees(row, painted, spans[..index])
+
+    for column in span.first..span.last + 1 {
+      invariant painted.size == @width and @is_faithful(row, painted)
+      invariant @agrees(row, painted, spans[..index])
+      invariant every done in span.first..column {
+        holds(painted, done, @value(span.piece, row, done))
+      }
+
+      value = @value(span.piece, row, column)
+      if painted[column - 1] is some(earlier) {
+        if earlier.value != value {
+          fail Clash {
+            cell: Cell { row, column },
+            earlier: spans[earlier.span].piece,
+            later: span.piece,
+          }
+        }
+      } else {
+        painted[column - 1] = Painted { value, span: index }
+      }
+    }
   }
 
-  filled
+  spec all = painted
+  var values = List<Fraction>()
+  for index, cell in take painted {
+    invariant values.size == index
+    invariant every done in 0..index { all[done] is some(found) and values[done] == found.value }
+
+    found = cell else panic("the regions cover what the entries and runs leave")
+    values.push(found.value)
+  }
+
+  values
+}
+
+// A cell's value, and the index of the first span that gave it.
+data Painted { value: Fraction, span: Size }
+
+spec fn holds(painted: [Painted?], column: Int, value: Fraction) -> Bool {
+  1 <= column <= painted.size and painted[column - 1] is some(cell) and cell.value == value
+}
+
+// Each cell that has a value got it from the span that it names.
+spec fn Matrix.is_faithful(self, row: Int, painted: [Painted?]) -> Bool {
+  every at in 0..painted.size {
+    if painted[at] is some(cell) {
+      cell.span < @spans[row - 1].size
+        and @spans[row - 1][cell.span].has(at + 1)
+        and cell.value == @value(@spans[row - 1][cell.span].piece, row, at + 1)
+    }
+  }
+}
+
+// Every cell of these spans has the value that its span gives it.
+spec fn Matrix.agrees(self, row: Int, painted: [Painted?], spans: [Span]) -> Bool {
+  every span in spans {
+    every column in span.first..=span.last {
+      holds(painted, column, @value(span.piece, row, column))
+    }
+  }
 }
