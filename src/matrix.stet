@@ -18,9 +18,17 @@ pub type Matrix {
 pub data Clash { cell: Cell, earlier: Piece, later: Piece }
 
 pub fn assemble(placed: Placed, fillings: [Filling]) -> Matrix {
+  claim span.has_entries(result.spans, placed.layout.cells) and result.width == placed.layout.width
+  claim result.entries.size == placed.shape.values.size
+  claim every index in 0..result.entries.size { result.entries[index] == placed.value(index) }
+
   var spans = span.of_entries_and_runs(placed.drawing, placed.layout)
   for index, filling in fillings {
+    invariant span.has_entries(spans, placed.layout.cells)
+
     for gap in filling.region.gaps {
+      invariant span.has_entries(spans, placed.layout.cells)
+
       spans[gap.row - 1].push(Span { first: gap.first, last: gap.last, piece: :region(index) })
     }
   }
@@ -61,6 +69,15 @@ pub fn Matrix.row(self, row: Int) -> List<Fraction> {
     every span in @spans[row - 1] {
       every column in span.first..=span.last {
         result[column - 1] == @value(span.piece, row, column)
+      }
+    }
+  }
+
+  // A written entry is never changed. `assemble` claims that each has its span and its value.
+  claim if succeeds {
+    every span in @spans[row - 1] {
+      if span.piece is :entry(index) and index < @entries.size {
+        every column in span.first..=span.last { result[column - 1] == @entries[index] }
       }
     }
   }

@@ -1,4 +1,5 @@
 // Says which cells of each row belong to which entry, run or region.
+import ./cell { Cell }
 import ./drawing { Drawing }
 import ./layout { Layout }
 
@@ -9,20 +10,37 @@ pub data Span { first: Int, last: Int, piece: Piece }
 
 pub fn Span.has(self, column: Int) -> Bool { @first <= column <= @last }
 
+// Each of these cells has a span for the entry with its index.
+pub spec fn has_entries(rows: [List<Span>], cells: [Cell]) -> Bool {
+  every index in 0..cells.size {
+    1 <= cells[index].row <= rows.size and any span in rows[cells[index].row - 1] {
+      span.has(cells[index].column) and span.piece is :entry(entry) and entry == index
+    }
+  }
+}
+
 // Returns the spans of the entries and the runs, with a list for each row from the top.
 pub fn of_entries_and_runs(drawing: Drawing, layout: Layout) -> List<List<Span>> {
+  claim has_entries(result, layout.cells)
+
   var rows = List.filled(layout.height, List<Span>())
   for index, cell in layout.cells {
+    invariant has_entries(rows, layout.cells[..index])
+
     rows[cell.row - 1].push(Span { first: cell.column, last: cell.column, piece: :entry(index) })
   }
 
   for index, run in drawing.runs {
+    invariant has_entries(rows, layout.cells)
+
     start = layout.cells[run.start]
     end = layout.cells[run.end]
     if run.direction is :horizontal {
       rows[start.row - 1].push(Span { first: start.column, last: end.column, piece: :run(index) })
     } else {
-      for row in start.row..=end.row {
+      for row in start.row..end.row + 1 {
+        invariant has_entries(rows, layout.cells)
+
         column = start.column + (row - start.row) * run.direction.right
         rows[row - 1].push(Span { first: column, last: column, piece: :run(index) })
       }
