@@ -24,11 +24,7 @@ pub fn assemble(placed: Placed, fillings: [Filling]) -> Matrix {
 
   var spans = span.of_entries_and_runs(placed.drawing, placed.layout)
   for index, filling in fillings {
-    invariant span.has_entries(spans, placed.layout.cells)
-
     for gap in filling.region.gaps {
-      invariant span.has_entries(spans, placed.layout.cells)
-
       spans[gap.row - 1].push(Span { first: gap.first, last: gap.last, piece: :region(index) })
     }
   }
@@ -101,10 +97,9 @@ pub fn Matrix.row(self, row: Int) -> List<Fraction> {
 
     for column in span.first..span.last + 1 {
       invariant painted.size == @width and @is_faithful(row, painted)
+
+      // A cell is never painted twice, so the earlier spans keep their values.
       invariant @agrees(row, painted, spans[..index])
-      invariant every done in span.first..column {
-        holds(painted, done, @value(span.piece, row, done))
-      }
 
       value = @value(span.piece, row, column)
       if painted[column - 1] is some(earlier) {

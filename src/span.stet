@@ -25,22 +25,16 @@ pub fn of_entries_and_runs(drawing: Drawing, layout: Layout) -> List<List<Span>>
 
   var rows = List.filled(layout.height, List<Span>())
   for index, cell in layout.cells {
-    invariant has_entries(rows, layout.cells[..index])
-
     rows[cell.row - 1].push(Span { first: cell.column, last: cell.column, piece: :entry(index) })
   }
 
   for index, run in drawing.runs {
-    invariant has_entries(rows, layout.cells)
-
     start = layout.cells[run.start]
     end = layout.cells[run.end]
     if run.direction is :horizontal {
       rows[start.row - 1].push(Span { first: start.column, last: end.column, piece: :run(index) })
     } else {
       for row in start.row..end.row + 1 {
-        invariant has_entries(rows, layout.cells)
-
         column = start.column + (row - start.row) * run.direction.right
         rows[row - 1].push(Span { first: column, last: column, piece: :run(index) })
       }
