@@ -101,7 +101,14 @@ fn check_sides(shape: Shape, request: Request, letters: Letters) {
   }
 
   if not is_met {
-    fail unsuited("its rows and columns are always {shape.height} by {shape.width}")
+    is_held = shape.lengths.any(length => length.to_constant() is not none)
+    cause = if is_held {
+      ", since entries that are drawn side by side keep a run from stretching"
+    } else {
+      ""
+    }
+
+    fail unsuited("its rows and columns are always {shape.height} by {shape.width}{cause}")
   }
 }
 

@@ -45,3 +45,8 @@ test "the sides keep the relation that the drawing gives them" {
   expect placed("1 2\n3 4", :letters(3))
     == "size 3 doesn't suit the drawing: its rows and columns are always 2 by 2"
 }
+
+test "a run that can't stretch is pointed out" {
+  expect placed("1 2 3\n4 ⋯ 6", :exactly(2, 5))
+    == "size 2x5 doesn't suit the drawing: its rows and columns are always 2 by 3, since entries that are drawn side by side keep a run from stretching"
+}
