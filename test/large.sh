@@ -1,0 +1,18 @@
+#!/bin/sh
+# Expands large matrices with the built program, $PROGRAM, and checks every cell.
+set -e
+
+printf '1 ... n\n   \\  :\nO     1\n' > triangle
+"$PROGRAM" -m 2000 triangle > out
+awk '
+  NF != 2000 { exit 1 }
+  { for (j = 1; j <= NF; j++) if ($j != (j < NR ? 0 : j - NR + 1)) exit 1 }
+  END { if (NR != 2000) exit 1 }
+' out
+
+printf '1 & ... & n\n: & & :\nmn-n+1 & ... & mn\n' > counting
+seq 1 1000000 > expected
+for size in 500000x2 2x500000; do
+  "$PROGRAM" -m "$size" counting > out
+  tr -s ' ' '\n' < out | grep . | cmp - expected
+done
