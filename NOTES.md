@@ -18,3 +18,31 @@
 6. Nothing is made up: a size that's too small, or a region with no determined value, is refused with
    an explanation, and no part of a matrix is printed.
 7. The printed rules give the printed matrix.
+
+## Other rules
+### Reading a drawing
+- Words that overlap on the screen are in the same column. Tab stops are 8 apart, and empty lines are skipped.
+- If every row has the same number of words, they're read in order when they're typed with single spaces, or when they can't be lined up.
+- An `O` between two columns moves to a blank beside it if dots pass there. Otherwise it gets a column of its own.
+- A `0` stands alone if no dots lead to it and no entry touches it.
+- Dots may take several cells, and need a written entry at each end. Only those two entries set the step, so `1 2 ... 9` doesn't always step by 1.
+- An entry has no parentheses, is divided only by numbers, and has powers from 1 to 9.
+- Messages give places as (row, column), and say whether that's in the drawing or the matrix.
+
+### Stretching
+- An entry on an edge of the drawing stays on that edge, and entries that are side by side stay so.
+- Entries that touch at a corner stay together, unless that would stop a run from stretching.
+- An entry that nothing else places stays in line with its neighbors across blanks. If it has none, the drawing is refused.
+- Entries in one row or column can't pass each other.
+- n is the number of rows if the drawing fixes the number of columns and not of rows.
+- One number as the size sets both m and n. For a drawing that can't stretch, it has to be the longer side.
+- A side or a length is at most 1,000,000,000, so that positions can't overflow.
+
+### Regions and output
+- A large zero overrules its region's border. A region may shrink to nothing, and then isn't listed.
+- A rule from a border has the form a + bi + cj, and has to fit each bordering run from end to end. So a multiplication table is refused.
+- A blank that's closed in by entries alone, none of which ends a run, has no determined value.
+- The printed rules are for the size that was asked for, even though they're written in letters.
+- If a region's inequalities take in another rule's cells, its line also names one of its own cells.
+- Values are printed in lowest terms. If the drawing has a decimal in it, they're printed as decimals wherever that's exact.
+- If whole entries step through fractions, in a drawing with no decimals, a note on standard error names the first such run.
