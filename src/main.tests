@@ -58,6 +58,87 @@ test "whole entries that step through fractions get a note" with scenarios {
   })
 }
 
+test "drawings from textbooks give the matrices that they mean" with scenarios {
+  with_tool(() => {
+    identity = """
+      1  0  ...  0
+      0  1  ...  0
+      :  :   \\   :
+      0  0  ...  1
+      """
+    expect run_command("-m 5", input: identity) == CommandResult {
+      stdout: "1  0  0  0  0\n0  1  0  0  0\n0  0  1  0  0\n0  0  0  1  0\n0  0  0  0  1\n",
+    }
+
+    among_ones = """
+      3  1  ...  1
+      1  3  ...  1
+      :  :   \\   :
+      1  1  ...  3
+      """
+    expect run_command("-m 4", input: among_ones)
+      == CommandResult { stdout: "3  1  1  1\n1  3  1  1\n1  1  3  1\n1  1  1  3\n" }
+
+    tridiagonal = """
+       2  -1   0   ...   0
+      -1   2  -1   ...   0
+       0  -1   \\    \\    :
+       :   :   \\    \\   -1
+       0   0  ...  -1    2
+      """
+    expect run_command("-m 6", input: tridiagonal) == CommandResult {
+      stdout: """
+         2  -1   0   0   0   0
+        -1   2  -1   0   0   0
+         0  -1   2  -1   0   0
+         0   0  -1   2  -1   0
+         0   0   0  -1   2  -1
+         0   0   0   0  -1   2
+
+        """,
+    }
+
+    triangular = """
+      1  ...  5
+      :   \\   :
+      0  ...  1
+      """
+    expect run_command("-m 5", input: triangular) == CommandResult {
+      stdout: "1  2  3  4  5\n0  1  2  3  4\n0  0  1  2  3\n0  0  0  1  2\n0  0  0  0  1\n",
+    }
+  })
+}
+
+test "the rule of a run that stops short leaves out the slanting run's end" with scenarios {
+  with_tool(() => {
+    expect run_command("4", input: "1  ...  0\n:   \\   :\n0  ...  n\n") == CommandResult {
+      stdout: """
+        1  0  0  0
+        0  2  0  0
+        0  0  3  0
+        0  0  0  4
+
+        Size: n by n, where n = 4
+
+        Lengths of the runs:
+          A = B = C = D = E = n = 4
+
+        Runs:
+          A  a(1, j) = 0  for 2 <= j <= n
+          B  a(i, 1) = 0  for 2 <= i <= n
+          C  a(i, i) = i  for 1 <= i <= n
+          D  a(i, n) = 0  for 1 <= i <= n - 1
+          E  a(n, j) = 0  for 1 <= j <= n - 1
+
+        Regions, in the cells that are left:
+          a(i, j) = 0  for i > 1, j < n, j > i  (from its border)
+          a(i, j) = 0  for i < n, j > 1, j < i  (from its border)
+
+        """,
+    }
+  })
+}
+
 test "a refusal explains itself, and prints no part of the matrix" with scenarios {
   with_tool(() => {
     expect run_command("5", input: "1 O O 2\nO ⋱ ⋰ O\nO ⋰ ⋱ O\n2 O O 1") == refusal(
