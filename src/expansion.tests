@@ -63,6 +63,46 @@ test "a rectangle that steps both ways" (
   expect printed(typed, Request { size: :exactly(m, n) }) == corners
 }
 
+type Margin = Int where 0 <= it <= 2
+
+// Books draw one row and one column of dots, and write out the rows and columns around them. Uneven
+// margins move the diagonal off the center, as in a companion matrix.
+test "a diagonal between two constants, drawn as books print it" (
+  margins: [Margin; 4],
+  fills: [Small; 2],
+  step: Small,
+  is_mirrored: Bool,
+  growth: Growth,
+) {
+  [top, bottom, left, right] = margins
+
+  // With no margin to show that a value is constant, it takes a 0.
+  upper = if top + right > 0 { fills[0] } else { 0 }
+  lower = if bottom + left > 0 { fills[1] } else { 0 }
+  width = left + 3 + right
+  typed = draw(top + 3 + bottom, width, (i, j) => {
+    down = i - top
+    across = (if is_mirrored { width + 1 - j } else { j }) - left
+    if down == 2 and across == 2 {
+      return if is_mirrored { "/" } else { "\\" }
+    }
+
+    if down == 2 { return ":" }
+    if across == 2 { return "..." }
+    if across != down { return "{if across > down { upper } else { lower }}" }
+    if down < 2 { "{50 + step * down}" } else { "{step}n+{50 + step * (down - width)}" }
+  })
+
+  length = 2 + growth
+  m = top + length + bottom
+  n = left + length + right
+  expect printed(typed, Request { size: :exactly(m, n) }) == model(m, n, (i, j) => {
+    down = i - top
+    across = (if is_mirrored { n + 1 - j } else { j }) - left
+    if across > down { upper } else if across < down { lower } else { 50 + step * down }
+  })
+}
+
 // Which of eight slices a cell is in, going round from the right. The even numbers are the spokes.
 fn bearing(down: Int, right: Int) -> Int {
   if down < 0 or (down == 0 and right < 0) { return 8 + bearing(-down, -right) }

@@ -144,4 +144,5 @@ def main():
     assert checked >= count, "too many drawings were refused for this to show much"
 
 
-main()
+if __name__ == "__main__":
+    main()

@@ -1,0 +1,253 @@
+#!/usr/bin/env python3
+"""Compares the built program, $PROGRAM, with a slow model of what runs mean, on random drawings.
+
+The model follows the words of README.md, a cell at a time. It doesn't know how a drawing stretches,
+so it takes the places of the entries from the same drawing with a 1 for every entry. It has no
+algebra, and finds out what's true in letters by putting in huge numbers.
+"""
+import random
+import re
+import sys
+from collections import Counter, namedtuple
+from fractions import Fraction
+
+from random_drawings import DOTS, check_rules, evaluate, expand, random_drawing
+
+SIDES = [(0, 1), (1, 0), (0, -1), (-1, 0)]
+Run = namedtuple("Run", "start end way")
+
+
+def moved(cell, way, times=1):
+    return cell[0] + times * way[0], cell[1] + times * way[1]
+
+
+def words_of(grid):
+    return {(i + 1, j + 1): word for i, row in enumerate(grid) for j, word in enumerate(row)}
+
+
+def is_entry(word):
+    return word not in ("", "O", *DOTS.values())
+
+
+def is_slanting(run):
+    return 0 not in run.way
+
+
+def runs_of(words):
+    runs = []
+    for start in filter(lambda cell: is_entry(words[cell]), words):
+        for way, dots in DOTS.items():
+            end = moved(start, way)
+            while words.get(end) == dots:
+                end = moved(end, way)
+            if end != moved(start, way):
+                runs.append(Run(start, end, way))
+    return runs
+
+
+def blocks(rng):
+    """Returns rows and columns of entries, which are side by side or have dots between them."""
+    lines = ["e.e", "ee.e", "e.ee", "ee.ee", "e.e.e", "e.ee.e"]
+    rows, columns = rng.choice(lines), rng.choice(lines)
+    grid = [[""] * len(columns) for _ in rows]
+    for i, row in enumerate(rows):
+        for j, column in enumerate(columns):
+            word = {"ee": "1", "e.": "...", ".e": ":"}.get(row + column)
+            if word is None:
+                grid[i][j] = rng.choice(["\\", "\\", "\\", "/", "/", "", "O"])
+            elif word == "1" or i in (0, len(rows) - 1) or j in (0, len(columns) - 1) or rng.random() < 0.7:
+                grid[i][j] = word
+    return grid
+
+
+def with_values(grid, rng):
+    """Gives most entries one value, except at the ends of slanting runs."""
+    words = words_of(grid)
+    runs = runs_of(words)
+    ends = {end for run in runs for end in (run.start, run.end)}
+    tips = {end for run in runs if is_slanting(run) for end in (run.start, run.end)}
+    pool = ["0", "0", "1", "1", "2", "n", "n-1", "2n", "n^2", "n^2-1"]
+    usual = {False: rng.choice(pool), True: rng.choice(pool)}
+    share = rng.choice([0.5, 0.9, 1])
+    for (i, j), word in words.items():
+        if is_entry(word):
+            word = usual[(i, j) in tips] if rng.random() < share else rng.choice(pool)
+            could_stand_alone = (i, j) not in ends and not any(
+                is_entry(words.get(moved((i, j), side), "")) for side in SIDES
+            )
+            grid[i - 1][j - 1] = "3" if word == "0" and could_stand_alone else word
+    return grid
+
+
+class Model:
+    """A drawing at one size. `ones` and `report` are the output for it with a 1 for every entry."""
+
+    def __init__(self, grid, ones, report):
+        self.words = words_of(grid)
+        self.runs = runs_of(self.words)
+        self.tips = {end for run in self.runs if is_slanting(run) for end in (run.start, run.end)}
+        self.ones = words_of(ones)
+        self.width = len(ones[0])
+        self.size = {name: Fraction(value) for name, value in re.findall(r"(\w) = (\d+)", report.splitlines()[0])}
+        rng = random.Random(0)
+        self.huge = [{name: Fraction(rng.randrange(10**30)) for name in self.size} for _ in range(2)]
+
+        self.places = {}
+        ranges = re.findall(r"a\((.*?), (.*?)\) = 1 +for (.*) <= [ij] <= (.*)", report)
+        for run, (row, column, first, last) in zip(self.runs, ranges):
+            self.places[run.start], self.places[run.end] = (row, column, first), (row, column, last)
+        others = [cell for cell, word in self.words.items() if is_entry(word) and cell not in self.places]
+        for cell, (row, column) in zip(others, re.findall(r"a\((.*?), (.*?)\) = 1$", report, re.M)):
+            self.places[cell] = (row, column, "0")
+
+    def place(self, entry, letters):
+        row, column, index = self.places[entry]
+        index = evaluate(index, letters)
+        return tuple(evaluate(part, {**letters, "i": index, "j": index}) for part in (row, column))
+
+    def value(self, entry, letters):
+        return evaluate(self.words[entry], {"n": Fraction(self.width), **letters})
+
+    def steps(self, run, letters):
+        axis = 0 if run.way[0] else 1
+        return self.place(run.end, letters)[axis] - self.place(run.start, letters)[axis]
+
+    def step(self, run, letters):
+        return (self.value(run.end, letters) - self.value(run.start, letters)) / self.steps(run, letters)
+
+    def source(self, run):
+        """Returns the end that gives a run its value if it stops short, and otherwise None."""
+        huge = self.huge[0]
+        others = [end for end in (run.start, run.end) if end not in self.tips]
+        if is_slanting(run) or len(others) != 1:
+            return None
+        value = self.value(others[0], huge)
+        is_constant = any(value == self.value(r.start, huge) == self.value(r.end, huge) for r in self.runs)
+        if (value == 0 or is_constant) and self.step(run, huge).denominator > 10**9:
+            return others[0]
+        return None
+
+    def cells(self, run):
+        """Returns the value of each cell of a run, with both of its ends."""
+        start, first, step = self.place(run.start, self.size), self.value(run.start, self.size), self.step(run, self.size)
+        steps = int(self.steps(run, self.size))
+        values = [first + k * step for k in range(steps + 1)]
+        if self.source(run):
+            values[1:-1] = [self.value(self.source(run), self.size)] * (steps - 1)
+        return {moved(start, run.way, k): value for k, value in enumerate(values)}
+
+    def regions(self, left, cells):
+        """Cells are joined by their sides, or by their corners in a strip between slanting runs."""
+        on = {way: {cell for run in self.runs if run.way == way for cell in cells[run]} for way in DOTS}
+        left = set(left)
+        while left:
+            region, pending = set(), [min(left)]
+            while pending:
+                i, j = cell = pending.pop()
+                if cell in left:
+                    left.remove(cell)
+                    region.add(cell)
+                    pending += [moved(cell, side) for side in SIDES]
+                    for down, right in [(1, 1), (1, -1), (-1, 1), (-1, -1)]:
+                        walls = {(i + down, j), (i, j + right)}
+                        if walls <= on[1, down * right] and not walls <= on[1, -down * right]:
+                            pending.append((i + down, j + right))
+            yield region
+
+    def expected(self, seen):
+        """Returns the values that are known, and the words of a refusal if one is due.
+
+        Regions that no run that stops short borders are left out, and their first cells are returned.
+        """
+        entries = {entry: self.place(entry, self.size) for entry in self.places}
+        cells = {run: self.cells(run) for run in self.runs}
+        short = [run for run in self.runs if self.source(run)]
+        seen["runs that stop short"] += len(short)
+        values = {cell: self.value(entry, self.size) for entry, cell in entries.items()}
+        refusals = []
+        for run in self.runs:
+            if any(values.setdefault(cell, value) != value for cell, value in cells[run].items()):
+                refusals.append("disagrees with itself")
+            values = {**cells[run], **values}
+
+        unknown = []
+        for region in self.regions(set(self.ones) - set(values), cells):
+            around = {moved(cell, side) for cell in region for side in SIDES}
+            undetermined = f"the region that starts at {min(region)} in the matrix has no determined value"
+            fills = {
+                self.value(self.source(run), self.size)
+                for run in short
+                for cell in cells[run]
+                if cell == entries[self.source(run)] or cell not in (entries[run.start], entries[run.end])
+                if moved(cell, run.way[::-1]) in region or moved(cell, run.way[::-1], -1) in region
+            }
+            if self.ones[min(region)] == 0:
+                fills = {0}
+            elif not fills:
+                unknown.append(undetermined)
+                continue
+            else:
+                fills |= {self.value(e, self.size) for e in entries if entries[e] in around and e not in self.tips}
+                for run in self.runs:
+                    between = list(cells[run])[1:-1]
+                    if not is_slanting(run) and around.intersection(between):
+                        fills |= {cells[run][cell] for cell in (between if run in short else cells[run])}
+                seen["regions that they fill" if len(fills) == 1 else "regions that they can't fill"] += 1
+
+            if len(fills) == 1:
+                values.update(dict.fromkeys(region, min(fills)))
+            else:
+                refusals.append(undetermined)
+        return values, refusals, unknown
+
+    def note(self):
+        for run in self.runs:
+            ends = [self.value(end, self.size) for end in (run.start, run.end)]
+            if not self.source(run) and all(end.denominator == 1 for end in ends):
+                if self.step(run, self.size).denominator != 1:
+                    return f"dots: note: the run drawn from {run.start} to {run.end}"
+        return ""
+
+
+def check(grid, rng, seen):
+    plain = [["1" if is_entry(word) else word for word in row] for row in grid]
+    for growth in [-1, 0, 1, 2, 4]:
+        arguments = [f"{len(grid) + growth}x{len(grid[0]) + growth}"]
+        ones, report, message = expand(plain, *arguments)
+        if choices := re.findall(r"--length (\w+)=N", message):
+            arguments += [f"-l{name}={rng.randint(2, 3 + max(growth, 0))}" for name in choices]
+            ones, report, _ = expand(plain, *arguments)
+        matrix, rules, message = expand(grid, *arguments)
+        if not ones:
+            assert not matrix, f"{arguments}: it's refused with a 1 for every entry"
+            continue
+
+        model = Model(grid, ones, report)
+        values, refusals, unknown = model.expected(seen)
+        if matrix:
+            assert not refusals, f"{arguments}: expected a refusal, {refusals}"
+            wrong = [cell for cell, value in words_of(matrix).items() if values.get(cell, value) != value]
+            assert not wrong, f"{arguments}: wrong values at {wrong}"
+            assert message.partition(" goes")[0] == model.note(), f"{arguments}: {message}"
+            check_rules(matrix, rules)
+        else:
+            assert any(words in message for words in refusals + unknown), f"{arguments}: {message}"
+
+
+def main():
+    count = int(sys.argv[1]) if len(sys.argv) > 1 else 300
+    seen = Counter()
+    for seed in range(count):
+        rng = random.Random(seed)
+        grid = with_values(rng.choice([blocks, blocks, random_drawing])(rng), rng)
+        try:
+            check(grid, rng, seen)
+        except AssertionError:
+            print(f"seed {seed}:", *("".join(word.center(7) for word in row) for row in grid), sep="\n")
+            raise
+    print(dict(seen))
+    kinds = ["runs that stop short", "regions that they fill", "regions that they can't fill"]
+    assert all(seen[kind] >= count // 10 for kind in kinds), "a kind of case is too rare for this to show much"
+
+
+main()
