@@ -1,18 +1,16 @@
 # Notes
 
 ## Open questions about the spec
-- **Should `1 ... 0` step down through fractions?** Textbooks often draw the identity's second row as
-  `0 1 ... 0`, and mean zeros. The spec says that each run is constant or steps evenly, so here it
-  steps.
-- **May the two ends of a run share a cell,** as in `1 ... n` at size 1? Here they may not: that size
-  is too small for the drawing.
-- **What fills a region that has no large zero?** Here, the one evenly stepping rule that fits all of
-  its border, if the region is closed in. A blank is never taken for zero.
+- **When does a run that stops short border a region?** Here, when the region is beside a cell that
+  the run gives its value to, even if that's only the run's end. Touching just the slanting run's end,
+  or lying beyond the run in its line, doesn't count.
 
 ## Rules that must always hold
 1. Every cell of the result has exactly one value.
 2. What I wrote is never changed: each entry is in the result, in a cell of its own.
-3. Each run is constant or steps evenly, from the entry at one end to the entry at the other.
+3. Each run is constant or steps evenly, from the entry at one end to the entry at the other, unless
+   it stops short. A run that stops short does so at every size, and puts only its one value between
+   its ends.
 4. Runs that meet agree there, or else I get no matrix.
 5. A large zero fills its own region, and no other.
 6. Nothing is made up: a size that's too small, or a region with no determined value, is refused with
@@ -34,15 +32,18 @@
 - Entries that touch at a corner stay together, unless that would stop a run from stretching.
 - An entry that nothing else places stays in line with its neighbors across blanks. If it has none, the drawing is refused.
 - Entries in one row or column can't pass each other.
+- A run's two ends can't share a cell, so size 1 is too small for `1 ... n`.
 - n is the number of rows if the drawing fixes the number of columns and not of rows.
 - One number as the size sets both m and n. For a drawing that can't stretch, it has to be the longer side.
 - A side or a length is at most 1,000,000,000, so that positions can't overflow.
 
 ### Regions and output
 - A large zero overrules its region's border. A region may shrink to nothing, and then isn't listed.
-- A rule from a border has the form a + bi + cj, and has to fit each bordering run from end to end. So a multiplication table is refused.
+- A blank is never taken for zero.
+- Unless a run that stops short borders it, a region's rule has the form a + bi + cj, and has to fit each bordering run from end to end. So a multiplication table is refused.
+- Beside a run that stops short, the border's values are compared at the size that was asked for. A horizontal or vertical run there that doesn't stop short has to have the value from end to end.
 - A blank that's closed in by entries alone, none of which ends a run, has no determined value.
 - The printed rules are for the size that was asked for, even though they're written in letters.
 - If a region's inequalities take in another rule's cells, its line also names one of its own cells.
 - Values are printed in lowest terms. If the drawing has a decimal in it, they're printed as decimals wherever that's exact.
-- If whole entries step through fractions, in a drawing with no decimals, a note on standard error names the first such run.
+- If whole entries step through fractions, in a drawing with no decimals, a note on standard error names the first such run. A run that stops short gets none.

@@ -63,6 +63,16 @@ pub fn read(text: Str) -> Drawing {
 
 pub fn Drawing.entry_at(self, cell: Cell) -> Size? { try @entry_indexes.get(cell) }
 
+// The entries at which a slanting run starts or ends.
+pub fn Drawing.slanting_ends(self) -> Set<Size> {
+  var ends = Set<Size>()
+  for run in @runs {
+    if run.direction.is_slanting() { ends.extend([run.start, run.end]) }
+  }
+
+  ends
+}
+
 // Names a run for a message.
 pub fn Drawing.describe_run(self, index: Size) -> Text {
   run = @runs[index]

@@ -4,6 +4,7 @@ import ./placed { Placed }
 import ./refusal { Refusal }
 import ./region { Contact, Region }
 import ./rule { Rule }
+import ./stop { Stop }
 
 pub data Filling { region: Region, rule: Rule, is_large_zero: Bool }
 
@@ -35,6 +36,12 @@ fn rule_from_border(placed: Placed, found: Region) -> Rule {
     fail undetermined(found, "no run closes it off from the edge")
   }
 
+  for index, short in placed.stops {
+    if lies_along(placed, found, index, short) {
+      return rule_from_short_run(placed, found, index, short)
+    }
+  }
+
   runs = found.border.filter_map(contact => if contact is :run(index, _) { index } else { none })
   var entries = Set<Size>()
   for index in runs {
@@ -62,6 +69,36 @@ fn rule_from_border(placed: Placed, found: Region) -> Rule {
   }
 
   panic("a border that closes a region in isn't a straight line")
+}
+
+// Whether a region is beside one of the cells that a run that stops short gives its value to. At a
+// small size, the only such cell may be the run's end.
+fn lies_along(placed: Placed, found: Region, index: Size, short: Stop) -> Bool {
+  is_horizontal = placed.drawing.runs[index].direction is :horizontal
+  found.border.any(contact => match contact {
+    :run(touched, _) => touched == index
+    :entry(touched, down, _) => touched == short.source and (down != 0) == is_horizontal
+  })
+}
+
+// The rest of the border has to have the run's value too, apart from slanting runs and their ends.
+fn rule_from_short_run(placed: Placed, found: Region, index: Size, short: Stop) -> Rule {
+  value = placed.value(short.source)
+  slanting_ends = placed.drawing.slanting_ends()
+  agrees = found.border.all(contact => match contact {
+    :entry(touched, _, _) => slanting_ends.has(touched) or placed.value(touched) == value
+    :run(touched, _) => placed.drawing.runs[touched].direction.is_slanting()
+      or placed.run_rule(touched).plane(placed.letters).is_constant(value)
+  })
+
+  if not agrees {
+    fail undetermined(
+      found,
+      "{placed.drawing.describe_run(index)} stops short and gives it {placed.shape.values[short.source]}, but the rest of its border has other values",
+    )
+  }
+
+  placed.run_rule(index)
 }
 
 fn undetermined(found: Region, why: Str) -> Refusal {

@@ -45,3 +45,30 @@ test "a region with no determined value is refused" {
   expect rules("1 0 ⋯ 0\n0 ⋱   ⋮\n⋮   ⋱ 0\n0 ⋯ 0 1", each(4, 9))
     == "the region that starts at (2, 3) in the matrix has no determined value: no evenly stepping rule fits all of its border"
 }
+
+test "a region takes the value of a run that stops short" {
+  expect rules("1 ⋯ 0\n⋮ ⋱ ⋮\n0 ⋯ 2", each(4, 5, 40)) == "0; 0"
+  expect rules("1 ⋯ n\n  ⋱ ⋮\nO   n", each(4, 40)) == "O; j"
+  expect rules("2 ⋯ n\n  ⋱ ⋮\nO   n", each(4, 40)) == "O; n"
+}
+
+test "a run that stops short borders a region that's only beside its end" {
+  at_size = placed.read("1 ⋯ 0 0 ⋯ 0\n⋮ ⋱       ⋮\n0 ⋯ 1 0 ⋯ 0", Request {
+    size: :exactly(3, each(5, 9)),
+    lengths: [("p", 3)],
+  })
+
+  expect of_regions(at_size).map(filling => filling.rule) == [rule.zero()]
+}
+
+test "a large zero overrules a run that stops short" {
+  expect rules("2 ⋯ ⋯ 1\n  ⋱ O ⋮\n    ⋱ ⋮\nO     1", each(4, 9)) == "O; O"
+}
+
+test "the rest of the border has to have the value of a run that stops short" {
+  // The right side counts up from 0, and only differs from it between its ends.
+  expect rules("1 & ⋯ & 0\n & ⋱ & ⋮\nO & & n-1", each(4, 9))
+    == "the region that starts at (2, 3) in the matrix has no determined value: the run drawn from (1, 1) to (1, 3) stops short and gives it 0, but the rest of its border has other values"
+  expect rules("1 ⋯ 0\n  ⋱\nO   1", 4)
+    == "the region that starts at (2, 3) in the matrix has no determined value: no run closes it off from the edge"
+}

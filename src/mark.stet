@@ -11,6 +11,8 @@ pub table Direction | down: Int | right: Int {
   antidiagonal      | 1         | -1
 }
 
+pub fn Direction.is_slanting(self) -> Bool { self is :diagonal | :antidiagonal }
+
 pub type Mark = blank | entry(Polynomial) | dots(Direction) | large_zero
 
 pub fn parse(word: Str) -> Mark? {

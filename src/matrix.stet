@@ -22,7 +22,7 @@ pub fn assemble(placed: Placed, fillings: [Filling]) -> Matrix {
   claim result.entries.size == placed.shape.values.size
   claim every index in 0..result.entries.size { result.entries[index] == placed.value(index) }
 
-  var spans = span.of_entries_and_runs(placed.drawing, placed.layout)
+  var spans = span.of_entries_and_runs(placed.drawing, placed.layout, placed.stops)
   for index, filling in fillings {
     for gap in filling.region.gaps {
       spans[gap.row - 1].push(Span { first: gap.first, last: gap.last, piece: :region(index) })

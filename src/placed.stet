@@ -5,13 +5,21 @@ import ./layout { Layout }
 import ./request { Letters, Request }
 import ./rule { Point, Rule }
 import ./shape { Shape }
+import ./stop { Stop }
 
-pub data Placed { drawing: Drawing, shape: Shape, letters: Letters, layout: Layout }
+pub data Placed {
+  drawing: Drawing,
+  shape: Shape,
+  stops: Map<Size, Stop>,  // The runs that stop short.
+  letters: Letters,
+  layout: Layout,
+}
 
 pub fn read(text: Str, request: Request) -> Placed {
   drawn = drawing.read(text)
   inferred = shape.infer(drawn)
   Placed {
+    stops: stop.find(drawn, inferred),
     letters: request.letters(drawn, inferred),
     layout: layout.place(drawn, inferred, request),
     drawing: drawn,
@@ -26,6 +34,7 @@ pub fn Placed.point(self, entry: Size) -> Point {
 pub fn Placed.value(self, entry: Size) -> Fraction { @letters.evaluate(@shape.values[entry]) }
 
 pub fn Placed.run_rule(self, index: Size) -> Rule {
+  if @stops.get(index) is some(short) { return rule.constant(@shape.values[short.source]) }
   run = @drawing.runs[index]
   rule.between(@point(run.start), @point(run.end), run.direction)
 }

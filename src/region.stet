@@ -30,7 +30,8 @@ type Walls { drawing: read Drawing, layout: read Layout, rows: List<List<Span>> 
 
 // Returns the regions in the reading order of their first cells.
 pub fn find(drawing: Drawing, layout: Layout) -> List<Region> {
-  walls = Walls { drawing, layout, rows: span.of_entries_and_runs(drawing, layout) }
+  // A run that stops short leaves no gap, since the cell that it spares holds an entry.
+  walls = Walls { drawing, layout, rows: span.of_entries_and_runs(drawing, layout, stops: Map()) }
   var gaps = List<Gap>(), groups = UnionFind.new(), row_above = 0
   for row in 1..=layout.height {
     this_row = gaps.size

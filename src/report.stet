@@ -27,6 +27,7 @@ pub fn text(expanded: Expansion) -> Text {
 pub fn warning(placed: Placed) -> Text? {
   if placed.drawing.has_decimals { return none }
   for index, run in placed.drawing.runs {
+    if placed.stops.has(index) { continue }
     first = placed.value(run.start)
     last = placed.value(run.end)
     step = last.minus(first).over(placed.letters.evaluate(placed.shape.lengths[index].plus_int(-1)))
@@ -72,14 +73,17 @@ fn run_row(placed: Placed, index: Size) -> List<Text> {
   run = placed.drawing.runs[index]
   start = placed.shape.positions[run.start]
   end = placed.shape.positions[run.end]
-  (cell, range) = if run.direction is :horizontal {
-    (Position { row: start.row, column: variable(:j) }, "{start.column} <= j <= {end.column}")
+  (cell, letter, first, last) = if run.direction is :horizontal {
+    (Position { row: start.row, column: variable(:j) }, "j", start.column, end.column)
   } else {
     column = variable(:i).minus(start.row).times_int(run.direction.right).plus(start.column)
-    (Position { row: variable(:i), column }, "{start.row} <= i <= {end.row}")
+    (Position { row: variable(:i), column }, "i", start.row, end.row)
   }
 
-  [run_name(index), "a{cell} = {placed.run_rule(index)}", "for {range}"]
+  spared = placed.stops.get(index)?.spared
+  low = if spared == run.start { first.plus_int(1) } else { first }
+  high = if spared == run.end { last.plus_int(-1) } else { last }
+  [run_name(index), "a{cell} = {placed.run_rule(index)}", "for {low} <= {letter} <= {high}"]
 }
 
 fn entry_rows(placed: Placed) -> List<List<Text>> {

@@ -28,6 +28,13 @@ pub data Shape {
 
 pub fn Shape.can_stretch(self) -> Bool { @height.mentions(:n) or @width.mentions(:n) }
 
+// The even step from a run's start to its end, or none if it would have a letter in its
+// denominator.
+pub fn Shape.step(self, drawing: Drawing, index: Size) -> Polynomial? {
+  run = drawing.runs[index]
+  @values[run.end].minus(@values[run.start]).divided_by(@lengths[index].plus_int(-1))
+}
+
 // An equation is solved for its last unknown, so these are numbered in the order of the fields:
 // positions are then written in terms of lengths, and lengths in terms of the size.
 type Solver {

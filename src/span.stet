@@ -2,6 +2,7 @@
 import ./cell { Cell }
 import ./drawing { Drawing }
 import ./layout { Layout }
+import ./stop { Stop }
 
 pub type Piece = entry(Size) | run(Size) | region(Size)
 
@@ -19,8 +20,13 @@ pub spec fn has_entries(rows: [List<Span>], cells: [Cell]) -> Bool {
   }
 }
 
-// Returns the spans of the entries and the runs, with a list for each row from the top.
-pub fn of_entries_and_runs(drawing: Drawing, layout: Layout) -> List<List<Span>> {
+// Returns the spans of the entries and the runs, with a list for each row from the top. A run in
+// `stops` leaves one of its ends to the entry that's there.
+pub fn of_entries_and_runs(
+  drawing: Drawing,
+  layout: Layout,
+  stops: Map<Size, Stop>,
+) -> List<List<Span>> {
   claim has_entries(result, layout.cells)
 
   var rows = List.filled(layout.height, List<Span>())
@@ -29,8 +35,10 @@ pub fn of_entries_and_runs(drawing: Drawing, layout: Layout) -> List<List<Span>>
   }
 
   for index, run in drawing.runs {
-    start = layout.cells[run.start]
-    end = layout.cells[run.end]
+    var start = layout.cells[run.start], end = layout.cells[run.end]
+    spared = stops.get(index)?.spared
+    if spared == run.start { start = start.moved(run.direction.down, run.direction.right) }
+    if spared == run.end { end = end.moved(-run.direction.down, -run.direction.right) }
     if run.direction is :horizontal {
       rows[start.row - 1].push(Span { first: start.column, last: end.column, piece: :run(index) })
     } else {

@@ -1,0 +1,30 @@
+// Names each run that stops short by its ends in the drawing, with the spared one last.
+fn short_runs(text: Str) -> Text {
+  drawn = drawing.read(text)
+  find(drawn, shape.infer(drawn))
+    .map((_, stop) => "{drawn.entries[stop.source].cell} to {drawn.entries[stop.spared].cell}")
+    .join("; ")
+}
+
+test "a run between a slanting run and a 0 stops short, whichever way they point" {
+  expect short_runs("1 ⋯ 0\n  ⋱ ⋮\nO   1") == "(1, 3) to (1, 1); (1, 3) to (3, 3)"
+  expect short_runs("O   1\n  ⋰ ⋮\nn ⋯ 0") == "(3, 3) to (1, 3); (3, 3) to (3, 1)"
+}
+
+test "exactly one of its ends has to end a slanting run" {
+  expect short_runs("1 ⋯ 0") == ""
+  expect short_runs("1 ⋯ ⋯ ⋯ 0\n  ⋱   ⋰\nO   1   O") == ""
+}
+
+test "its other end has to be 0, or both ends of some run" {
+  expect short_runs("1 ⋯ 5\n  ⋱\nO   1") == ""
+  expect short_runs("1 ⋯ 5\n  ⋱ ⋮\nO   5") == "(1, 3) to (1, 1)"
+}
+
+test "a run whose step has no letter in its denominator goes on stepping" {
+  expect short_runs("n-1 & ⋯ & 0\n & ⋱ & \nO & & 1") == ""
+  expect short_runs("n^2-1 & ⋯ & 0\n & ⋱ & \nO & & 1") == ""
+
+  // Here the run can't stretch, so its step is -1/2.
+  expect short_runs("7 7 7\n1 ⋯ 0\n  ⋱\nO   1") == ""
+}
