@@ -139,6 +139,28 @@ test "the rule of a run that stops short leaves out the slanting run's end" with
   })
 }
 
+test "a written term that doesn't carry on a run's step is refused" with scenarios {
+  with_tool(() => {
+    expect run_command("-m 6", input: "1 4 9 ... n^2") == refusal(
+      "the entry drawn at (1, 2) doesn't carry on the run drawn from (1, 3) to (1, 5): at this size the run's step is 9, so the entry would have to be 0, and not 4"
+    )
+
+    times_table = """
+      1   2  ...   n
+      2   4  ...  2n
+      :   :   \\    :
+      n  2n  ...  n^2
+      """
+    expect run_command("-m 5", input: times_table) == refusal(
+      "the entry drawn at (1, 1) doesn't carry on the run drawn from (2, 2) to (4, 4): at this size the run's step is 7, so the entry would have to be -3, and not 1"
+    )
+
+    expect run_command("-m 9", input: "1 2 ... 9")
+      == CommandResult { stdout: "1  2  3  4  5  6  7  8  9\n" }
+    expect run_command("-m {each(3, 8, 10)}", input: "1 2 ... 9").exit_code == 1
+  })
+}
+
 test "a refusal explains itself, and prints no part of the matrix" with scenarios {
   with_tool(() => {
     expect run_command("5", input: "1 O O 2\nO ⋱ ⋰ O\nO ⋰ ⋱ O\n2 O O 1") == refusal(
