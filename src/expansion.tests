@@ -1,4 +1,5 @@
 // Compares whole matrices with plain models, which are written from what each drawing means.
+import ./mark { Direction }
 import ./report
 import ./request { Count }
 import ./samples { sample }
@@ -101,6 +102,58 @@ test "a diagonal between two constants, drawn as books print it" (
     across = (if is_mirrored { n + 1 - j } else { j }) - left
     if across > down { upper } else if across < down { lower } else { 50 + step * down }
   })
+}
+
+// The terms are a + bk + ck^2. The first two or three are written out, and so is the last, in n.
+test "a sequence comes out as it was meant, or is refused if it doesn't step evenly" (
+  coefficients: [Small; 3],
+  direction: Direction,
+  is_reversed: Bool,
+  has_third_term: Bool,
+  growth: Growth,
+) {
+  [a, b, c] = coefficients
+  written = if has_third_term { 3 } else { 2 }
+  drawn = written + 2
+  dots = ["...", ":", "\\", "/"][Int(direction)]
+  last = "{c}n^2+{b}n+{a}".replace("+-", "-")
+  (height, width) = sides(direction, drawn)
+  typed = List
+    .filled_by(
+      height,
+      row => List
+        .filled_by(width, column => {
+          k = term_at(direction, is_reversed, drawn, row + 1, column + 1) else return "O"
+          if k <= written { "{a + b * k + c * k * k}" } else if k < drawn { dots } else { last }
+        })
+        .join(" "),
+    )
+    .join("\n")
+
+  n = written + 1 + growth
+  (rows, columns) = sides(direction, n)
+  if c == 0 {
+    expect printed(typed, Request { size: :letters(n) }) == model(rows, columns, (i, j) => {
+      k = term_at(direction, is_reversed, n, i, j) else return 0
+      a + b * k
+    })
+  } else {
+    expect expand(typed, Request { size: :letters(n) }) fails Refusal(refused)
+      and refused.reason.contains("doesn't carry on")
+  }
+}
+
+// The rows and columns that a line of this length takes.
+fn sides(direction: Direction, length: Int) -> (Int, Int) {
+  (if direction.down == 0 { 1 } else { length }, if direction.right == 0 { 1 } else { length })
+}
+
+// Which term of a line is in a cell, counting from 1.
+fn term_at(direction: Direction, is_reversed: Bool, length: Int, i: Int, j: Int) -> Int? {
+  k = if direction is :horizontal { j } else { i }
+  is_off_line =
+    (direction is :diagonal and j != i) or (direction is :antidiagonal and i + j != length + 1)
+  if is_off_line { none } else if is_reversed { length + 1 - k } else { k }
 }
 
 // Which of eight slices a cell is in, going round from the right. The even numbers are the spokes.

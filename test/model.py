@@ -136,6 +136,28 @@ class Model:
             values[1:-1] = [self.value(self.source(run), self.size)] * (steps - 1)
         return {moved(start, run.way, k): value for k, value in enumerate(values)}
 
+    def misfits(self, seen):
+        """Returns a message for each written term that doesn't carry on the step of its run."""
+        messages = []
+        for run in self.runs:
+            if self.source(run) or self.step(run, self.huge[0]) == self.step(run, self.huge[1]):
+                continue
+            step = self.step(run, self.size)
+            for end, sign in [(run.start, -1), (run.end, 1)]:
+                entry = moved(end, run.way, sign)
+                if entry not in self.places or any(r.way == run.way and entry in (r.start, r.end) for r in self.runs):
+                    continue
+                if self.place(entry, self.size) != moved(self.place(end, self.size), run.way, sign):
+                    continue
+                fit, value = self.value(end, self.size) + sign * step, self.value(entry, self.size)
+                seen["terms that fit" if value == fit else "terms that don't fit"] += 1
+                if value != fit:
+                    messages.append(
+                        f"the entry drawn at {entry} doesn't carry on the run drawn from {run.start} to {run.end}: "
+                        f"at this size the run's step is {step}, so the entry would have to be {fit}, and not {value}"
+                    )
+        return messages
+
     def regions(self, left, cells):
         """Cells are joined by their sides, or by their corners in a strip between slanting runs."""
         on = {way: {cell for run in self.runs if run.way == way for cell in cells[run]} for way in DOTS}
@@ -223,6 +245,10 @@ def check(grid, rng, seen):
             continue
 
         model = Model(grid, ones, report)
+        if misfits := model.misfits(seen):
+            assert any(words in message for words in misfits), f"{arguments}: expected {misfits}, not {message!r}"
+            continue
+
         values, refusals, unknown = model.expected(seen)
         if matrix:
             assert not refusals, f"{arguments}: expected a refusal, {refusals}"
@@ -247,6 +273,7 @@ def main():
             raise
     print(dict(seen))
     kinds = ["runs that stop short", "regions that they fill", "regions that they can't fill"]
+    kinds += ["terms that fit", "terms that don't fit"]
     assert all(seen[kind] >= count // 10 for kind in kinds), "a kind of case is too rare for this to show much"
 
 
