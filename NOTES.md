@@ -16,6 +16,8 @@
 6. Nothing is made up: a size that's too small, or a region with no determined value, is refused with
    an explanation, and no part of a matrix is printed.
 7. The printed rules give the printed matrix.
+8. A term that I wrote beside a run whose step changes with the size carries on that step, or else I
+   get no matrix. README.md gives the exceptions.
 
 ## Other rules
 ### Reading a drawing
@@ -23,7 +25,7 @@
 - If every row has the same number of words, they're read in order when they're typed with single spaces, or when they can't be lined up.
 - An `O` between two columns moves to a blank beside it if dots pass there. Otherwise it gets a column of its own.
 - A `0` stands alone if no dots lead to it and no entry touches it.
-- Dots may take several cells, and need a written entry at each end. Only those two entries set the step, so `1 2 ... 9` doesn't always step by 1.
+- Dots may take several cells, and need a written entry at each end. Only those two entries set the step.
 - An entry has no parentheses, is divided only by numbers, and has powers from 1 to 9.
 - Messages give places as (row, column), and say whether that's in the drawing or the matrix.
 
@@ -36,6 +38,11 @@
 - n is the number of rows if the drawing fixes the number of columns and not of rows.
 - One number as the size sets both m and n. For a drawing that can't stretch, it has to be the longer side.
 - A side or a length is at most 1,000,000,000, so that positions can't overflow.
+
+### Terms beside a run
+- An entry that touches a slanting run's end at a corner is checked at just those sizes where it still touches it.
+- The first entry that doesn't fit is named, ahead of any region with no determined value or runs that disagree.
+- "The next size that fits" is only about room for the entries, so a term may still be refused at that size.
 
 ### Regions and output
 - A large zero overrules its region's border. A region may shrink to nothing, and then isn't listed.

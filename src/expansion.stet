@@ -6,6 +6,7 @@ import ./placed { Placed }
 import ./refusal { Refusal }
 import ./request { Request }
 import ./span { Piece }
+import ./terms { Mismatch }
 
 pub type Expansion {
   pub readonly placed: Placed,
@@ -17,6 +18,7 @@ pub type Expansion {
 // Every row is worked out here, so that a refusal comes before anything is printed.
 pub fn expand(text: Str, request: Request) -> Expansion {
   at_size = placed.read(text, request)
+  if terms.first_mismatch(at_size) is some(mismatch) { fail explain_mismatch(mismatch, at_size) }
   fillings = filling.of_regions(at_size)
   full = matrix.assemble(at_size, fillings)
   var column_widths = List<Size>.filled(full.width, 0)
@@ -53,6 +55,17 @@ fn explain(clash: Clash, at_size: Placed, full: Matrix) -> Refusal {
   })
 
   Refusal("the drawing disagrees with itself at {clash.cell} in the matrix: {sides.join(", but ")}")
+}
+
+fn explain_mismatch(mismatch: Mismatch, at_size: Placed) -> Refusal {
+  entry = describe(:entry(mismatch.entry), at_size)
+  run = describe(:run(mismatch.run), at_size)
+  step = written(at_size.step(mismatch.run), at_size)
+  fit = written(mismatch.fit, at_size)
+  value = written(at_size.value(mismatch.entry), at_size)
+  Refusal(
+    "{entry} doesn't carry on {run}: at this size the run's step is {step}, so the entry would have to be {fit}, and not {value}"
+  )
 }
 
 fn describe(piece: Piece, at_size: Placed) -> Text {

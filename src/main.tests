@@ -49,9 +49,9 @@ test "the rules follow the matrix" with scenarios {
 
 test "whole entries that step through fractions get a note" with scenarios {
   with_tool(() => {
-    expect run_command("-m 4", input: "0 1 ... 0") == CommandResult {
-      stdout: "0  1  1/2  0\n",
-      stderr: "dots: note: the run drawn from (1, 2) to (1, 4) goes from 1 to 0 in steps of -1/2. For a constant run, write the same entry at both ends\n",
+    expect run_command("-m 3", input: "1 ... 0") == CommandResult {
+      stdout: "1  1/2  0\n",
+      stderr: "dots: note: the run drawn from (1, 1) to (1, 3) goes from 1 to 0 in steps of -1/2. For a constant run, write the same entry at both ends\n",
     }
 
     expect run_command("-m 3", input: each("1 ... 5", "1/2 ... 1", "0.0 ... 1")).stderr == ""
@@ -158,6 +158,10 @@ test "a written term that doesn't carry on a run's step is refused" with scenari
     expect run_command("-m 9", input: "1 2 ... 9")
       == CommandResult { stdout: "1  2  3  4  5  6  7  8  9\n" }
     expect run_command("-m {each(3, 8, 10)}", input: "1 2 ... 9").exit_code == 1
+    expect run_command("-m 4", input: "0 1 ... 0").exit_code == 1
+    expect run_command("-m 4", input: "0.5 1 ... 1.5") == refusal(
+      "the entry drawn at (1, 1) doesn't carry on the run drawn from (1, 2) to (1, 4): at this size the run's step is 0.25, so the entry would have to be 0.75, and not 0.5"
+    )
   })
 }
 

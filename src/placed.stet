@@ -33,6 +33,14 @@ pub fn Placed.point(self, entry: Size) -> Point {
 
 pub fn Placed.value(self, entry: Size) -> Fraction { @letters.evaluate(@shape.values[entry]) }
 
+// The even step from a run's start to its end, at this size.
+pub fn Placed.step(self, index: Size) -> Fraction {
+  run = @drawing.runs[index]
+  @value(run.end)
+    .minus(@value(run.start))
+    .over(@letters.evaluate(@shape.lengths[index].plus_int(-1)))
+}
+
 pub fn Placed.run_rule(self, index: Size) -> Rule {
   if @stops.get(index) is some(short) { return rule.constant(@shape.values[short.source]) }
   run = @drawing.runs[index]

@@ -30,7 +30,7 @@ pub fn warning(placed: Placed) -> Text? {
     if placed.stops.has(index) { continue }
     first = placed.value(run.start)
     last = placed.value(run.end)
-    step = last.minus(first).over(placed.letters.evaluate(placed.shape.lengths[index].plus_int(-1)))
+    step = placed.step(index)
     if first.is_whole() and last.is_whole() and not step.is_whole() {
       return "{placed.drawing.describe_run(index)} goes from {first} to {last} in steps of {step}. For a constant run, write the same entry at both ends"
     }

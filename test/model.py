@@ -137,8 +137,8 @@ class Model:
         return {moved(start, run.way, k): value for k, value in enumerate(values)}
 
     def misfits(self, seen):
-        """Returns a message for each written term that doesn't carry on the step of its run."""
-        messages = []
+        """Returns each written term that doesn't carry on its run, with what would, and a message."""
+        found = []
         for run in self.runs:
             if self.source(run) or self.step(run, self.huge[0]) == self.step(run, self.huge[1]):
                 continue
@@ -152,11 +152,12 @@ class Model:
                 fit, value = self.value(end, self.size) + sign * step, self.value(entry, self.size)
                 seen["terms that fit" if value == fit else "terms that don't fit"] += 1
                 if value != fit:
-                    messages.append(
+                    message = (
                         f"the entry drawn at {entry} doesn't carry on the run drawn from {run.start} to {run.end}: "
                         f"at this size the run's step is {step}, so the entry would have to be {fit}, and not {value}"
                     )
-        return messages
+                    found.append((entry, fit, message))
+        return found
 
     def regions(self, left, cells):
         """Cells are joined by their sides, or by their corners in a strip between slanting runs."""
@@ -231,6 +232,31 @@ class Model:
         return ""
 
 
+def check_size(grid, arguments, ones, report, seen, mends_left=3):
+    model = Model(grid, ones, report)
+    matrix, rules, message = expand(grid, *arguments)
+    about = f"{arguments} {grid}: {message!r}"
+    if misfits := model.misfits(seen):
+        assert any(words in message for _, _, words in misfits), f"{about}: expected {misfits}"
+
+        # Few random terms fit, so try again with the values that would.
+        if mends_left:
+            for (i, j), fit, _ in misfits:
+                grid[i - 1][j - 1] = str(fit)
+            check_size(grid, arguments, ones, report, seen, mends_left - 1)
+        return
+
+    values, refusals, unknown = model.expected(seen)
+    if matrix:
+        assert not refusals, f"{about}: expected a refusal, {refusals}"
+        wrong = [cell for cell, value in words_of(matrix).items() if values.get(cell, value) != value]
+        assert not wrong, f"{about}: wrong values at {wrong}"
+        assert message.partition(" goes")[0] == model.note(), about
+        check_rules(matrix, rules)
+    else:
+        assert any(words in message for words in refusals + unknown), about
+
+
 def check(grid, rng, seen):
     plain = [["1" if is_entry(word) else word for word in row] for row in grid]
     for growth in [-1, 0, 1, 2, 4]:
@@ -239,25 +265,10 @@ def check(grid, rng, seen):
         if choices := re.findall(r"--length (\w+)=N", message):
             arguments += [f"-l{name}={rng.randint(2, 3 + max(growth, 0))}" for name in choices]
             ones, report, _ = expand(plain, *arguments)
-        matrix, rules, message = expand(grid, *arguments)
-        if not ones:
-            assert not matrix, f"{arguments}: it's refused with a 1 for every entry"
-            continue
-
-        model = Model(grid, ones, report)
-        if misfits := model.misfits(seen):
-            assert any(words in message for words in misfits), f"{arguments}: expected {misfits}, not {message!r}"
-            continue
-
-        values, refusals, unknown = model.expected(seen)
-        if matrix:
-            assert not refusals, f"{arguments}: expected a refusal, {refusals}"
-            wrong = [cell for cell, value in words_of(matrix).items() if values.get(cell, value) != value]
-            assert not wrong, f"{arguments}: wrong values at {wrong}"
-            assert message.partition(" goes")[0] == model.note(), f"{arguments}: {message}"
-            check_rules(matrix, rules)
+        if ones:
+            check_size([row[:] for row in grid], arguments, ones, report, seen)
         else:
-            assert any(words in message for words in refusals + unknown), f"{arguments}: {message}"
+            assert not expand(grid, *arguments)[0], f"{arguments}: it's refused with a 1 for every entry"
 
 
 def main():
