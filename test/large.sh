@@ -10,6 +10,14 @@ awk '
   END { if (NR != 2000) exit 1 }
 ' out
 
+printf '1 0 ... 0\n0 2 ... 0\n: : \\ :\n0 0 ... n\n' > diagonal
+"$PROGRAM" -m 2000 diagonal > out
+awk '
+  NF != 2000 { exit 1 }
+  { for (j = 1; j <= NF; j++) if ($j != (j == NR ? NR : 0)) exit 1 }
+  END { if (NR != 2000) exit 1 }
+' out
+
 printf '1 & ... & n\n: & & :\nmn-n+1 & ... & mn\n' > counting
 seq 1 1000000 > expected
 for size in 500000x2 2x500000; do
