@@ -47,6 +47,51 @@ Dots join two entries, and the run steps evenly from one to the other, in exact 
 `1 ... 1` is constant and `1 ... n` counts, but `1 ... 0` steps down through fractions. A region with
 no large zero has to be closed in by a border that steps evenly, and then it does too.
 
+Two rules make allowance for the way that books draw matrices.
+
+### Runs that stop short
+    1  0  ...  0
+    0  1  ...  0
+    :  :   \   :
+    0  0  ...  1
+
+This is the identity. A horizontal or vertical run stops short when all three of these hold:
+- Exactly one of its ends is also an end of a slanting run, of either slant.
+- Its other end is 0, or equals both ends of some run.
+- Its step, written in letters, would have a letter in its denominator, like -1/(n - 1). The size that
+  you ask for plays no part.
+
+Such a run has the value of that other end in every cell but the one where the slanting run ends.
+That entry keeps its value, and the run's printed rule leaves it out. Its length still counts both
+ends.
+
+A closed region that such a run borders takes the run's value. The rest of its border has to have that
+value too, leaving aside slanting runs and their ends, or else the region has no determined value. A
+large zero still overrules.
+
+### Terms beside a run
+If a run doesn't stop short, and its step isn't the same number at every size, an entry that's drawn
+right before or after it, in its line, has to carry on that step at the size that you ask for. If it
+doesn't, the drawing is refused, and the message gives the step and the value that would fit. An entry
+is exempt if it ends another run in that line, or is no longer next to the run in the matrix.
+
+So `1 2 ... 9` is accepted at size 9 alone, and `1 4 9 ... n^2` is refused. `n 2n ... n^2` carries on
+at every size. `n 1 ... n-1` and `1 0 ... 0` aren't checked, since their steps never change.
+
+### What the rules can't guess
+- `n-1 ... 0` still counts down from a diagonal, since its step is -1, and `1 ... n` still counts up.
+- A `1 ... 0` that neither rule covers steps through fractions, with a note on standard error.
+- A sequence that doesn't step evenly, such as the squares, can't be drawn with dots. Only the nearest
+  term on each side is checked, so not every attempt is refused: `1 2 4 ... n+1` steps by 1 from the 4.
+
+**To get a constant for certain, write the same entry at both ends of the run,** as in `n-1 0 ... 0`.
+For a region, put an `O` in it, or close it in with constant runs, as these slanting sevens do:
+
+    3   7  ...  7
+    7   \   \   :
+    :   \   \   7
+    7  ...  7   3
+
 ## Sizes
 A size is the value of n, or rows and columns. If that doesn't settle the length of every run, the
 command says which to give:
@@ -61,10 +106,10 @@ command says which to give:
     0  0  2  2  2
     0  0  2  2  2
 
-A size that's too small, runs that disagree where they meet, and a region with no determined value
-are refused with an explanation, and the exit code is 1. It's 2 for a wrong command line or a file
-that can't be read. A million cells take from 0.2 to 2 seconds, and each row and each column takes
-about 200 bytes of memory.
+A size that's too small, a term that doesn't carry on its run, runs that disagree where they meet, and
+a region with no determined value are refused with an explanation, and the exit code is 1. It's 2 for
+a wrong command line or a file that can't be read. A million cells take from 0.2 to 2 seconds, and
+each row and each column takes about 200 bytes of memory.
 
 ## What's proved
 - Once a size is accepted, each written entry has a cell of its own inside the matrix, and that cell
@@ -73,7 +118,8 @@ about 200 bytes of memory.
   gives it that value. A row is refused only if two of them do disagree. That no cell is left
   uncovered is checked on every run of the command.
 
-The rest is only tested: reading the drawing, working out lengths and positions, finding the cells
-and the rule of each run and region, the arithmetic, and the printing. The tests compare whole
-matrices with plain models, and check on random drawings that the printed rules give the printed
-matrix.
+The rest is only tested: reading the drawing, working out lengths and positions, deciding which runs
+stop short, checking the terms beside a run, finding the cells and the rule of each run and region,
+the arithmetic, and the printing. The tests compare whole matrices with plain models. On random
+drawings, they compare both rules above with a slow model, and check that the printed rules give the
+printed matrix.
