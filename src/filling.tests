@@ -72,3 +72,53 @@ test "the rest of the border has to have the value of a run that stops short" {
   expect rules("1 ⋯ 0\n  ⋱\nO   1", 4)
     == "the region that starts at (2, 3) in the matrix has no determined value: no run closes it off from the edge"
 }
+
+test "an entry on the border has to have that value too" {
+  stray_seven = """
+    1 & ... & ... & ... & 0
+    : & \\  &     & 7   & :
+    : &     & \\  &     & :
+    : &     &     & \\  & :
+    0 & ... & ... & ... & 1
+    """
+  expect rules(stray_seven, 7)
+    == "the region that starts at (2, 3) in the matrix has no determined value: the run drawn from (1, 1) to (1, 5) stops short and gives it 0, but the rest of its border has other values"
+  expect rules(stray_seven.replace("7", "n-7"), 7) == "0; 0"
+}
+
+test "a run on the border has to have that value all along" {
+  // The rule of the right side is i, which would come to 0 in row 0.
+  counting = """
+    7 ⋯ 0 1
+      ⋱   ⋮
+        ⋱ ⋮
+    O     n
+    """
+  expect rules(counting, each(5, 9))
+    == "the region that starts at (2, 3) in the matrix has no determined value: the run drawn from (1, 1) to (1, 3) stops short and gives it 0, but the rest of its border has other values"
+
+  transposed = """
+    7     O
+    ⋮ ⋱
+    0   ⋱
+    1 ⋯ ⋯ n
+    """
+  expect rules(transposed, each(5, 9))
+    == "the region that starts at (3, 2) in the matrix has no determined value: the run drawn from (1, 1) to (3, 1) stops short and gives it 0, but the rest of its border has other values"
+}
+
+test "a run that stops short doesn't border a region that lies beyond its end" {
+  box = """
+    O        0 ⋯ 2
+             ⋮   ⋮
+    1 ⋯  ⋯   0   ⋮
+      ⋱  O   ⋮   ⋮
+    O    -1  0 ⋯ 2
+    """
+  at_size = placed.read(box, Request { size: :exactly(7, 8), lengths: [("p", 3)] })
+  expect at_size.stops.size == 1
+  expect of_regions(at_size)
+      .filter(filling => not filling.is_large_zero)
+      .map(filling => filling.rule.text())
+    == ["(2p - 2n + 2j - 2)/(p - 1)"]
+}
