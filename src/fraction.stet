@@ -3,6 +3,15 @@ import big { Integer }
 
 // Always in lowest terms with a positive denominator, so `==` compares values.
 pub type Fraction { pub readonly numerator: Integer, pub readonly denominator: Integer }
+  claim @denominator.value() > 0
+
+pub spec fn Fraction.top(self) -> Int { @numerator.value() }
+pub spec fn Fraction.bottom(self) -> Int { @denominator.value() }
+
+// Whether this is exactly top/bottom, in any terms.
+pub spec fn Fraction.is_ratio(self, top: Int, bottom: Int) -> Bool {
+  bottom != 0 and @top() * bottom == top * @bottom()
+}
 
 pub Fraction is Shown {
   fn text(self) -> Text {
@@ -11,19 +20,30 @@ pub Fraction is Shown {
 }
 
 pub fn whole(n: Int) -> Fraction {
+  claim result.top() == n and result.bottom() == 1
+
   Fraction { numerator: Integer.from_int(n), denominator: Integer.from_int(1) }
 }
 
 fn is_one(n: Integer) -> Bool {
+  claim if result { n.value() == 1 }
+
   not n.negative and n.magnitude.limbs.size == 1 and n.magnitude.limbs[0] == 1
 }
 
+// The library doesn't prove its `gcd`, so this checks that nothing is left over.
 fn quotient(dividend: Integer, divisor: Integer) -> Integer {
+  claim result.value() * divisor.value() == dividend.value() and divisor.value() != 0
+
   division = dividend.div_rem_truncated(divisor) else panic("a fraction has no zero denominator")
+  if not division.remainder.is_zero() { panic("a common factor divides both halves") }
   division.quotient
 }
 
 fn reduced(take numerator: Integer, take denominator: Integer) -> Fraction {
+  require not denominator.is_zero()
+  claim result.is_ratio(numerator.value(), denominator.value())
+
   if is_one(denominator) { return Fraction { numerator, denominator } }
   common = numerator.magnitude.gcd(denominator.magnitude)
   divisor = Integer.from_sign_and_magnitude(denominator.negative, common)
@@ -49,10 +69,20 @@ pub fn Fraction.to_int(self) -> Int? {
   if @is_whole() { @numerator.to_int() } else { none }
 }
 
-pub fn Fraction.negated(take self) -> Fraction { Fraction { ..self, numerator: @numerator.neg() } }
+pub fn Fraction.negated(take self) -> Fraction {
+  claim result.top() == -@top() and result.bottom() == @bottom()
+
+  Fraction { ..self, numerator: @numerator.neg() }
+}
+
 pub fn Fraction.abs(self) -> Fraction { Fraction { ..self, numerator: @numerator.abs() } }
 
 pub fn Fraction.plus(self, other: Fraction) -> Fraction {
+  claim result.is_ratio(
+    @top() * other.bottom() + other.top() * @bottom(),
+    @bottom() * other.bottom(),
+  )
+
   if @denominator == other.denominator {
     return reduced(@numerator.add(other.numerator), copy @denominator)
   }
@@ -61,16 +91,26 @@ pub fn Fraction.plus(self, other: Fraction) -> Fraction {
   reduced(numerator, @denominator.mul(other.denominator))
 }
 
-pub fn Fraction.minus(self, other: Fraction) -> Fraction { @plus(other.negated()) }
+pub fn Fraction.minus(self, other: Fraction) -> Fraction {
+  claim result.is_ratio(
+    @top() * other.bottom() - other.top() * @bottom(),
+    @bottom() * other.bottom(),
+  )
+
+  @plus(other.negated())
+}
 
 pub fn Fraction.is_below(self, other: Fraction) -> Bool { @minus(other).is_negative() }
 
 pub fn Fraction.times(self, other: Fraction) -> Fraction {
+  claim result.is_ratio(@top() * other.top(), @bottom() * other.bottom())
+
   reduced(@numerator.mul(other.numerator), @denominator.mul(other.denominator))
 }
 
 pub fn Fraction.over(self, divisor: Fraction) -> Fraction {
   require not divisor.is_zero()
+  claim result.is_ratio(@top() * divisor.bottom(), @bottom() * divisor.top())
 
   reduced(@numerator.mul(divisor.denominator), @denominator.mul(divisor.numerator))
 }
