@@ -108,6 +108,20 @@ pub fn Fraction.times(self, other: Fraction) -> Fraction {
   reduced(@numerator.mul(other.numerator), @denominator.mul(other.denominator))
 }
 
+// Adds `count` times `step`.
+pub fn Fraction.stepped(take self, step: Fraction, count: Int) -> Fraction {
+  claim result.is_ratio(
+    @top() * step.bottom() + step.top() * count * @bottom(),
+    @bottom() * step.bottom(),
+  )
+
+  if step.is_zero() { return self }
+  rise = step.times(whole(count))
+  sum = @plus(rise)
+  proof add_ratios(self, rise, sum, @top(), @bottom(), step.top() * count, step.bottom())
+  sum
+}
+
 pub fn Fraction.over(self, divisor: Fraction) -> Fraction {
   require not divisor.is_zero()
   claim result.is_ratio(@top() * divisor.bottom(), @bottom() * divisor.top())
@@ -128,4 +142,62 @@ pub fn Fraction.decimal_text(self) -> Text {
   last = digits.bytes.find_last_where(digit => digit != '0') else panic("it isn't whole")
   sign = if @is_negative() { "-" } else { "" }
   "{sign}{digits[..point]}.{digits[point..last + 1]}"
+}
+
+// Any terms may stand for the two parts of a sum.
+proof fn add_ratios(a: Fraction, b: Fraction, sum: Fraction, p: Int, q: Int, r: Int, s: Int) {
+  require a.is_ratio(p, q), b.is_ratio(r, s)
+  require sum.is_ratio(a.top() * b.bottom() + b.top() * a.bottom(), a.bottom() * b.bottom())
+  claim sum.is_ratio(p * s + r * q, q * s)
+
+  multiply_both_sides(a.top() * q, p * a.bottom(), b.bottom() * s)
+  multiply_both_sides(b.top() * s, r * b.bottom(), a.bottom() * q)
+  change_terms(
+    sum,
+    a.top() * b.bottom() + b.top() * a.bottom(),
+    a.bottom() * b.bottom(),
+    p * s + r * q,
+    q * s,
+  )
+}
+
+// Any terms may stand for the fraction that was stepped from.
+pub proof fn step_ratio(
+  start: Fraction,
+  step: Fraction,
+  count: Int,
+  end: Fraction,
+  p: Int,
+  q: Int,
+) {
+  require start.is_ratio(p, q)
+  require end.is_ratio(
+    start.top() * step.bottom() + step.top() * count * start.bottom(),
+    start.bottom() * step.bottom(),
+  )
+  claim end.is_ratio(p * step.bottom() + step.top() * count * q, q * step.bottom())
+
+  multiply_both_sides(start.top() * q, p * start.bottom(), step.bottom() * step.bottom())
+  change_terms(
+    end,
+    start.top() * step.bottom() + step.top() * count * start.bottom(),
+    start.bottom() * step.bottom(),
+    p * step.bottom() + step.top() * count * q,
+    q * step.bottom(),
+  )
+}
+
+// If a fraction is p/q, and p/q = r/s, then it's r/s.
+pub proof fn change_terms(value: Fraction, p: Int, q: Int, r: Int, s: Int) {
+  require value.is_ratio(p, q), s != 0, p * s == r * q
+  claim value.is_ratio(r, s)
+
+  multiply_both_sides(value.top() * q, p * value.bottom(), s)
+  multiply_both_sides(p * s, r * q, value.bottom())
+  cancel(value.top() * s, r * value.bottom(), q)
+}
+
+proof fn cancel(a: Int, b: Int, factor: Int) {
+  require factor != 0, a * factor == b * factor
+  claim a == b
 }

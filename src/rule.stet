@@ -1,6 +1,6 @@
 // Formulas for the value at row i and column j, which step evenly along any straight line.
 import ./cell { Cell }
-import ./fraction { Fraction, whole }
+import ./fraction { Fraction }
 import ./mark { Direction }
 import ./polynomial { Polynomial, Symbol, number, variable }
 import ./request { Letters }
@@ -22,14 +22,47 @@ pub Rule is Shown {
 // A rule at one size.
 pub data Plane { base: Fraction, per_row: Fraction, per_column: Fraction }
 
+// The exact value in a cell is `top` over `bottom`, which is base + per_row * i + per_column * j.
+pub spec fn Plane.top(self, row: Int, column: Int) -> Int {
+  @base.top() * @per_row.bottom() * @per_column.bottom()
+    + @per_row.top() * row * @base.bottom() * @per_column.bottom()
+    + @per_column.top() * column * @base.bottom() * @per_row.bottom()
+}
+
+pub spec fn Plane.bottom(self) -> Int { @base.bottom() * @per_row.bottom() * @per_column.bottom() }
+
+pub spec fn Plane.gives(self, row: Int, column: Int, value: Fraction) -> Bool {
+  value.is_ratio(@top(row, column), @bottom())
+}
+
+// Whether it gives this value to every cell.
+pub spec fn Plane.is_level(self, value: Fraction) -> Bool {
+  @base == value and @per_row.top() == 0 and @per_column.top() == 0
+}
+
 pub fn Plane.at(self, cell: Cell) -> Fraction {
-  var value = @base
-  if not @per_row.is_zero() { value = value.plus(@per_row.times(whole(cell.row))) }
-  if not @per_column.is_zero() { value = value.plus(@per_column.times(whole(cell.column))) }
+  claim @gives(cell.row, cell.column, result)
+
+  in_row = @base.stepped(@per_row, cell.row)
+  spec before = in_row
+  value = in_row.stepped(@per_column, cell.column)
+  proof fraction.step_ratio(
+    before,
+    @per_column,
+    cell.column,
+    value,
+    @base.top() * @per_row.bottom() + @per_row.top() * cell.row * @base.bottom(),
+    @base.bottom() * @per_row.bottom(),
+  )
   value
 }
 
 pub fn Plane.is_constant(self, value: Fraction) -> Bool {
+  claim result == @is_level(value)
+  claim if result {
+    every cell: Cell { @gives(cell.row, cell.column, value) }
+  }
+
   @base == value and @per_row.is_zero() and @per_column.is_zero()
 }
 

@@ -1,3 +1,4 @@
+import ./fraction { whole }
 import ./request { Request }
 import ./drawing
 
