@@ -1,6 +1,6 @@
 // Puts a drawing's entries at their places in a matrix of one size, or says why they don't fit.
 import ./cell { Cell }
-import ./drawing { Drawing }
+import ./drawing { Drawing, Run }
 import ./fraction { whole }
 import ./polynomial { Polynomial }
 import ./refusal { Refusal }
@@ -9,6 +9,14 @@ import ./shape { Shape }
 
 // `cells` has the place of each of the drawing's entries.
 pub data Layout { height: Int, width: Int, cells: List<Cell> }
+
+// How many steps lead from a run's start to its end. That's one fewer than it has cells.
+pub fn Layout.steps(self, run: Run) -> Int {
+  claim if @is_straight(run) { result == @distance(run) }
+
+  (start, end) = (@cells[run.start], @cells[run.end])
+  if run.direction is :horizontal { end.column - start.column } else { end.row - start.row }
+}
 
 pub fn as_drawn(drawing: Drawing) -> Layout {
   Layout {
@@ -21,6 +29,10 @@ pub fn as_drawn(drawing: Drawing) -> Layout {
 pub fn place(drawing: Drawing, shape: Shape, request: Request) -> Layout {
   claim if succeeds {
     has_room_for_each(result) and result.cells.size == shape.positions.size
+  }
+
+  claim if succeeds {
+    every run in drawing.runs { result.is_straight(run) }
   }
 
   letters = request.letters(drawing, shape)
@@ -46,6 +58,25 @@ pub spec fn has_room_for_each(layout: Layout) -> Bool {
     })
 }
 
+// The run's ends are apart, and its dots point from the one to the other.
+pub spec fn Layout.is_straight(self, run: Run) -> Bool {
+  if run.start >= @cells.size or run.end >= @cells.size { return false }
+  down = @cells[run.end].row - @cells[run.start].row
+  right = @cells[run.end].column - @cells[run.start].column
+  match run.direction {
+    :horizontal => down == 0 and right > 0
+    :vertical => down > 0 and right == 0
+    :diagonal => down > 0 and right == down
+    :antidiagonal => down > 0 and right == -down
+  }
+}
+
+// How far apart a run's ends are, where a diagonal step counts as one.
+pub spec fn Layout.distance(self, run: Run) -> Int {
+  (start, end) = (@cells[run.start], @cells[run.end])
+  max(end.row - start.row, end.column - start.column)
+}
+
 data Misfit { is_too_small: Bool, reason: Text }
 
 fn too_small(take reason: Text) -> Misfit { Misfit { is_too_small: true, reason } }
@@ -56,9 +87,14 @@ fn lay_out(drawing: Drawing, shape: Shape, request: Request, letters: Letters) -
     has_room_for_each(result) and result.cells.size == shape.positions.size
   }
 
+  claim if succeeds {
+    every run in drawing.runs { result.is_straight(run) }
+  }
+
   check_sides(shape, request, letters)
+  var lengths = List<Int>()
   for run, length in shape.lengths {
-    _ = count(length, letters, 2, "the length of {drawing.describe_run(run)}")
+    lengths.push(count(length, letters, 2, "the length of {drawing.describe_run(run)}"))
   }
 
   height = count(shape.height, letters, 1, "the number of rows")
@@ -86,7 +122,20 @@ fn lay_out(drawing: Drawing, shape: Shape, request: Request, letters: Letters) -
   }
 
   check_order(drawing, cells)
-  Layout { height, width, cells }
+  layout = Layout { height, width, cells }
+  check_runs(drawing, layout, lengths)
+  layout
+}
+
+// Solving for the shape isn't proved, so this checks that each run leads to its end.
+fn check_runs(drawing: Drawing, layout: Layout, lengths: [Int]) {
+  claim every run in drawing.runs { layout.is_straight(run) }
+
+  for index, run in drawing.runs {
+    steps = lengths[index] - 1
+    reached = layout.cells[run.start].moved(steps * run.direction.down, steps * run.direction.right)
+    if steps < 1 or reached != layout.cells[run.end] { panic("the shape joins each run's ends") }
+  }
 }
 
 fn check_sides(shape: Shape, request: Request, letters: Letters) {

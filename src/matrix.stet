@@ -19,7 +19,7 @@ pub data Clash { cell: Cell, earlier: Piece, later: Piece }
 
 pub fn assemble(placed: Placed, fillings: [Filling]) -> Matrix {
   claim span.has_entries(result.spans, placed.layout.cells) and result.width == placed.layout.width
-  claim result.entries.size == placed.shape.values.size
+  claim result.entries.size == placed.drawing.entries.size
   claim every index in 0..result.entries.size { result.entries[index] == placed.value(index) }
 
   var spans = span.of_entries_and_runs(placed.drawing, placed.layout, placed.stops)
@@ -32,7 +32,7 @@ pub fn assemble(placed: Placed, fillings: [Filling]) -> Matrix {
   Matrix {
     width: placed.layout.width,
     spans,
-    entries: placed.shape.values.map(value => placed.letters.evaluate(value)),
+    entries: placed.values,
     runs: List.filled_by(
       placed.drawing.runs.size,
       index => placed.run_rule(index).plane(placed.letters),

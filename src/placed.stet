@@ -1,27 +1,39 @@
 // A drawing at one size, both in letters and in numbers.
 import ./drawing { Drawing }
-import ./fraction { Fraction }
+import ./fraction { Fraction, whole }
 import ./layout { Layout }
 import ./request { Letters, Request }
 import ./rule { Point, Rule }
 import ./shape { Shape }
 import ./stop { Stop }
 
-pub data Placed {
-  drawing: Drawing,
-  shape: Shape,
-  stops: Map<Size, Stop>,  // The runs that stop short.
-  letters: Letters,
-  layout: Layout,
+pub type Placed {
+  pub readonly drawing: Drawing,
+  pub readonly shape: Shape,
+  pub readonly stops: Map<Size, Stop>,  // The runs that stop short.
+  pub readonly letters: Letters,
+  pub readonly layout: Layout,
+  pub readonly values: List<Fraction>,  // Each entry's value at this size.
 }
+  claim @layout.cells.size == @drawing.entries.size and @values.size == @drawing.entries.size
+  claim layout.has_room_for_each(@layout)
+  claim every run in @drawing.runs { @layout.is_straight(run) }
 
 pub fn read(text: Str, request: Request) -> Placed {
+  claim if succeeds {
+    every index, value in result.values {
+      value == result.letters.evaluate(result.shape.values[index])
+    }
+  }
+
   drawn = drawing.read(text)
   inferred = shape.infer(drawn)
+  letters = request.letters(drawn, inferred)
   Placed {
     stops: stop.find(drawn, inferred),
-    letters: request.letters(drawn, inferred),
     layout: layout.place(drawn, inferred, request),
+    values: inferred.values.map(value => letters.evaluate(value)),
+    letters,
     drawing: drawn,
     shape: inferred,
   }
@@ -31,14 +43,12 @@ pub fn Placed.point(self, entry: Size) -> Point {
   Point { at: @shape.positions[entry], value: @shape.values[entry] }
 }
 
-pub fn Placed.value(self, entry: Size) -> Fraction { @letters.evaluate(@shape.values[entry]) }
+pub fn Placed.value(self, entry: Size) -> Fraction { @values[entry] }
 
 // The even step from a run's start to its end, at this size.
 pub fn Placed.step(self, index: Size) -> Fraction {
   run = @drawing.runs[index]
-  @value(run.end)
-    .minus(@value(run.start))
-    .over(@letters.evaluate(@shape.lengths[index].plus_int(-1)))
+  @value(run.end).minus(@value(run.start)).over(whole(@layout.steps(run)))
 }
 
 pub fn Placed.run_rule(self, index: Size) -> Rule {

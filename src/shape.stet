@@ -46,6 +46,10 @@ type Solver {
 }
 
 pub fn infer(drawing: Drawing) -> Shape {
+  claim if succeeds {
+    result.positions.size == drawing.entries.size and result.values.size == drawing.entries.size
+  }
+
   var solver = Solver(drawing)
   solver.pin_to_edges(drawing)
   solver.join_runs(drawing)
