@@ -63,8 +63,16 @@ pub fn read(text: Str) -> Drawing {
 
 pub fn Drawing.entry_at(self, cell: Cell) -> Size? { try @entry_indexes.get(cell) }
 
+pub spec fn Drawing.ends_slanting_run(self, entry: Int) -> Bool {
+  any run in @runs {
+    run.direction is :diagonal | :antidiagonal and (run.start == entry or run.end == entry)
+  }
+}
+
 // The entries at which a slanting run starts or ends.
 pub fn Drawing.slanting_ends(self) -> Set<Size> {
+  claim every entry: Size { result.has(entry) == @ends_slanting_run(entry) }
+
   var ends = Set<Size>()
   for run in @runs {
     if run.direction.is_slanting() { ends.extend([run.start, run.end]) }

@@ -18,6 +18,9 @@ pub type Placed {
   claim @layout.cells.size == @drawing.entries.size and @values.size == @drawing.entries.size
   claim layout.has_room_for_each(@layout)
   claim every run in @drawing.runs { @layout.is_straight(run) }
+  claim every index, short in @stops {
+    index < @drawing.runs.size and short.is_for(@drawing.runs[index])
+  }
 
 pub fn read(text: Str, request: Request) -> Placed {
   claim if succeeds {
@@ -26,12 +29,15 @@ pub fn read(text: Str, request: Request) -> Placed {
     }
   }
 
+  // The size plays no part in which runs stop short.
+  claim if succeeds { result.stops == stop.find(result.drawing, result.shape) }
+
   drawn = drawing.read(text)
   inferred = shape.infer(drawn)
   letters = request.letters(drawn, inferred)
   Placed {
-    stops: stop.find(drawn, inferred),
     layout: layout.place(drawn, inferred, request),
+    stops: stop.find(drawn, inferred),
     values: inferred.values.map(value => letters.evaluate(value)),
     letters,
     drawing: drawn,

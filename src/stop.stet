@@ -1,14 +1,48 @@
 // Finds the runs that stop short. Books draw 1 ... 0 beside a diagonal to mean a one and then
 // zeros.
-import ./drawing { Drawing }
+import ./drawing { Drawing, Run }
 import ./shape { Shape }
 
 // The two ends of a run that stops short, as indexes of entries. The run has the value of `source`
 // in every cell but that of `spared`, where a slanting run ends.
 pub data Stop { source: Size, spared: Size }
 
+pub spec fn Stop.is_for(self, run: Run) -> Bool {
+  run.direction is :horizontal | :vertical
+    and ((@source == run.start and @spared == run.end)
+      or (@source == run.end and @spared == run.start))
+}
+
+// The first two of README.md's three conditions.
+spec fn may_stop_short(drawing: Drawing, shape: Shape, source: Int, spared: Int) -> Bool {
+  drawing.ends_slanting_run(spared)
+    and not drawing.ends_slanting_run(source)
+    and (shape.values[source].terms.size == 0 or any other in drawing.runs {
+      shape.values[other.start] == shape.values[source]
+        and shape.values[other.end] == shape.values[source]
+    })
+}
+
 // The keys are indexes of runs. No size is given, so a run that stops short does so at every size.
 pub fn find(drawing: Drawing, shape: Shape) -> Map<Size, Stop> {
+  proved require every run in drawing.runs {
+    run.start < shape.values.size and run.end < shape.values.size
+  }
+
+  claim every index, stop in result {
+    index < drawing.runs.size
+      and stop.is_for(drawing.runs[index])
+      and may_stop_short(drawing, shape, stop.source, stop.spared)
+      and shape.step(drawing, index) is none
+  }
+
+  claim every index, run in drawing.runs {
+    if may_stop_short(drawing, shape, run.start, run.end)
+        or may_stop_short(drawing, shape, run.end, run.start) {
+      result.has(index) or shape.step(drawing, index) is not none
+    }
+  }
+
   slanting_ends = drawing.slanting_ends()
   var stops = Map<Size, Stop>()
   for index, run in drawing.runs {
