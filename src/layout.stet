@@ -71,6 +71,22 @@ pub spec fn Layout.is_straight(self, run: Run) -> Bool {
   }
 }
 
+// Whether a cell is on a run, from its start to its end.
+pub spec fn Layout.is_on(self, run: Run, row: Int, column: Int) -> Bool {
+  if not @is_straight(run) { return false }
+  (start, end) = (@cells[run.start], @cells[run.end])
+  start.row <= row <= end.row and match run.direction {
+    :horizontal => start.column <= column <= end.column
+    :vertical => column == start.column
+    :diagonal => column - row == start.column - start.row
+    :antidiagonal => column + row == start.column + start.row
+  }
+}
+
+pub spec fn Layout.is_at(self, entry: Int, row: Int, column: Int) -> Bool {
+  0 <= entry < @cells.size and @cells[entry].row == row and @cells[entry].column == column
+}
+
 // How far apart a run's ends are, where a diagonal step counts as one.
 pub spec fn Layout.distance(self, run: Run) -> Int {
   (start, end) = (@cells[run.start], @cells[run.end])
