@@ -61,9 +61,7 @@ fn rule_from_border(placed: Placed, found: Region) -> Rule {
   for third in points[2..] {
     fit = rule.through(points[0], points[1], third, placed.letters, steps) else continue
     plane = fit.plane(placed.letters)
-    if entries.all(index => plane.at(placed.layout.cells[index]) == placed.value(index)) {
-      return fit
-    }
+    if entries.all(index => placed.fits(index, plane)) { return fit }
 
     fail undetermined(found, "no evenly stepping rule fits all of its border")
   }
@@ -88,7 +86,7 @@ fn rule_from_short_run(placed: Placed, found: Region, index: Size, short: Stop) 
   agrees = found.border.all(contact => match contact {
     :entry(touched, _, _) => slanting_ends.has(touched) or placed.value(touched) == value
     :run(touched, _) => placed.drawing.runs[touched].direction.is_slanting()
-      or placed.run_rule(touched).plane(placed.letters).is_constant(value)
+      or placed.run_plane(touched).is_constant(value)
   })
 
   if not agrees {

@@ -19,6 +19,20 @@ pub Fraction is Shown {
   }
 }
 
+// Whether this is reached by `taken` steps from `first`, where `steps` equal ones reach `last`.
+pub spec fn Fraction.is_in_step(
+  self,
+  first: Fraction,
+  last: Fraction,
+  taken: Int,
+  steps: Int,
+) -> Bool {
+  @is_ratio(
+    first.top() * last.bottom() * (steps - taken) + last.top() * first.bottom() * taken,
+    first.bottom() * last.bottom() * steps,
+  )
+}
+
 pub fn whole(n: Int) -> Fraction {
   claim result.top() == n and result.bottom() == 1
 
@@ -184,6 +198,36 @@ pub proof fn step_ratio(
     start.bottom() * step.bottom(),
     p * step.bottom() + step.top() * count * q,
     q * step.bottom(),
+  )
+}
+
+// Fractions over one denominator step evenly if their numerators do.
+pub proof fn numerators_in_step(
+  first: Fraction,
+  last: Fraction,
+  value: Fraction,
+  top: Int,
+  rise: Int,
+  bottom: Int,
+  taken: Int,
+  steps: Int,
+) {
+  require steps > 0, first.is_ratio(top, bottom), last.is_ratio(top + rise * steps, bottom)
+  require value.is_ratio(top + rise * taken, bottom)
+  claim value.is_in_step(first, last, taken, steps)
+
+  multiply_both_sides(first.top() * bottom, top * first.bottom(), last.bottom() * (steps - taken))
+  multiply_both_sides(
+    last.top() * bottom,
+    (top + rise * steps) * last.bottom(),
+    first.bottom() * taken,
+  )
+  change_terms(
+    value,
+    top + rise * taken,
+    bottom,
+    first.top() * last.bottom() * (steps - taken) + last.top() * first.bottom() * taken,
+    first.bottom() * last.bottom() * steps,
   )
 }
 

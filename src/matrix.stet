@@ -17,10 +17,23 @@ pub type Matrix {
 // Two pieces that want different values in one cell.
 pub data Clash { cell: Cell, earlier: Piece, later: Piece }
 
+// Each entry and each run has spans for just its own cells, and the right values to give them.
+pub spec fn Matrix.has_entries_and_runs(self, placed: Placed) -> Bool {
+  @width == placed.layout.width
+    and @spans.size == placed.layout.height
+    and span.has_entries(@spans, placed.layout.cells)
+    and span.has_runs(@spans, placed.drawing, placed.layout, placed.stops, placed.drawing.runs.size)
+    and span.has_no_strays(@spans, placed.drawing, placed.layout, placed.stops)
+    and @entries == placed.values
+    and @runs.size == placed.drawing.runs.size
+    and every index, plane in @runs { placed.is_plane_of(index, plane) }
+}
+
 pub fn assemble(placed: Placed, fillings: [Filling]) -> Matrix {
   claim span.has_entries(result.spans, placed.layout.cells) and result.width == placed.layout.width
   claim result.entries.size == placed.drawing.entries.size
   claim every index in 0..result.entries.size { result.entries[index] == placed.value(index) }
+  claim result.has_entries_and_runs(placed)
 
   var spans = span.of_entries_and_runs(placed.drawing, placed.layout, placed.stops)
   for index, filling in fillings {
@@ -33,16 +46,26 @@ pub fn assemble(placed: Placed, fillings: [Filling]) -> Matrix {
     width: placed.layout.width,
     spans,
     entries: placed.values,
-    runs: List.filled_by(
-      placed.drawing.runs.size,
-      index => placed.run_rule(index).plane(placed.letters),
-    ),
+    runs: List.filled_by(placed.drawing.runs.size, index => placed.run_plane(index)),
     regions: fillings.map(filling => filling.rule.plane(placed.letters)),
+  }
+}
+
+// Says what `value` has to return, in exact arithmetic that shares no code with it.
+pub spec fn Matrix.gives(self, piece: Piece, row: Int, column: Int, value: Fraction) -> Bool {
+  opaque
+
+  match piece {
+    :entry(index) => index < @entries.size and value == @entries[index]
+    :run(index) => index < @runs.size and @runs[index].gives(row, column, value)
+    :region(index) => index < @regions.size and @regions[index].gives(row, column, value)
   }
 }
 
 // The value that one piece gives to one of its cells.
 pub fn Matrix.value(self, piece: Piece, row: Int, column: Int) -> Fraction {
+  claim @gives(piece, row, column, result)
+
   match piece {
     :entry(index) => @entries[index]
     :run(index) => @runs[index].at(Cell { row, column })
@@ -66,6 +89,12 @@ pub fn Matrix.row(self, row: Int) -> List<Fraction> {
       every column in span.first..=span.last {
         result[column - 1] == @value(span.piece, row, column)
       }
+    }
+  }
+
+  claim if succeeds {
+    every span in @spans[row - 1] {
+      every column in span.first..=span.last { @gives(span.piece, row, column, result[column - 1]) }
     }
   }
 
@@ -94,12 +123,19 @@ pub fn Matrix.row(self, row: Int) -> List<Fraction> {
   for index, span in spans {
     invariant painted.size == @width and @is_faithful(row, painted)
     invariant @agrees(row, painted, spans[..index])
+    invariant @agrees_exactly(row, painted, spans[..index])
 
     for column in span.first..span.last + 1 {
       invariant painted.size == @width and @is_faithful(row, painted)
 
       // A cell is never painted twice, so the earlier spans keep their values.
       invariant @agrees(row, painted, spans[..index])
+      invariant @agrees_exactly(row, painted, spans[..index])
+      invariant every done in span.first..column {
+        holds(painted, done, @value(span.piece, row, done))
+      }
+
+      invariant every done in span.first..column { @is_exact(row, painted, span.piece, done) }
 
       value = @value(span.piece, row, column)
       if painted[column - 1] is some(earlier) {
@@ -124,6 +160,10 @@ pub fn Matrix.row(self, row: Int) -> List<Fraction> {
 
     found = cell else panic("the regions cover what the entries and runs leave")
     values.push(found.value)
+  }
+
+  prove every column in 1..=@width {
+    all[column - 1] is some(found) and found.span < spans.size and spans[found.span].has(column)
   }
 
   values
@@ -153,5 +193,18 @@ spec fn Matrix.agrees(self, row: Int, painted: [Painted?], spans: [Span]) -> Boo
     every column in span.first..=span.last {
       holds(painted, column, @value(span.piece, row, column))
     }
+  }
+}
+
+spec fn Matrix.is_exact(self, row: Int, painted: [Painted?], piece: Piece, column: Int) -> Bool {
+  1 <= column <= painted.size
+    and painted[column - 1] is some(cell)
+    and @gives(piece, row, column, cell.value)
+}
+
+// The same as `agrees`, without relying on `value`.
+spec fn Matrix.agrees_exactly(self, row: Int, painted: [Painted?], spans: [Span]) -> Bool {
+  every span in spans {
+    every column in span.first..=span.last { @is_exact(row, painted, span.piece, column) }
   }
 }

@@ -3,7 +3,7 @@ import ./drawing { Drawing }
 import ./fraction { Fraction, whole }
 import ./layout { Layout }
 import ./request { Letters, Request }
-import ./rule { Point, Rule }
+import ./rule { Plane, Point, Rule }
 import ./shape { Shape }
 import ./stop { Stop }
 
@@ -61,4 +61,34 @@ pub fn Placed.run_rule(self, index: Size) -> Rule {
   if @stops.get(index) is some(short) { return rule.constant(@shape.values[short.source]) }
   run = @drawing.runs[index]
   rule.between(@point(run.start), @point(run.end), run.direction)
+}
+
+pub spec fn Placed.is_on_plane(self, entry: Size, plane: Plane) -> Bool {
+  entry < @values.size
+    and plane.gives(@layout.cells[entry].row, @layout.cells[entry].column, @values[entry])
+}
+
+// A run's plane passes through both of its ends, or is level with one if the run stops short.
+pub spec fn Placed.is_plane_of(self, index: Size, plane: Plane) -> Bool {
+  if index >= @drawing.runs.size { return false }
+  if @stops.get(index) is some(short) { return plane.is_level(@values[short.source]) }
+  @is_on_plane(@drawing.runs[index].start, plane) and @is_on_plane(@drawing.runs[index].end, plane)
+}
+
+pub fn Placed.fits(self, entry: Size, plane: Plane) -> Bool {
+  claim if result { @is_on_plane(entry, plane) }
+
+  plane.at(@layout.cells[entry]) == @value(entry)
+}
+
+// The algebra behind a rule isn't proved, so this checks the rule against the run's ends.
+pub fn Placed.run_plane(self, index: Size) -> Plane {
+  require index < @drawing.runs.size
+  claim @is_plane_of(index, result)
+
+  if @stops.get(index) is some(short) { return rule.level(@value(short.source)) }
+  run = @drawing.runs[index]
+  plane = @run_rule(index).plane(@letters)
+  if not (@fits(run.start, plane) and @fits(run.end, plane)) { panic("a run's rule fits its ends") }
+  plane
 }

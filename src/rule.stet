@@ -1,6 +1,6 @@
 // Formulas for the value at row i and column j, which step evenly along any straight line.
 import ./cell { Cell }
-import ./fraction { Fraction }
+import ./fraction { Fraction, whole }
 import ./mark { Direction }
 import ./polynomial { Polynomial, Symbol, number, variable }
 import ./request { Letters }
@@ -38,6 +38,12 @@ pub spec fn Plane.gives(self, row: Int, column: Int, value: Fraction) -> Bool {
 // Whether it gives this value to every cell.
 pub spec fn Plane.is_level(self, value: Fraction) -> Bool {
   @base == value and @per_row.top() == 0 and @per_column.top() == 0
+}
+
+pub fn level(take value: Fraction) -> Plane {
+  claim result.is_level(value)
+
+  Plane { base: value, per_row: whole(0), per_column: whole(0) }
 }
 
 pub fn Plane.at(self, cell: Cell) -> Fraction {
@@ -146,4 +152,34 @@ fn simplified(
 fn grouped(value: Polynomial) -> Text {
   is_simple = value.terms is [only] and only.factors.size == 1 and only.coefficient.is_whole()
   if is_simple { value.text() } else { "({value})" }
+}
+
+// A plane steps evenly along a line, which starts at a cell and moves `down` and `right` each step.
+pub proof fn steps_evenly(
+  plane: Plane,
+  start: Cell,
+  down: Int,
+  right: Int,
+  taken: Int,
+  steps: Int,
+  first: Fraction,
+  last: Fraction,
+  value: Fraction,
+) {
+  require steps > 0, plane.gives(start.row, start.column, first)
+  require plane.gives(start.row + down * steps, start.column + right * steps, last)
+  require plane.gives(start.row + down * taken, start.column + right * taken, value)
+  claim value.is_in_step(first, last, taken, steps)
+
+  top = plane.top(start.row, start.column)
+  rise = plane.top(down, right) - plane.top(0, 0)
+  fraction.numerators_in_step(first, last, value, top, rise, plane.bottom(), taken, steps)
+}
+
+// A level plane gives no value but its own.
+pub proof fn stays_level(plane: Plane, row: Int, column: Int, base: Fraction, value: Fraction) {
+  require plane.is_level(base), plane.gives(row, column, value)
+  claim value.is_ratio(base.top(), base.bottom())
+
+  fraction.change_terms(value, plane.top(row, column), plane.bottom(), base.top(), base.bottom())
 }

@@ -1,4 +1,3 @@
-import ./fraction { whole }
 import ./request { Request }
 import ./drawing
 
