@@ -14,6 +14,7 @@ pub type Expansion {
   pub readonly matrix: Matrix,
   column_widths: List<Size>,
 }
+  claim @matrix.has_entries_and_runs(@placed)
 
 // Every row is worked out here, so that a refusal comes before anything is printed.
 pub fn expand(text: Str, request: Request) -> Expansion {
@@ -32,11 +33,44 @@ pub fn expand(text: Str, request: Request) -> Expansion {
   Expansion { placed: at_size, fillings, matrix: full, column_widths }
 }
 
+// The values in one row of the matrix, which are what's printed.
+pub fn Expansion.values(self, row: Int) -> List<Fraction> {
+  require 1 <= row <= @matrix.spans.size
+  claim result.size == @placed.layout.width
+
+  // A written entry is never changed.
+  claim every index, cell in @placed.layout.cells {
+    if cell.row == row { result[cell.column - 1] == @placed.values[index] }
+  }
+
+  // Each run steps evenly from end to end, or has its one value if it stops short. That goes for
+  // every run through a cell, so runs that meet agree.
+  claim every index, run in @placed.drawing.runs {
+    every column in 1..=result.size {
+      if @placed.layout.is_on(run, row, column) {
+        @placed.is_run_value(index, row, column, result[column - 1])
+      }
+    }
+  }
+
+  values = @matrix.row(row) catch _ { panic("expand has checked every row") }
+  prove every index in 0..@placed.drawing.runs.size {
+    every column in 1..=values.size {
+      if span.is_in_run(@placed.drawing, @placed.layout, @placed.stops, index, row, column) {
+        @placed.is_run_value(index, row, column, values[column - 1])
+      }
+    }
+  } by {
+    matrix.run_value(@matrix, @placed, index, row, column, values[column - 1])
+  }
+
+  values
+}
+
 // One row of the matrix, with its line break. The columns are aligned on the right.
 pub fn Expansion.line(self, row: Int) -> Text {
-  values = @matrix.row(row) catch _ { panic("expand has checked every row") }
   var line = ""
-  for column, value in values {
+  for column, value in @values(row) {
     if column > 0 { line.add("  ") }
     line.add(written(value, @placed).pad_start(@column_widths[column]))
   }

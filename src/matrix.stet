@@ -208,3 +208,18 @@ spec fn Matrix.agrees_exactly(self, row: Int, painted: [Painted?], spans: [Span]
     every column in span.first..=span.last { @is_exact(row, painted, span.piece, column) }
   }
 }
+
+pub proof fn run_value(
+  matrix: Matrix,
+  at_size: Placed,
+  index: Size,
+  row: Int,
+  column: Int,
+  value: Fraction,
+) {
+  require matrix.has_entries_and_runs(at_size), matrix.gives(:run(index), row, column, value)
+  require span.is_in_run(at_size.drawing, at_size.layout, at_size.stops, index, row, column)
+  claim at_size.is_run_value(index, row, column, value)
+
+  placed.plane_gives_run_value(at_size, index, matrix.runs[index], row, column, value)
+}

@@ -1,10 +1,11 @@
 // A drawing at one size, both in letters and in numbers.
-import ./drawing { Drawing }
+import ./drawing { Drawing, Run }
 import ./fraction { Fraction, whole }
 import ./layout { Layout }
 import ./request { Letters, Request }
 import ./rule { Plane, Point, Rule }
 import ./shape { Shape }
+import ./span
 import ./stop { Stop }
 
 pub type Placed {
@@ -91,4 +92,60 @@ pub fn Placed.run_plane(self, index: Size) -> Plane {
   plane = @run_rule(index).plane(@letters)
   if not (@fits(run.start, plane) and @fits(run.end, plane)) { panic("a run's rule fits its ends") }
   plane
+}
+
+// The value that belongs `taken` steps along a run. Before its start, `taken` is negative.
+pub spec fn Placed.is_term(self, run: Run, taken: Int, value: Fraction) -> Bool {
+  @layout.is_straight(run)
+    and value.is_in_step(@values[run.start], @values[run.end], taken, @layout.distance(run))
+}
+
+// The value that belongs in one of a run's cells.
+pub spec fn Placed.is_run_value(self, index: Size, row: Int, column: Int, value: Fraction) -> Bool {
+  if index >= @drawing.runs.size { return false }
+  run = @drawing.runs[index]
+  if @stops.get(index) is some(short) {
+    kept =
+      @values[if @layout.is_at(short.spared, row, column) { short.spared } else { short.source }]
+    return value.is_ratio(kept.top(), kept.bottom())
+  }
+
+  start = @layout.cells[run.start]
+  @is_term(run, max(row - start.row, column - start.column), value)
+}
+
+pub proof fn plane_gives_run_value(
+  placed: Placed,
+  index: Size,
+  plane: Plane,
+  row: Int,
+  column: Int,
+  value: Fraction,
+) {
+  require placed.is_plane_of(index, plane), plane.gives(row, column, value)
+  require span.is_in_run(placed.drawing, placed.layout, placed.stops, index, row, column)
+  claim placed.is_run_value(index, row, column, value)
+
+  run = placed.drawing.runs[index]
+  if placed.stops.get(index) is some(short) {
+    rule.stays_level(plane, row, column, placed.values[short.source], value)
+  } else {
+    start = placed.layout.cells[run.start]
+    taken = max(row - start.row, column - start.column)
+    (down, right, steps) = (run.direction.down, run.direction.right, placed.layout.distance(run))
+
+    prove start.row + down * taken == row and start.column + right * taken == column
+    prove placed.layout.is_at(run.end, start.row + down * steps, start.column + right * steps)
+    rule.steps_evenly(
+      plane,
+      start,
+      down,
+      right,
+      taken,
+      steps,
+      placed.values[run.start],
+      placed.values[run.end],
+      value,
+    )
+  }
 }

@@ -32,6 +32,8 @@ pub spec fn Plane.top(self, row: Int, column: Int) -> Int {
 pub spec fn Plane.bottom(self) -> Int { @base.bottom() * @per_row.bottom() * @per_column.bottom() }
 
 pub spec fn Plane.gives(self, row: Int, column: Int, value: Fraction) -> Bool {
+  opaque
+
   value.is_ratio(@top(row, column), @bottom())
 }
 
