@@ -20,6 +20,10 @@ pub type Drawing {
   pub readonly large_zeros: List<Cell> = [],
   entry_indexes: Map<Cell, Size> = Map(),
 }
+  claim every index, entry in @entries { @entry_indexes.get(entry.cell) == index }
+  claim every cell, index in @entry_indexes {
+    index < @entries.size and @entries[index].cell == cell
+  }
 
 pub fn read(text: Str) -> Drawing {
   marks = grid.read(text)
@@ -27,7 +31,13 @@ pub fn read(text: Str) -> Drawing {
   var drawing = Drawing { height: marks.size, width: marks[0].size, has_decimals }
   var dots = List<(Cell, Direction)>()
   for row, line in marks {
+    invariant every entry in drawing.entries { entry.cell.row <= row }
+
     for column, content in line {
+      invariant every entry in drawing.entries {
+        entry.cell.row <= row or (entry.cell.row == row + 1 and entry.cell.column <= column)
+      }
+
       cell = Cell { row: row + 1, column: column + 1 }
       match content {
         :blank => {}
@@ -61,7 +71,14 @@ pub fn read(text: Str) -> Drawing {
   drawing
 }
 
-pub fn Drawing.entry_at(self, cell: Cell) -> Size? { try @entry_indexes.get(cell) }
+pub fn Drawing.entry_at(self, cell: Cell) -> Size? {
+  claim if result is some(index) { index < @entries.size and @entries[index].cell == cell }
+  claim every index, entry in @entries {
+    if entry.cell == cell { result == index }
+  }
+
+  try @entry_indexes.get(cell)
+}
 
 pub spec fn Drawing.ends_slanting_run(self, entry: Int) -> Bool {
   any run in @runs {

@@ -18,6 +18,15 @@ pub type Expansion {
 
 // Every row is worked out here, so that a refusal comes before anything is printed.
 pub fn expand(text: Str, request: Request) -> Expansion {
+  // There's no matrix unless the terms beside each run carry on its step.
+  claim if succeeds {
+    every index, run in result.placed.drawing.runs {
+      result.placed.has_fixed_step(index)
+        or result.placed.stops.has(index)
+        or terms.all_carry_on(result.placed, run)
+    }
+  }
+
   at_size = placed.read(text, request)
   if terms.first_mismatch(at_size) is some(mismatch) { fail explain_mismatch(mismatch, at_size) }
   fillings = filling.of_regions(at_size)

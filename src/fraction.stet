@@ -33,6 +33,14 @@ pub spec fn Fraction.is_in_step(
   )
 }
 
+// Whether `steps` of this lead from `first` to `last`.
+pub spec fn Fraction.is_step(self, first: Fraction, last: Fraction, steps: Int) -> Bool {
+  @is_ratio(
+    last.top() * first.bottom() - first.top() * last.bottom(),
+    first.bottom() * last.bottom() * steps,
+  )
+}
+
 pub fn whole(n: Int) -> Fraction {
   claim result.top() == n and result.bottom() == 1
 
@@ -143,6 +151,24 @@ pub fn Fraction.over(self, divisor: Fraction) -> Fraction {
   reduced(@numerator.mul(divisor.denominator), @denominator.mul(divisor.numerator))
 }
 
+pub fn step_between(first: Fraction, last: Fraction, steps: Int) -> Fraction {
+  require steps > 0
+  claim result.is_step(first, last, steps)
+
+  rise = last.minus(first)
+  step = rise.over(whole(steps))
+  spec top = last.top() * first.bottom() - first.top() * last.bottom()
+  proof multiply_both_sides(rise.top() * first.bottom() * last.bottom(), top * rise.bottom(), steps)
+  proof change_terms(
+    step,
+    rise.top(),
+    rise.bottom() * steps,
+    top,
+    first.bottom() * last.bottom() * steps,
+  )
+  step
+}
+
 // Writes 1/4 as 0.25. A number such as 1/3, whose decimals never end, stays a fraction.
 pub fn Fraction.decimal_text(self) -> Text {
   if @is_whole() { return @text() }
@@ -198,6 +224,36 @@ pub proof fn step_ratio(
     start.bottom() * step.bottom(),
     p * step.bottom() + step.top() * count * q,
     q * step.bottom(),
+  )
+}
+
+pub proof fn steps_from_first(
+  first: Fraction,
+  last: Fraction,
+  step: Fraction,
+  term: Fraction,
+  taken: Int,
+  steps: Int,
+) {
+  require step.is_step(first, last, steps)
+  require term.is_ratio(
+    first.top() * step.bottom() + step.top() * taken * first.bottom(),
+    first.bottom() * step.bottom(),
+  )
+  claim term.is_in_step(first, last, taken, steps)
+
+  bottom = first.bottom() * last.bottom() * steps
+  multiply_both_sides(
+    step.top() * bottom,
+    (last.top() * first.bottom() - first.top() * last.bottom()) * step.bottom(),
+    taken * first.bottom(),
+  )
+  change_terms(
+    term,
+    first.top() * step.bottom() + step.top() * taken * first.bottom(),
+    first.bottom() * step.bottom(),
+    first.top() * last.bottom() * (steps - taken) + last.top() * first.bottom() * taken,
+    bottom,
   )
 }
 

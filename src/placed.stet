@@ -1,6 +1,6 @@
 // A drawing at one size, both in letters and in numbers.
 import ./drawing { Drawing, Run }
-import ./fraction { Fraction, whole }
+import ./fraction { Fraction }
 import ./layout { Layout }
 import ./request { Letters, Request }
 import ./rule { Plane, Point, Rule }
@@ -54,8 +54,36 @@ pub fn Placed.value(self, entry: Size) -> Fraction { @values[entry] }
 
 // The even step from a run's start to its end, at this size.
 pub fn Placed.step(self, index: Size) -> Fraction {
+  require index < @drawing.runs.size
+  spec ends = @drawing.runs[index]
+  claim result.is_step(@values[ends.start], @values[ends.end], @layout.distance(ends))
+
   run = @drawing.runs[index]
-  @value(run.end).minus(@value(run.start)).over(whole(@layout.steps(run)))
+  fraction.step_between(@value(run.start), @value(run.end), @layout.steps(run))
+}
+
+// Whether a run's step is the same number at every size.
+pub fn Placed.has_fixed_step(self, index: Size) -> Bool {
+  @shape.step(@drawing, index)?.to_constant() is not none
+}
+
+// The value that's reached by `taken` of a run's steps from its start.
+pub fn Placed.term(self, index: Size, taken: Int) -> Fraction {
+  require index < @drawing.runs.size
+  claim @is_term(@drawing.runs[index], taken, result)
+
+  run = @drawing.runs[index]
+  step = @step(index)
+  term = @value(run.start).stepped(step, taken)
+  proof fraction.steps_from_first(
+    @values[run.start],
+    @values[run.end],
+    step,
+    term,
+    taken,
+    @layout.distance(run),
+  )
+  term
 }
 
 pub fn Placed.run_rule(self, index: Size) -> Rule {
@@ -96,6 +124,8 @@ pub fn Placed.run_plane(self, index: Size) -> Plane {
 
 // The value that belongs `taken` steps along a run. Before its start, `taken` is negative.
 pub spec fn Placed.is_term(self, run: Run, taken: Int, value: Fraction) -> Bool {
+  opaque
+
   @layout.is_straight(run)
     and value.is_in_step(@values[run.start], @values[run.end], taken, @layout.distance(run))
 }

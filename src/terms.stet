@@ -1,35 +1,110 @@
 // Checks the terms that are written beside a run, like the 4 in 1 4 9 ... n^2. A run takes its step
 // from its two ends alone, so these are what shows that the sequence was meant to be another one.
-import ./fraction { Fraction, whole }
+import ./cell { Cell }
+import ./drawing { Run }
+import ./fraction { Fraction }
 import ./mark { Direction }
 import ./placed { Placed }
 
 // An entry that doesn't carry on a run's step. `fit` is the value that would.
 pub data Mismatch { run: Size, entry: Size, fit: Fraction }
 
+// Whether an entry is a written term of a run, `taken` steps from its start. It has to be just
+// before or just after the run, both in the drawing and in the matrix, and end no run in that line.
+pub spec fn is_written_term(placed: Placed, run: Run, entry: Int, taken: Int) -> Bool {
+  placed.layout.is_straight(run)
+    and 0 <= entry < placed.drawing.entries.size
+    and ((taken == -1 and is_next(placed, entry, run.start, run.direction))
+      or (taken == placed.layout.distance(run) + 1
+        and is_next(placed, run.end, entry, run.direction)))
+    and every other in placed.drawing.runs {
+      other.direction != run.direction or (other.start != entry and other.end != entry)
+    }
+}
+
+spec fn is_next(placed: Placed, earlier: Int, later: Int, direction: Direction) -> Bool {
+  follows(placed.drawing.entries[earlier].cell, placed.drawing.entries[later].cell, direction)
+    and follows(placed.layout.cells[earlier], placed.layout.cells[later], direction)
+}
+
+spec fn follows(earlier: Cell, later: Cell, direction: Direction) -> Bool {
+  later.row == earlier.row + direction.down and later.column == earlier.column + direction.right
+}
+
+spec fn carries_on(placed: Placed, run: Run, taken: Int) -> Bool {
+  every entry, value in placed.values {
+    if is_written_term(placed, run, entry, taken) { placed.is_term(run, taken, value) }
+  }
+}
+
+// The terms that are written before and after a run carry on its step.
+pub spec fn all_carry_on(placed: Placed, run: Run) -> Bool {
+  placed.layout.is_straight(run)
+    and carries_on(placed, run, -1)
+    and carries_on(placed, run, placed.layout.distance(run) + 1)
+}
+
 pub fn first_mismatch(placed: Placed) -> Mismatch? {
+  claim if result is none {
+    every index, run in placed.drawing.runs {
+      placed.has_fixed_step(index) or placed.stops.has(index) or all_carry_on(placed, run)
+    }
+  }
+
+  // Only a term that's wrong is named, and the value that's offered in its place is right.
+  claim if result is some(found) {
+    found.run < placed.drawing.runs.size
+      and not (placed.has_fixed_step(found.run) or placed.stops.has(found.run))
+      and any taken in [-1, placed.layout.distance(placed.drawing.runs[found.run]) + 1] {
+        is_written_term(placed, placed.drawing.runs[found.run], found.entry, taken)
+          and placed.is_term(placed.drawing.runs[found.run], taken, found.fit)
+          and placed.values[found.entry] != found.fit
+      }
+  }
+
   for index, run in placed.drawing.runs {
     // A step that's the same at every size was chosen, so n 1 ... n-1 may start with anything.
-    has_fixed_step = placed.shape.step(placed.drawing, index)?.to_constant() is not none
-    if has_fixed_step or placed.stops.has(index) { continue }
-    for (end, sign) in [(run.start, -1), (run.end, 1)] {
-      entry = term_beyond(placed, end, run.direction, sign) else continue
-      fit = placed.value(end).plus(placed.step(index).times(whole(sign)))
-      if placed.value(entry) != fit { return Mismatch { run: index, entry, fit } }
-    }
+    if placed.has_fixed_step(index) or placed.stops.has(index) { continue }
+    found =
+      mismatch_at(placed, index, -1) else mismatch_at(placed, index, placed.layout.steps(run) + 1)
+    if found is not none { return found }
   }
 
   none
 }
 
-// The entry that's next in line to a run's end, both in the drawing and in the matrix, unless it
-// ends another run in that line. `sign` is -1 to look before the run, and 1 to look after it.
-fn term_beyond(placed: Placed, end: Size, direction: Direction, sign: Int) -> Size? {
-  (down, right) = (sign * direction.down, sign * direction.right)
+fn mismatch_at(placed: Placed, index: Size, taken: Int) -> Mismatch? {
+  require index < placed.drawing.runs.size
+  spec run = placed.drawing.runs[index]
+  proved require taken == -1 or taken == placed.layout.distance(run) + 1
+  claim if result is some(found) {
+    found.run == index
+      and is_written_term(placed, run, found.entry, taken)
+      and placed.is_term(run, taken, found.fit)
+      and placed.values[found.entry] != found.fit
+  } else {
+    carries_on(placed, run, taken)
+  }
+
+  entry = try written_term(placed, placed.drawing.runs[index], taken)
+  fit = placed.term(index, taken)
+  if placed.value(entry) != fit { Mismatch { run: index, entry, fit } } else { none }
+}
+
+fn written_term(placed: Placed, run: Run, taken: Int) -> Size? {
+  proved require placed.layout.is_straight(run)
+  proved require taken == -1 or taken == placed.layout.distance(run) + 1
+  claim if result is some(entry) { is_written_term(placed, run, entry, taken) }
+  claim every entry in 0..placed.values.size {
+    if is_written_term(placed, run, entry, taken) { result == entry }
+  }
+
+  (end, sign) = if taken < 0 { (run.start, -1) } else { (run.end, 1) }
+  (down, right) = (sign * run.direction.down, sign * run.direction.right)
   entry = try placed.drawing.entry_at(placed.drawing.entries[end].cell.moved(down, right))
   is_still_there = placed.layout.cells[entry] == placed.layout.cells[end].moved(down, right)
   ends_another = placed.drawing.runs.any(
-    other => other.direction == direction and (other.start == entry or other.end == entry)
+    other => other.direction == run.direction and (other.start == entry or other.end == entry)
   )
   if is_still_there and not ends_another { entry } else { none }
 }
