@@ -1,14 +1,78 @@
 // Decides what fills each region: a large zero, or else the rule that its border determines.
+import ./fraction { Fraction, whole }
 import ./layout
 import ./placed { Placed }
 import ./refusal { Refusal }
 import ./region { Contact, Region }
-import ./rule { Rule }
+import ./rule { Plane, Rule }
 import ./stop { Stop }
 
-pub data Filling { region: Region, rule: Rule, is_large_zero: Bool }
+// `rule` is in letters, for printing, and `plane` gives the values at this size.
+pub data Filling { region: Region, rule: Rule, plane: Plane, is_large_zero: Bool }
+
+// Nothing is made up: a region is filled by a large zero, or else it's closed in and its border
+// fits.
+pub spec fn Filling.is_justified(self, placed: Placed) -> Bool {
+  if @is_large_zero {
+    return @plane.is_level(@plane.base) and @plane.base.top() == 0
+  }
+
+  @region.is_closed_in(placed.layout) and is_determined(placed, @region, @plane)
+}
+
+spec fn is_determined(placed: Placed, found: Region, plane: Plane) -> Bool {
+  if every index, short in placed.stops { not is_bordered_by(placed, found, index, short) } {
+    return fits_border(placed, found, plane)
+  }
+
+  any index, short in placed.stops {
+    is_bordered_by(placed, found, index, short)
+      and plane.is_level(placed.values[short.source])
+      and has_level_border(placed, found, placed.values[short.source])
+  }
+}
+
+// The plane fits each entry on the border, and each run there from end to end.
+spec fn fits_border(placed: Placed, found: Region, plane: Plane) -> Bool {
+  every contact in found.border {
+    match contact {
+      :entry(index, _, _) => placed.is_on_plane(index, plane)
+      :run(index, _) => index < placed.drawing.runs.size
+        and placed.is_on_plane(placed.drawing.runs[index].start, plane)
+        and placed.is_on_plane(placed.drawing.runs[index].end, plane)
+    }
+  }
+}
+
+// The region touches a run that stops short, or is to one side of the end that gives it its value.
+spec fn is_bordered_by(placed: Placed, found: Region, index: Size, short: Stop) -> Bool {
+  index < placed.drawing.runs.size and any contact in found.border {
+    match contact {
+      :run(touched, _) => touched == index
+      :entry(touched, down, _) => touched == short.source
+        and if placed.drawing.runs[index].direction is :horizontal { down != 0 } else { down == 0 }
+    }
+  }
+}
+
+// Apart from slanting runs and their ends, the border has just this value.
+spec fn has_level_border(placed: Placed, found: Region, value: Fraction) -> Bool {
+  every contact in found.border {
+    match contact {
+      :entry(index, _, _) => placed.drawing.ends_slanting_run(index)
+        or (index < placed.values.size and placed.values[index] == value)
+      :run(index, _) => index < placed.drawing.runs.size
+        and (placed.drawing.runs[index].direction is :diagonal | :antidiagonal
+          or placed.is_level_run(index, value))
+    }
+  }
+}
 
 pub fn of_regions(placed: Placed) -> List<Filling> {
+  claim if succeeds {
+    every filling in result { filling.is_justified(placed) }
+  }
+
   drawing = placed.drawing
   var drawn_zeros = region.find(drawing, layout.as_drawn(drawing))
   drawn_zeros.retain(drawn => drawing.large_zeros.any(cell => drawn.has(cell)))
@@ -16,8 +80,13 @@ pub fn of_regions(placed: Placed) -> List<Filling> {
   var fillings = List<Filling>()
   for found in take region.find(drawing, placed.layout) {
     is_large_zero = drawn_zeros.any(drawn => is_same_region(drawn.border, found.border))
-    fill = if is_large_zero { rule.zero() } else { rule_from_border(placed, found) }
-    fillings.push(Filling { region: found, rule: fill, is_large_zero })
+    (fill, plane) = if is_large_zero {
+      (rule.zero(), rule.level(whole(0)))
+    } else {
+      rule_from_border(placed, found)
+    }
+
+    fillings.push(Filling { region: found, rule: fill, plane, is_large_zero })
   }
 
   fillings
@@ -31,7 +100,11 @@ fn is_same_region(a: Set<Contact>, b: Set<Contact>) -> Bool {
 
 // Every run on the border has to fit from end to end, and not only where the region touches it.
 // Otherwise a small region would often fit by chance.
-fn rule_from_border(placed: Placed, found: Region) -> Rule {
+fn rule_from_border(placed: Placed, found: Region) -> (Rule, Plane) {
+  claim if succeeds {
+    not found.reaches_edge and is_determined(placed, found, result.1)
+  }
+
   if found.reaches_edge {
     fail undetermined(found, "no run closes it off from the edge")
   }
@@ -43,15 +116,7 @@ fn rule_from_border(placed: Placed, found: Region) -> Rule {
   }
 
   runs = found.border.filter_map(contact => if contact is :run(index, _) { index } else { none })
-  var entries = Set<Size>()
-  for index in runs {
-    entries.extend([placed.drawing.runs[index].start, placed.drawing.runs[index].end])
-  }
-
-  for contact in found.border {
-    if contact is :entry(index, _, _) { entries.add(index) }
-  }
-
+  entries = border_entries(placed, found)
   if not placed.drawing.runs.any(run => entries.has(run.start) or entries.has(run.end)) {
     fail undetermined(found, "no run borders it")
   }
@@ -61,7 +126,7 @@ fn rule_from_border(placed: Placed, found: Region) -> Rule {
   for third in points[2..] {
     fit = rule.through(points[0], points[1], third, placed.letters, steps) else continue
     plane = fit.plane(placed.letters)
-    if entries.all(index => placed.fits(index, plane)) { return fit }
+    if entries.all(index => placed.fits(index, plane)) { return (fit, plane) }
 
     fail undetermined(found, "no evenly stepping rule fits all of its border")
   }
@@ -69,9 +134,54 @@ fn rule_from_border(placed: Placed, found: Region) -> Rule {
   panic("a border that closes a region in isn't a straight line")
 }
 
+spec fn has_ends(entries: Set<Size>, placed: Placed, index: Size) -> Bool {
+  index < placed.drawing.runs.size
+    and entries.has(placed.drawing.runs[index].start)
+    and entries.has(placed.drawing.runs[index].end)
+}
+
+// The ends of the runs on a region's border, and then the entries on it.
+fn border_entries(placed: Placed, found: Region) -> Set<Size> {
+  claim every contact in found.border {
+    if contact is :run(index, _) { has_ends(result, placed, index) }
+  }
+
+  claim every contact in found.border {
+    if contact is :entry(index, _, _) { result.has(index) }
+  }
+
+  var entries = Set<Size>()
+  for contact in found.border {
+    invariant every done in found.border {
+      if not _rest.has(done) and done is :run(index, _) { has_ends(entries, placed, index) }
+    }
+
+    if contact is :run(index, _) {
+      entries.add(placed.drawing.runs[index].start)
+      entries.add(placed.drawing.runs[index].end)
+    }
+  }
+
+  for contact in found.border {
+    invariant every done in found.border {
+      if done is :run(index, _) { has_ends(entries, placed, index) }
+    }
+
+    invariant every done in found.border {
+      if not _rest.has(done) and done is :entry(index, _, _) { entries.has(index) }
+    }
+
+    if contact is :entry(index, _, _) { entries.add(index) }
+  }
+
+  entries
+}
+
 // Whether a region is beside one of the cells that a run that stops short gives its value to. At a
 // small size, the only such cell may be the run's end.
 fn lies_along(placed: Placed, found: Region, index: Size, short: Stop) -> Bool {
+  claim result == is_bordered_by(placed, found, index, short)
+
   is_horizontal = placed.drawing.runs[index].direction is :horizontal
   found.border.any(contact => match contact {
     :run(touched, _) => touched == index
@@ -80,13 +190,19 @@ fn lies_along(placed: Placed, found: Region, index: Size, short: Stop) -> Bool {
 }
 
 // The rest of the border has to have the run's value too, apart from slanting runs and their ends.
-fn rule_from_short_run(placed: Placed, found: Region, index: Size, short: Stop) -> Rule {
+fn rule_from_short_run(placed: Placed, found: Region, index: Size, short: Stop) -> (Rule, Plane) {
+  require short.source < placed.values.size
+  claim if succeeds {
+    result.1.is_level(placed.values[short.source])
+      and has_level_border(placed, found, placed.values[short.source])
+  }
+
   value = placed.value(short.source)
   slanting_ends = placed.drawing.slanting_ends()
   agrees = found.border.all(contact => match contact {
     :entry(touched, _, _) => slanting_ends.has(touched) or placed.value(touched) == value
-    :run(touched, _) => placed.drawing.runs[touched].direction.is_slanting()
-      or placed.run_plane(touched).is_constant(value)
+    :run(touched, _) =>
+      placed.drawing.runs[touched].direction.is_slanting() or placed.has_only(touched, value)
   })
 
   if not agrees {
@@ -96,7 +212,7 @@ fn rule_from_short_run(placed: Placed, found: Region, index: Size, short: Stop) 
     )
   }
 
-  placed.run_rule(index)
+  (placed.run_rule(index), rule.level(value))
 }
 
 fn undetermined(found: Region, why: Str) -> Refusal {

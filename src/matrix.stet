@@ -47,7 +47,7 @@ pub fn assemble(placed: Placed, fillings: [Filling]) -> Matrix {
     spans,
     entries: placed.values,
     runs: List.filled_by(placed.drawing.runs.size, index => placed.run_plane(index)),
-    regions: fillings.map(filling => filling.rule.plane(placed.letters)),
+    regions: fillings.map(filling => filling.plane),
   }
 }
 

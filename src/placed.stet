@@ -122,6 +122,43 @@ pub fn Placed.run_plane(self, index: Size) -> Plane {
   plane
 }
 
+// Whether a run has this value at both ends, or stops short with it.
+pub spec fn Placed.is_level_run(self, index: Size, value: Fraction) -> Bool {
+  if index >= @drawing.runs.size { return false }
+  if @stops.get(index) is some(short) { return @values[short.source] == value }
+  run = @drawing.runs[index]
+  @values[run.start].is_ratio(value.top(), value.bottom())
+    and @values[run.end].is_ratio(value.top(), value.bottom())
+}
+
+// Whether a run gives this value to all of its cells.
+pub fn Placed.has_only(self, index: Size, value: Fraction) -> Bool {
+  require index < @drawing.runs.size
+  claim if result { @is_level_run(index, value) }
+
+  plane = @run_plane(index)
+  if not plane.is_constant(value) { return false }
+  spec run = @drawing.runs[index]
+  proof if not @stops.has(index) {
+    rule.stays_level(
+      plane,
+      @layout.cells[run.start].row,
+      @layout.cells[run.start].column,
+      value,
+      @values[run.start],
+    )
+    rule.stays_level(
+      plane,
+      @layout.cells[run.end].row,
+      @layout.cells[run.end].column,
+      value,
+      @values[run.end],
+    )
+  }
+
+  true
+}
+
 // The value that belongs `taken` steps along a run. Before its start, `taken` is negative.
 pub spec fn Placed.is_term(self, run: Run, taken: Int, value: Fraction) -> Bool {
   opaque

@@ -26,10 +26,19 @@ pub fn Region.has(self, cell: Cell) -> Bool {
   @gaps.any(gap => gap.row == cell.row and gap.first <= cell.column <= gap.last)
 }
 
+// None of its cells is in the first or last row or column.
+pub spec fn Region.is_closed_in(self, layout: Layout) -> Bool {
+  every gap in @gaps {
+    gap.row != 1 and gap.row != layout.height and gap.first != 1 and gap.last != layout.width
+  }
+}
+
 type Walls { drawing: read Drawing, layout: read Layout, rows: List<List<Span>> }
 
 // Returns the regions in the reading order of their first cells.
 pub fn find(drawing: Drawing, layout: Layout) -> List<Region> {
+  claim every region in result { region.reaches_edge == not region.is_closed_in(layout) }
+
   // A run that stops short leaves no gap, since the cell that it spares holds an entry.
   walls = Walls { drawing, layout, rows: span.of_entries_and_runs(drawing, layout, stops: Map()) }
   var gaps = List<Gap>(), groups = UnionFind.new(), row_above = 0
