@@ -14,7 +14,8 @@ pub type Expansion {
   pub readonly matrix: Matrix,
   column_widths: List<Size>,
 }
-  claim @matrix.has_entries_and_runs(@placed)
+  claim @matrix.has_entries_and_runs(@placed) and @matrix.has_regions(@fillings)
+  claim every filling in @fillings { filling.is_justified(@placed) }
 
 // Every row is worked out here, so that a refusal comes before anything is printed.
 pub fn expand(text: Str, request: Request) -> Expansion {
@@ -25,6 +26,11 @@ pub fn expand(text: Str, request: Request) -> Expansion {
         or result.placed.stops.has(index)
         or terms.all_carry_on(result.placed, run)
     }
+  }
+
+  // No row is left to be refused after others have been printed.
+  claim if succeeds {
+    every row in 1..=result.matrix.spans.size { result.matrix.row(row) returns _ }
   }
 
   at_size = placed.read(text, request)
@@ -62,6 +68,18 @@ pub fn Expansion.values(self, row: Int) -> List<Fraction> {
     }
   }
 
+  // Each region has the values that were found for it, which are zeros for a large zero.
+  claim every filling in @fillings {
+    every gap in filling.region.gaps {
+      every column in 1..=result.size {
+        if gap.row == row and gap.first <= column <= gap.last {
+          filling.plane.gives(row, column, result[column - 1])
+            and (not filling.is_large_zero or result[column - 1].top() == 0)
+        }
+      }
+    }
+  }
+
   values = @matrix.row(row) catch _ { panic("expand has checked every row") }
   prove every index in 0..@placed.drawing.runs.size {
     every column in 1..=values.size {
@@ -71,6 +89,19 @@ pub fn Expansion.values(self, row: Int) -> List<Fraction> {
     }
   } by {
     matrix.run_value(@matrix, @placed, index, row, column, values[column - 1])
+  }
+
+  prove every index, filling in @fillings {
+    every gap in filling.region.gaps {
+      every column in 1..=values.size {
+        if gap.row == row and gap.first <= column <= gap.last {
+          filling.plane.gives(row, column, values[column - 1])
+            and (not filling.is_large_zero or values[column - 1].top() == 0)
+        }
+      }
+    }
+  } by {
+    matrix.region_value(@matrix, @fillings, index, row, column, values[column - 1])
   }
 
   values

@@ -3,6 +3,7 @@ import ./cell { Cell }
 import ./filling { Filling }
 import ./fraction { Fraction }
 import ./placed { Placed }
+import ./region { Gap }
 import ./rule { Plane }
 import ./span { Piece, Span }
 
@@ -29,11 +30,29 @@ pub spec fn Matrix.has_entries_and_runs(self, placed: Placed) -> Bool {
     and every index, plane in @runs { placed.is_plane_of(index, plane) }
 }
 
+// Each region has a span for each of its gaps, and its filling's values to give them.
+pub spec fn Matrix.has_regions(self, fillings: [Filling]) -> Bool {
+  @regions.size == fillings.size and every index, filling in fillings {
+    @regions[index] == filling.plane and has_gaps(@spans, filling.region.gaps, index)
+  }
+}
+
+spec fn has_gaps(rows: [List<Span>], gaps: [Gap], index: Int) -> Bool {
+  every gap in gaps {
+    1 <= gap.row <= rows.size and any span in rows[gap.row - 1] {
+      span.first == gap.first
+        and span.last == gap.last
+        and span.piece is :region(region)
+        and region == index
+    }
+  }
+}
+
 pub fn assemble(placed: Placed, fillings: [Filling]) -> Matrix {
   claim span.has_entries(result.spans, placed.layout.cells) and result.width == placed.layout.width
   claim result.entries.size == placed.drawing.entries.size
   claim every index in 0..result.entries.size { result.entries[index] == placed.value(index) }
-  claim result.has_entries_and_runs(placed)
+  claim result.has_entries_and_runs(placed) and result.has_regions(fillings)
 
   var spans = span.of_entries_and_runs(placed.drawing, placed.layout, placed.stops)
   for index, filling in fillings {
@@ -222,4 +241,25 @@ pub proof fn run_value(
   claim at_size.is_run_value(index, row, column, value)
 
   placed.plane_gives_run_value(at_size, index, matrix.runs[index], row, column, value)
+}
+
+pub proof fn region_value(
+  matrix: Matrix,
+  fillings: [Filling],
+  index: Size,
+  row: Int,
+  column: Int,
+  value: Fraction,
+) {
+  require matrix.has_regions(fillings),
+    index < fillings.size,
+    matrix.gives(:region(index), row, column, value)
+  claim fillings[index].plane.gives(row, column, value)
+  claim if fillings[index].plane.is_level(fillings[index].plane.base)
+      and fillings[index].plane.base.top() == 0 {
+    value.top() == 0
+  }
+
+  plane = fillings[index].plane
+  if plane.is_level(plane.base) { rule.stays_level(plane, row, column, plane.base, value) }
 }
