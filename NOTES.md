@@ -4,6 +4,9 @@
 - **When does a run that stops short border a region?** Here, when the region is beside a cell that
   the run gives its value to, even if that's only the run's end. Touching just the slanting run's end,
   or lying beyond the run in its line, doesn't count.
+- **Which is a large zero's region, once entries and runs have moved past each other?** Here, the one
+  whose border is most like that of the region it's drawn in, and never one across a run from it.
+  A region that's like none in the drawing gets no zero, so it follows its border or is refused.
 
 ## Rules that must always hold
 1. Every cell of the result has exactly one value.
@@ -46,6 +49,7 @@
 
 ### Regions and output
 - A large zero overrules its region's border. A region may shrink to nothing, and then isn't listed.
+- If a large zero's region splits, it fills each part that it can recognize. If it merges with another, it fills both.
 - A blank is never taken for zero.
 - Unless a run that stops short borders it, a region's rule has the form a + bi + cj, and has to fit each bordering run from end to end. So a multiplication table is refused.
 - Beside a run that stops short, the border's values are compared at the size that was asked for. A horizontal or vertical run there that doesn't stop short has to have the value from end to end.

@@ -1,11 +1,11 @@
 // Decides what fills each region: a large zero, or else the rule that its border determines.
 import ./fraction { Fraction, whole }
-import ./layout
 import ./placed { Placed }
 import ./refusal { Refusal }
-import ./region { Contact, Region }
+import ./region { Region }
 import ./rule { Plane, Rule }
 import ./stop { Stop }
+import ./zeros
 
 // `rule` is in letters, for printing, and `plane` gives the values at this size.
 pub data Filling { region: Region, rule: Rule, plane: Plane, is_large_zero: Bool }
@@ -73,13 +73,11 @@ pub fn of_regions(placed: Placed) -> List<Filling> {
     every filling in result { filling.is_justified(placed) }
   }
 
-  drawing = placed.drawing
-  var drawn_zeros = region.find(drawing, layout.as_drawn(drawing))
-  drawn_zeros.retain(drawn => drawing.large_zeros.any(cell => drawn.has(cell)))
-
+  regions = region.find(placed.drawing, placed.layout)
+  has_zero = zeros.fill(placed.drawing, placed.layout, regions)
   var fillings = List<Filling>()
-  for found in take region.find(drawing, placed.layout) {
-    is_large_zero = drawn_zeros.any(drawn => is_same_region(drawn.border, found.border))
+  for index, found in take regions {
+    is_large_zero = has_zero[index]
     (fill, plane) = if is_large_zero {
       (rule.zero(), rule.level(whole(0)))
     } else {
@@ -90,12 +88,6 @@ pub fn of_regions(placed: Placed) -> List<Filling> {
   }
 
   fillings
-}
-
-// Recognizes a region at another size by its border, which it touches more of as it grows. One side
-// of a run isn't enough to go by, since a run that's crossed has several regions along it.
-fn is_same_region(a: Set<Contact>, b: Set<Contact>) -> Bool {
-  a.has_all(b) or b.has_all(a) or a.any(contact => contact is :entry(_, _, _) and b.has(contact))
 }
 
 // Every run on the border has to fit from end to end, and not only where the region touches it.

@@ -198,3 +198,30 @@ test "a reader that goes away ends the tool with 141" with scenarios {
     expect process.wait_for_exit(1m) == 141
   })
 }
+
+test "a large zero fills its own region when entries move past runs" with scenarios {
+  with_tool(() => {
+    // The 1 in the middle ends up below the diagonal, and the zero has to stay above it.
+    passing = """
+      1   O
+      ⋮ ⋱ 1
+      ⋮ ⋰ ⋱
+      1     1
+      """
+    expect run_command("9 -l p=3", input: passing) == refusal(
+      "the region that starts at (3, 2) in the matrix has no determined value: no run closes it off from the edge. Put a large zero (O) in it, or surround it with runs that agree"
+    )
+
+    // The bottom run grows until it closes the lowest region in.
+    closing = """
+      1 O       1
+        ⋱     ⋰
+      O   ⋱ ⋰   O
+          ⋰ ⋱
+        ⋰ O   ⋱
+      1     1 ⋯ 1
+      """
+    expect run_command("-m 5 -l p=4", input: closing).stdout
+      == "1  0  0  0  1\n0  1  0  1  0\n0  0  1  0  0\n0  1  0  1  0\n1  1  1  1  1\n"
+  })
+}

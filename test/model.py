@@ -288,4 +288,5 @@ def main():
     assert all(seen[kind] >= count // 10 for kind in kinds), "a kind of case is too rare for this to show much"
 
 
-main()
+if __name__ == "__main__":
+    main()
