@@ -28,6 +28,10 @@ pub fn expand(text: Str, request: Request) -> Expansion {
     }
   }
 
+  claim if succeeds {
+    filling.of_regions(result.placed) returns found and identical(result.fillings, found)
+  }
+
   // No row is left to be refused after others have been printed.
   claim if succeeds {
     every row in 1..=result.matrix.spans.size { result.matrix.row(row) returns _ }

@@ -1,5 +1,6 @@
 // Decides what fills each region: a large zero, or else the rule that its border determines.
 import ./fraction { Fraction, whole }
+import ./layout
 import ./placed { Placed }
 import ./refusal { Refusal }
 import ./region { Region }
@@ -71,6 +72,22 @@ spec fn has_level_border(placed: Placed, found: Region, value: Fraction) -> Bool
 pub fn of_regions(placed: Placed) -> List<Filling> {
   claim if succeeds {
     every filling in result { filling.is_justified(placed) }
+  }
+
+  claim if succeeds {
+    every filling in result {
+      if filling.is_large_zero {
+        any drawn in region.find(placed.drawing, layout.as_drawn(placed.drawing)) {
+          zeros.may_reach(
+            placed.drawing,
+            layout.as_drawn(placed.drawing),
+            drawn,
+            placed.layout,
+            filling.region,
+          )
+        }
+      }
+    }
   }
 
   regions = region.find(placed.drawing, placed.layout)

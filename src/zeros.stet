@@ -1,8 +1,8 @@
 // Says which regions the large zeros fill. Each zero is in a region of the drawing, which has to be
 // recognized at the size that's asked for. By then it may have split, merged or vanished.
-import ./cell { Cell }
 import ./drawing { Drawing, Run }
 import ./layout { Layout }
+import ./mark { Direction }
 import ./region { Contact, Region }
 
 // What a region is recognized by. `sides` has each run whose line the whole region is to one side
@@ -12,8 +12,72 @@ data Outline { border: Set<Contact>, sides: Set<Contact> }
 // Greater is more alike.
 type Likeness = (Int, Int, Int)
 
+// A zero that's drawn in `drawn` may reach `found` only if they share some of their border, and
+// no run that borders both has one of them on each side.
+pub spec fn may_reach(
+  drawing: Drawing,
+  as_drawn: Layout,
+  drawn: Region,
+  at_size: Layout,
+  found: Region,
+) -> Bool {
+  (any cell in drawing.large_zeros {
+    any gap in drawn.gaps { gap.row == cell.row and gap.first <= cell.column <= gap.last }
+  })
+    and ((any contact in drawn.border { found.border.has(contact) })
+      or (drawn.border.size == 0 and found.border.size == 0))
+    and every contact in drawn.border {
+      if contact is :run(index, side)
+          and index < drawing.runs.size
+          and side is 1 | -1
+          and found.border.has(:run(index, -side)) {
+        not (is_to_side(drawn, as_drawn, drawing.runs[index], side)
+          and is_to_side(found, at_size, drawing.runs[index], -side))
+      }
+    }
+}
+
+// Whether a region is all to one side of the line that a run lies on. A gap is if both its ends
+// are.
+spec fn is_to_side(area: Region, at_size: Layout, run: Run, side: Int) -> Bool {
+  run.start < at_size.cells.size and every gap in area.gaps {
+    every column in [gap.first, gap.last] {
+      side * offset(
+        run.direction,
+        gap.row - at_size.cells[run.start].row,
+        column - at_size.cells[run.start].column,
+      ) > 0
+    }
+  }
+}
+
+spec fn offset(direction: Direction, down: Int, right: Int) -> Int {
+  match direction {
+    :horizontal => -down
+    :vertical => right
+    :diagonal => right - down
+    :antidiagonal => right + down
+  }
+}
+
+spec fn Outline.is_of(self, drawing: Drawing, at_size: Layout, area: Region) -> Bool {
+  identical(@border, area.border) and every index, run in drawing.runs {
+    (if is_to_side(area, at_size, run, 1) { @sides.has(:run(index, 1)) })
+      and (if is_to_side(area, at_size, run, -1) { @sides.has(:run(index, -1)) })
+  }
+}
+
 // Returns whether a large zero fills each of the regions that were found in a layout.
 pub fn fill(drawing: Drawing, at_size: Layout, found: [Region]) -> List<Bool> {
+  claim result.size == found.size
+  claim every index, is_zero in result {
+    if is_zero {
+      any drawn in region.find(drawing, layout.as_drawn(drawing)) {
+        may_reach(drawing, layout.as_drawn(drawing), drawn, at_size, found[index])
+      }
+    }
+  }
+
   var is_filled = List.filled(found.size, false)
   if drawing.large_zeros.is_empty() { return is_filled }
 
@@ -74,17 +138,21 @@ fn differences(a: Set<Contact>, b: Set<Contact>) -> Int {
 }
 
 fn outline(drawing: Drawing, at_size: Layout, area: Region) -> Outline {
+  claim result.is_of(drawing, at_size, area)
+
   var sides = Set<Contact>()
   for index, run in drawing.runs {
-    for side in [1, -1] {
-      if lies_to_side(area, at_size.cells[run.start], run, side) { sides.add(:run(index, side)) }
-    }
+    if lies_to_side(area, at_size, run, 1) { sides.add(:run(index, 1)) }
+    if lies_to_side(area, at_size, run, -1) { sides.add(:run(index, -1)) }
   }
 
   Outline { border: area.border, sides }
 }
 
-fn lies_to_side(area: Region, start: Cell, run: Run, side: Int) -> Bool {
+fn lies_to_side(area: Region, at_size: Layout, run: Run, side: Int) -> Bool {
+  claim result == is_to_side(area, at_size, run, side)
+
+  start = at_size.cells[run.start]
   area.gaps.all(gap => [gap.first, gap.last].all(column => {
     side * (
       run.direction.down * (column - start.column) - run.direction.right * (gap.row - start.row)
