@@ -107,10 +107,8 @@ fn is_same_region(earlier: Outline, later: Outline, is_origin: Bool, is_heir: Bo
     return is_origin or is_heir
   }
 
-  // A region touches more of its border as it grows.
-  if earlier.border.has_all(later.border) or later.border.has_all(earlier.border) {
-    return is_origin
-  }
+  // A part that has split off touches only some of the border.
+  if earlier.border.has_all(later.border) { return is_origin }
 
   // A run that's crossed has several regions along one side.
   is_origin and is_heir
