@@ -28,3 +28,7 @@ test "a lone 0 is a large zero" {
 test "a 0 that ends a run or touches an entry is an entry" {
   expect read(each("0 ⋯ 0", "1 0", "1\n0", "1\n  0")).large_zeros == []
 }
+
+test "dots on just one side don't fence a 0 off from the entry at its corner" {
+  expect read(each("1 & ⋯ & 1\n & 0 &", "1 &\n⋮ & 0\n1 &")).large_zeros == []
+}

@@ -122,3 +122,8 @@ test "a run that stops short doesn't border a region that lies beyond its end" {
       .map(filling => filling.rule.text())
     == ["(2p - 2n + 2j - 2)/(p - 1)"]
 }
+
+test "a blank that's closed in by entries follows them if either end of a run is among them" {
+  expect rules("O & & 1 & 1 & 1\n1 & ⋯ & 1 & & 1\nO & & 1 & 1 & 1", 6) == "O; 1; O"
+  expect rules("1 & 1 & 1 & & O\n1 & & 1 & ⋯ & 1\n1 & 1 & 1 & & O", 6) == "O; 1; O"
+}

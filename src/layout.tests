@@ -50,3 +50,11 @@ test "a run that can't stretch is pointed out" {
   expect placed("1 2 3\n4 ⋯ 6", :exactly(2, 5))
     == "size 2x5 doesn't suit the drawing: its rows and columns are always 2 by 3, since entries that are drawn side by side keep a run from stretching"
 }
+
+test "a column is held to the same rules as a row" {
+  expect placed("1\n⋮\n1\nO\n1\n⋮\n1", :exactly(6, 1), [("p", 4), ("q", 4)])
+    == "size 6x1 is too small for the drawing: the entries drawn at (3, 1) and (5, 1) would pass each other"
+  expect placed("1\n2", :letters(2)) == "2x1: (1, 1) (2, 1)"
+  expect placed("1\n2", :letters(1))
+    == "size 1 doesn't suit the drawing: its rows and columns are always 2 by 1"
+}

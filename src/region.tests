@@ -47,3 +47,23 @@ test "a region knows its border" {
   expect lower.border == Set.of([Contact.entry(0, 1, 0), :entry(2, 0, -1), :run(1, -1)])
   expect upper.border == Set.of([Contact.run(0, -1), :run(1, 1), :run(2, -1)])
 }
+
+test "a run that joins the two sides of a strip cuts it, and one that only touches a side doesn't" {
+  capped = """
+    O     1 O
+    1       ⋱
+      ⋱       1
+        ⋱   ⋰
+    O     1   O
+    """
+  expect map_of(capped, 6, [("p", 5)]) == "a#bbbb #a#bbb c#a#bb cc#a#b ccc#a# cccc#d"
+
+  touched = """
+    1 ⋯ 1 ⋯ 1
+    ⋮ ⋰   ⋱ ⋮
+    1 ⋯ 1   1
+    ⋮ ⋰ ⋮ ⋱ ⋮
+    1 ⋯ 1 ⋯ 1
+    """
+  expect map_of(touched, 5) == "##### ##a## ###a# ##### #####"
+}

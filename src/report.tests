@@ -57,3 +57,13 @@ test run_name {
   26  => "AA"
   702 => "AAA"
 }
+
+test "a region needs no cell named if its inequalities only take in cells with the same rule" {
+  crossed = """
+    n  ⋯  ⋯  n
+    O  ⋱  ⋰  O
+    O  ⋰  n  O
+    n  ⋯  0  O
+    """
+  expect not report_on(crossed, :letters(5)).contains("in the part that holds")
+}

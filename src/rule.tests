@@ -41,3 +41,8 @@ test "three points give a rule, unless they're in line" {
     == "(n + i - j - 1)/(n - 1)"
   expect through(corner, point("2", "2", "5"), far, with_n(5), steps) is none
 }
+
+test "each half of a rule is in parentheses unless it's one letter or a multiple of one" {
+  expect Rule { numerator: parsed("2n"), denominator: parsed("m") }.text() == "2n/m"
+  expect Rule { numerator: parsed("n/2"), denominator: parsed("mn") }.text() == "(n/2)/(mn)"
+}

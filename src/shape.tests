@@ -53,3 +53,8 @@ test "m and n in an entry are the rows and the columns" {
   expect infer(drawing.read("m n 0")).values == [number(1), number(3), number(0)]
   expect infer(drawing.read("m\n⋮\nn")).values == [variable(:n), variable(:n)]
 }
+
+test "an entry that carries on a run's line stays with it, ahead of other corners" {
+  expect summary("1 & & & O\n & ⋱ & & 4\n & & 3 & ⋮\nO & & & 4") == "n by n: n - 1, p"
+  expect summary("4 & & & O\n⋮ & 3 & &\n4 & & ⋱ &\nO & & & 1") == "n by n: p, n - 1"
+}

@@ -11,7 +11,7 @@ import sys
 from collections import Counter
 
 from model import SIDES, Model, moved
-from random_drawings import DOTS, expand
+from random_drawings import DOTS, check_rules, expand
 
 
 def tangle(rng):
@@ -60,7 +60,7 @@ def check_zeros(grid, arguments, drawn, found, zeros, seen):
     for index in zeros:
         i, j = min(drawn[index])
         typed[i - 1][j - 1] = "O"
-    matrix, _, message = expand(typed, *arguments)
+    matrix, report, message = expand(typed, *arguments)
     about = f"{arguments} {typed}: {message!r}"
 
     height, width = map(int, arguments[0].split("x"))
@@ -73,6 +73,7 @@ def check_zeros(grid, arguments, drawn, found, zeros, seen):
         expected = {cell for index in zeros for cell in found[index]}
         cells = [[(i + 1, j + 1) for j in range(width)] for i in range(height)]
         assert matrix == [[0 if cell in expected else 1 for cell in row] for row in cells], about
+        check_rules(matrix, report)
         seen["closed regions left alone"] += len(others)
 
 
