@@ -31,8 +31,6 @@ pub fn read(text: Str) -> Drawing {
   var drawing = Drawing { height: marks.size, width: marks[0].size, has_decimals }
   var dots = List<(Cell, Direction)>()
   for row, line in marks {
-    invariant every entry in drawing.entries { entry.cell.row <= row }
-
     for column, content in line {
       invariant every entry in drawing.entries {
         entry.cell.row <= row or (entry.cell.row == row + 1 and entry.cell.column <= column)

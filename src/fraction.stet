@@ -158,7 +158,6 @@ pub fn step_between(first: Fraction, last: Fraction, steps: Int) -> Fraction {
   rise = last.minus(first)
   step = rise.over(whole(steps))
   spec top = last.top() * first.bottom() - first.top() * last.bottom()
-  proof multiply_both_sides(rise.top() * first.bottom() * last.bottom(), top * rise.bottom(), steps)
   proof change_terms(
     step,
     rise.top(),
@@ -190,8 +189,6 @@ proof fn add_ratios(a: Fraction, b: Fraction, sum: Fraction, p: Int, q: Int, r: 
   require sum.is_ratio(a.top() * b.bottom() + b.top() * a.bottom(), a.bottom() * b.bottom())
   claim sum.is_ratio(p * s + r * q, q * s)
 
-  multiply_both_sides(a.top() * q, p * a.bottom(), b.bottom() * s)
-  multiply_both_sides(b.top() * s, r * b.bottom(), a.bottom() * q)
   change_terms(
     sum,
     a.top() * b.bottom() + b.top() * a.bottom(),
@@ -217,7 +214,6 @@ pub proof fn step_ratio(
   )
   claim end.is_ratio(p * step.bottom() + step.top() * count * q, q * step.bottom())
 
-  multiply_both_sides(start.top() * q, p * start.bottom(), step.bottom() * step.bottom())
   change_terms(
     end,
     start.top() * step.bottom() + step.top() * count * start.bottom(),
@@ -243,11 +239,6 @@ pub proof fn steps_from_first(
   claim term.is_in_step(first, last, taken, steps)
 
   bottom = first.bottom() * last.bottom() * steps
-  multiply_both_sides(
-    step.top() * bottom,
-    (last.top() * first.bottom() - first.top() * last.bottom()) * step.bottom(),
-    taken * first.bottom(),
-  )
   change_terms(
     term,
     first.top() * step.bottom() + step.top() * taken * first.bottom(),
@@ -271,33 +262,10 @@ pub proof fn numerators_in_step(
   require steps > 0, first.is_ratio(top, bottom), last.is_ratio(top + rise * steps, bottom)
   require value.is_ratio(top + rise * taken, bottom)
   claim value.is_in_step(first, last, taken, steps)
-
-  multiply_both_sides(first.top() * bottom, top * first.bottom(), last.bottom() * (steps - taken))
-  multiply_both_sides(
-    last.top() * bottom,
-    (top + rise * steps) * last.bottom(),
-    first.bottom() * taken,
-  )
-  change_terms(
-    value,
-    top + rise * taken,
-    bottom,
-    first.top() * last.bottom() * (steps - taken) + last.top() * first.bottom() * taken,
-    first.bottom() * last.bottom() * steps,
-  )
 }
 
 // If a fraction is p/q, and p/q = r/s, then it's r/s.
 pub proof fn change_terms(value: Fraction, p: Int, q: Int, r: Int, s: Int) {
   require value.is_ratio(p, q), s != 0, p * s == r * q
   claim value.is_ratio(r, s)
-
-  multiply_both_sides(value.top() * q, p * value.bottom(), s)
-  multiply_both_sides(p * s, r * q, value.bottom())
-  cancel(value.top() * s, r * value.bottom(), q)
-}
-
-proof fn cancel(a: Int, b: Int, factor: Int) {
-  require factor != 0, a * factor == b * factor
-  claim a == b
 }

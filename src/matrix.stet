@@ -149,7 +149,6 @@ pub fn Matrix.row(self, row: Int) -> List<Fraction> {
 
       // A cell is never painted twice, so the earlier spans keep their values.
       invariant @agrees(row, painted, spans[..index])
-      invariant @agrees_exactly(row, painted, spans[..index])
       invariant every done in span.first..column {
         holds(painted, done, @value(span.piece, row, done))
       }

@@ -136,27 +136,7 @@ pub fn Placed.has_only(self, index: Size, value: Fraction) -> Bool {
   require index < @drawing.runs.size
   claim if result { @is_level_run(index, value) }
 
-  plane = @run_plane(index)
-  if not plane.is_constant(value) { return false }
-  spec run = @drawing.runs[index]
-  proof if not @stops.has(index) {
-    rule.stays_level(
-      plane,
-      @layout.cells[run.start].row,
-      @layout.cells[run.start].column,
-      value,
-      @values[run.start],
-    )
-    rule.stays_level(
-      plane,
-      @layout.cells[run.end].row,
-      @layout.cells[run.end].column,
-      value,
-      @values[run.end],
-    )
-  }
-
-  true
+  @run_plane(index).is_constant(value)
 }
 
 // The value that belongs `taken` steps along a run. Before its start, `taken` is negative.
@@ -202,7 +182,6 @@ pub proof fn plane_gives_run_value(
     (down, right, steps) = (run.direction.down, run.direction.right, placed.layout.distance(run))
 
     prove start.row + down * taken == row and start.column + right * taken == column
-    prove placed.layout.is_at(run.end, start.row + down * steps, start.column + right * steps)
     rule.steps_evenly(
       plane,
       start,

@@ -98,16 +98,11 @@ pub fn of_entries_and_runs(
 
   var rows = List.filled(layout.height, List<Span>())
   for index, cell in layout.cells {
-    invariant rows.size == layout.height
-    invariant has_no_strays(rows, drawing, layout, stops)
-
     rows[cell.row - 1].push(Span { first: cell.column, last: cell.column, piece: :entry(index) })
   }
 
   for index, run in drawing.runs {
-    invariant rows.size == layout.height and has_entries(rows, layout.cells)
     invariant if is_sound { has_runs(rows, drawing, layout, stops, index) }
-    invariant if is_sound { has_no_strays(rows, drawing, layout, stops) }
 
     var start = layout.cells[run.start], end = layout.cells[run.end]
     spared = stops.get(index)?.spared
@@ -117,7 +112,6 @@ pub fn of_entries_and_runs(
       rows[start.row - 1].push(Span { first: start.column, last: end.column, piece: :run(index) })
     } else {
       for row in start.row..end.row + 1 {
-        invariant rows.size == layout.height and has_entries(rows, layout.cells)
         invariant if is_sound { has_runs(rows, drawing, layout, stops, index) }
         invariant if is_sound { has_no_strays(rows, drawing, layout, stops) }
         invariant if is_sound {
