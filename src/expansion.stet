@@ -28,6 +28,11 @@ pub fn expand(text: Str, request: Request) -> Expansion {
     }
   }
 
+  // The claims on these two steps hold of the result.
+  claim if succeeds {
+    placed.read(text, request) returns given and identical(result.placed, given)
+  }
+
   claim if succeeds {
     filling.of_regions(result.placed) returns found and identical(result.fillings, found)
   }
