@@ -112,14 +112,40 @@ a wrong command line or a file that can't be read. A million cells take from 0.2
 each row and each column takes about 200 bytes of memory.
 
 ## What's proved
-- Once a size is accepted, each written entry has a cell of its own inside the matrix, and that cell
-  gets the entry's value.
-- Each row has exactly one value for each column, and every entry, run and region that covers a cell
-  gives it that value. A row is refused only if two of them do disagree. That no cell is left
-  uncovered is checked on every run of the command.
+The proofs start from the entries and runs that were read from the drawing, and end at the exact
+values in each row, just before they're written as text. Whenever there's a matrix:
 
-The rest is only tested: reading the drawing, working out lengths and positions, deciding which runs
-stop short, checking the terms beside a run, finding the cells and the rule of each run and region,
-the arithmetic, and the printing. The tests compare whole matrices with plain models. On random
-drawings, they compare both rules above with a slow model, and check that the printed rules give the
-printed matrix.
+- **Cells.** Each row has exactly one value for each column. Every row is accepted before the first
+  is printed.
+- **Entries.** Each written entry has a cell of its own inside the matrix, and that cell has the
+  entry's value. Working that value out from m and n is only tested.
+- **Runs.** Every cell of a run, from end to end, has the value that even steps between its two ends
+  give it, so runs that meet agree. A run that stops short has its one value in every cell but the
+  slanting run's end. No run gives a value to a cell that isn't its own.
+- **Stopping short.** A run stops short just when the three conditions above hold, whatever the size.
+  The algebra that compares entries in letters, and finds a letter in a denominator, is only tested.
+- **Terms.** A term beside a run carries on its step, with just the exceptions above. When one is
+  refused, the value that's offered in its place does fit. Deciding whether a step is the same at
+  every size is only tested.
+- **Regions.** A region with no large zero doesn't reach the edge. Its values fit every entry on its
+  border and both ends of every run there, or else they're the value of a run that stops short, which
+  the rest of the border shares, leaving aside slanting runs and their ends. Finding each region's
+  cells and border is only tested, and so is that no other values would fit.
+- **Large zeros.** A region that a large zero fills is all zeros. It shares some of its border with a
+  region that has a zero in the drawing, unless neither has a border, and the two don't lie wholly on
+  opposite sides of a run that borders both. That the zero does fill its region, and which region
+  that is among those that are left, are only tested.
+
+These rest on four things that aren't proved, but are checked on every call, so that a slip would
+stop the program and not print a wrong value: that a run's dots lead to its end, that its rule fits
+both of its ends, that no cell is left uncovered, and that reducing a fraction leaves no remainder.
+
+A program that refused every drawing would meet most of those claims, so it's the tests that show
+that a good drawing is accepted. These are only tested too: reading the drawing, working out lengths
+and positions, refusing a size that's too small, keeping fractions in lowest terms, the printing, and
+that the printed rules give the printed matrix.
+
+The tests compare whole matrices with plain models. On random drawings, they compare both rules for
+textbook drawings with a slow model, check the printed rules against the matrix, and check that each
+large zero fills just its own region, at sizes where the regions keep their borders. Where regions
+split, merge or vanish, there are only examples, in src/zeros.tests.
