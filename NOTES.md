@@ -49,7 +49,7 @@
 
 ### Regions and output
 - A large zero overrules its region's border. A region may shrink to nothing, and then isn't listed.
-- If a large zero's region splits, it fills each part that it can recognize. If it merges with another, it fills both.
+- If a large zero's region splits or merges with another, the zero fills each result that can still be recognized by its border.
 - A blank is never taken for zero.
 - Unless a run that stops short borders it, a region's rule has the form a + bi + cj, and has to fit each bordering run from end to end. So a multiplication table is refused.
 - Beside a run that stops short, the border's values are compared at the size that was asked for. A horizontal or vertical run there that doesn't stop short has to have the value from end to end.

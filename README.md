@@ -119,9 +119,9 @@ values in each row, just before they're written as text. Whenever there's a matr
   is printed.
 - **Entries.** Each written entry has a cell of its own inside the matrix, and that cell has the
   entry's value. Working that value out from m and n is only tested.
-- **Runs.** Every cell of a run, from end to end, has the value that even steps between its two ends
-  give it, so runs that meet agree. A run that stops short has its one value in every cell but the
-  slanting run's end. No run gives a value to a cell that isn't its own.
+- **Runs.** Each run steps evenly through all of its cells, from the entry at one end to the entry at
+  the other. If it stops short, it has its one value in every cell but the slanting run's end. So runs
+  that meet agree, and no run gives a value to a cell that isn't its own.
 - **Stopping short.** A run stops short just when the three conditions above hold, whatever the size.
   The algebra that compares entries in letters, and finds a letter in a denominator, is only tested.
 - **Terms.** A term beside a run carries on its step, with just the exceptions above. When one is
