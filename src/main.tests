@@ -225,3 +225,18 @@ test "a large zero fills its own region when entries move past runs" with scenar
       == "1  0  0  0  1\n0  1  0  1  0\n0  0  1  0  0\n0  1  0  1  0\n1  1  1  1  1\n"
   })
 }
+
+test "a region that has no determined value gets none at the smallest size" with scenarios {
+  with_tool(() => {
+    // At size 3, a 3/2 would fit between the ones and the twos that the cell touches.
+    minimum = """
+      1  1  ...  1
+      1          2
+      :          :
+      1  2  ...  n
+      """
+    expect run_command("-m {each(3, 4)}", input: minimum) == refusal(
+      "the region that starts at (2, 2) in the matrix has no determined value: no evenly stepping rule fits all of its border. Put a large zero (O) in it, or surround it with runs that agree"
+    )
+  })
+}
