@@ -127,3 +127,35 @@ test "a blank that's closed in by entries follows them if either end of a run is
   expect rules("O & & 1 & 1 & 1\n1 & ⋯ & 1 & & 1\nO & & 1 & 1 & 1", 6) == "O; 1; O"
   expect rules("1 & 1 & 1 & & O\n1 & & 1 & ⋯ & 1\n1 & 1 & 1 & & O", 6) == "O; 1; O"
 }
+
+type Margin = Int where 0 <= it <= 2
+type Growth = Int where 0 <= it <= 2
+
+// A frame of ones has a run on each side, with some rows and columns written out before and after
+// the runs. Then one end of one run is changed.
+test "a region has to fit both ends of the runs around it, at every size" (
+  margins: [Margin; 4],
+  growths: [Growth; 2],
+  spoiled: u8,
+) {
+  [top, bottom, left, right] = margins
+  (height, width) = (top + 3 + bottom, left + 3 + right)
+  var words = List.filled_by(height, i => List<Text>.filled_by(width, j => {
+    if 0 < i < height - 1 and 0 < j < width - 1 { return "" }
+    if i == top + 1 { ":" } else if j == left + 1 { "..." } else { "1" }
+  }))
+
+  request = Request {
+    size: :exactly(max(3, height - 1 + growths[0]), max(3, width - 1 + growths[1])),
+  }
+
+  level = placed.read(words.map(row => row.join("&")).join("\n"), request)
+  expect of_regions(level).map(filling => filling.rule.text()) == ["1"]
+
+  ends = level.drawing.runs.flat_map(run => List.filled(1, run.start) + [run.end])
+  cell = level.drawing.entries[ends[Int(spoiled) % ends.size]].cell
+  words[cell.row - 1][cell.column - 1] = "2"
+  uneven = placed.read(words.map(row => row.join("&")).join("\n"), request)
+  expect of_regions(uneven) fails Refusal(refused)
+    and refused.reason.contains("no evenly stepping rule fits")
+}
