@@ -1,9 +1,10 @@
 # Notes
 
 ## Open questions about the spec
-- **When does a run that stops short border a region?** Here, when the region is beside a cell that
-  the run gives its value to, even if that's only the run's end. Touching just the slanting run's end,
-  or lying beyond the run in its line, doesn't count.
+- **When does a run border a region?** Here, when the region is beside one of the run's inner cells,
+  or is beside an end where the drawing has a blank that goes on along the dots. A run that stops
+  short also borders any region beside the end that gives it its value. Lying beyond a run in its line
+  doesn't count.
 - **Which is a large zero's region, once entries and runs have moved past each other?** Here, the one
   whose border is most like that of the region it's drawn in, and never one across a run from it.
   A region that's like none in the drawing gets no zero, so it follows its border or is refused.

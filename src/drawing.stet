@@ -19,6 +19,7 @@ pub type Drawing {
   pub readonly runs: List<Run> = [],
   pub readonly large_zeros: List<Cell> = [],
   entry_indexes: Map<Cell, Size> = Map(),
+  dotted: Set<Cell> = Set(),
 }
   claim every index, entry in @entries { @entry_indexes.get(entry.cell) == index }
   claim every cell, index in @entry_indexes {
@@ -51,6 +52,7 @@ pub fn read(text: Str) -> Drawing {
   }
 
   for (cell, direction) in dots {
+    drawing.dotted.add(cell)
     before = cell.moved(-direction.down, -direction.right)
     if mark_at(marks, before) == :dots(direction) { continue }
     var after = cell
@@ -76,6 +78,11 @@ pub fn Drawing.entry_at(self, cell: Cell) -> Size? {
   }
 
   try @entry_indexes.get(cell)
+}
+
+// Whether a cell has no entry and no dots. It may have a large zero.
+pub fn Drawing.is_blank(self, cell: Cell) -> Bool {
+  not @entry_indexes.has(cell) and not @dotted.has(cell)
 }
 
 pub spec fn Drawing.ends_slanting_run(self, entry: Int) -> Bool {

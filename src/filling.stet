@@ -93,8 +93,10 @@ pub fn of_regions(placed: Placed) -> List<Filling> {
   regions = region.find(placed.drawing, placed.layout)
   has_zero = zeros.fill(placed.drawing, placed.layout, regions)
   var fillings = List<Filling>()
-  for index, found in take regions {
+  for index, touching in take regions {
     is_large_zero = has_zero[index]
+    var found = touching
+    if not is_large_zero { found.add_runs_drawn_along(placed.drawing) }
     (fill, plane) = if is_large_zero {
       (rule.zero(), rule.level(whole(0)))
     } else {

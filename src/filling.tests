@@ -159,3 +159,34 @@ test "a region has to fit both ends of the runs around it, at every size" (
   expect of_regions(uneven) fails Refusal(refused)
     and refused.reason.contains("no evenly stepping rule fits")
 }
+
+test "a run doesn't border a region that's beside its end, if a diagonal lies between them" {
+  from_its_end = """
+    7 7 ⋯ ⋯ 9
+    ⋮   ⋱   O
+    ⋮     ⋱
+    7 ⋯ ⋯ ⋯ 7
+    """
+  expect rules(from_its_end, each(4, 9)) == "7; O"
+
+  from_its_corner = """
+    7 7 ⋯ ⋯ 9
+    ⋮   7   O
+    ⋮     ⋱
+    7 ⋯ ⋯ ⋯ 7
+    """
+  expect rules(from_its_corner, each(4, 9)) == "7; O"
+}
+
+test "a run that stops short borders a region that's drawn along it, at the smallest size too" {
+  // At the smallest size, the region touches the run from 5 to 0 only at the 5.
+  above = """
+    0 0 ⋯ 0
+    ⋮     ⋮
+    0 5 ⋯ 0
+    ⋮ ⋮ ⋱ ⋮
+    0 0 ⋯ 5
+    """
+  at_size = placed.read(above, Request { size: :exactly(7, each(3, 4, 5)) })
+  expect of_regions(at_size)[0].rule == rule.zero()
+}

@@ -3,7 +3,7 @@
 // It works on each row's gaps and not on single cells, so its cost doesn't grow with the width.
 import graph { UnionFind }
 import ./cell { Cell }
-import ./drawing { Drawing }
+import ./drawing { Drawing, Run }
 import ./layout { Layout }
 import ./mark { Direction }
 import ./span { Span }
@@ -31,6 +31,34 @@ pub spec fn Region.is_closed_in(self, layout: Layout) -> Bool {
   every gap in @gaps {
     gap.row != 1 and gap.row != layout.height and gap.first != 1 and gap.last != layout.width
   }
+}
+
+// At a small size, a region may touch a run at just one end. It still borders that run if it's
+// drawn along it, so this adds such runs to its border.
+pub fn Region.add_runs_drawn_along(edit self, drawing: Drawing) {
+  for contact in copy @border {
+    :entry(end, down, right) = contact else continue
+    for index, run in drawing.runs {
+      if is_drawn_along(drawing, run, end, down, right) {
+        @border.add(:run(index, side_of(run, down, right)))
+      }
+    }
+  }
+}
+
+// Whether the blank that's a step from one of a run's ends goes on beside its dots. Slanting runs
+// are left out, since a cell that's beside one touches two of its cells.
+fn is_drawn_along(drawing: Drawing, run: Run, end: Size, down: Int, right: Int) -> Bool {
+  if run.direction.is_slanting() or (end != run.start and end != run.end) { return false }
+  inward = if end == run.start { 1 } else { -1 }
+  beside_end = drawing.entries[end].cell.moved(down, right)
+  beside_dots = beside_end.moved(inward * run.direction.down, inward * run.direction.right)
+  drawing.is_blank(beside_end) and drawing.is_blank(beside_dots)
+}
+
+// The side of a run that a step leads to.
+fn side_of(run: Run, down: Int, right: Int) -> Int {
+  run.direction.down * right - run.direction.right * down
 }
 
 type Walls { drawing: read Drawing, layout: read Layout, rows: List<List<Span>> }
@@ -127,7 +155,7 @@ fn Walls.add_contacts(self, edit border: Set<Contact>, gap: Gap) {
           run = @drawing.runs[index]
           ends = [@layout.cells[run.start], @layout.cells[run.end]]
           if ends.count(end => end.row == row and first <= end.column <= last) <= last - first {
-            border.add(:run(index, run.direction.down * right - run.direction.right * down))
+            border.add(:run(index, side_of(run, down, right)))
           }
         }
         :region(_) => panic("the walls are entries and runs")

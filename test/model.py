@@ -177,6 +177,17 @@ class Model:
                             pending.append((i + down, j + right))
             yield region
 
+    def borders(self, region, run, cells):
+        """Whether a region is beside a straight run's dots, or beside an end and drawn along it."""
+        for side in [run.way[::-1], moved((0, 0), run.way[::-1], -1)]:
+            if any(moved(cell, side) in region for cell in list(cells)[1:-1]):
+                return True
+            for end, inward in [(run.start, 1), (run.end, -1)]:
+                drawn = [self.words.get(moved(cell, side)) for cell in (end, moved(end, run.way, inward))]
+                if moved(self.place(end, self.size), side) in region and set(drawn) <= {"", "O"}:
+                    return True
+        return False
+
     def expected(self, seen):
         """Returns the values that are known, and the words of a refusal if one is due.
 
@@ -200,9 +211,8 @@ class Model:
             fills = {
                 self.value(self.source(run), self.size)
                 for run in short
-                for cell in cells[run]
-                if cell == entries[self.source(run)] or cell not in (entries[run.start], entries[run.end])
-                if moved(cell, run.way[::-1]) in region or moved(cell, run.way[::-1], -1) in region
+                if self.borders(region, run, cells[run])
+                or any(moved(entries[self.source(run)], run.way[::-1], sign) in region for sign in (1, -1))
             }
             if self.ones[min(region)] == 0:
                 fills = {0}
@@ -212,9 +222,8 @@ class Model:
             else:
                 fills |= {self.value(e, self.size) for e in entries if entries[e] in around and e not in self.tips}
                 for run in self.runs:
-                    between = list(cells[run])[1:-1]
-                    if not is_slanting(run) and around.intersection(between):
-                        fills |= {cells[run][cell] for cell in (between if run in short else cells[run])}
+                    if not is_slanting(run) and run not in short and self.borders(region, run, cells[run]):
+                        fills |= set(cells[run].values())
                 seen["regions that they fill" if len(fills) == 1 else "regions that they can't fill"] += 1
 
             if len(fills) == 1:
