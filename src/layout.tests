@@ -58,3 +58,11 @@ test "a column is held to the same rules as a row" {
   expect placed("1\n2", :letters(1))
     == "size 1 doesn't suit the drawing: its rows and columns are always 2 by 1"
 }
+
+test "two runs along one diagonal can't overlap" {
+  expect placed("1\n  ⋱\n    1\n      O\n        1\n          ⋱\n            1", :letters(6), [
+    ("p", 4),
+    ("q", 4),
+  ])
+    == "size 6 is too small for the drawing: the entries drawn at (3, 3) and (5, 5) would pass each other. The next size that fits is 8"
+}
