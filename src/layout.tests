@@ -1,3 +1,4 @@
+import ./mark { Direction }
 import ./samples { sample }
 
 // Returns the entries' cells, or the reason for refusing.
@@ -65,4 +66,24 @@ test "two runs along one diagonal can't overlap" {
     ("q", 4),
   ])
     == "size 6 is too small for the drawing: the entries drawn at (3, 3) and (5, 5) would pass each other. The next size that fits is 8"
+}
+
+type Length = Int where 2 <= it <= 6
+
+test "two runs in one line fit just when it has room for both" (
+  direction: Direction,
+  p: Length,
+  q: Length,
+  spare: Length,
+) {
+  dots = ["⋯", "⋮", "⋱", "⋰"][Int(direction)]
+  var rows =
+    List.filled(1 + 6 * direction.down, List<Text>.filled(1 + 6 * direction.right.abs(), ""))
+  for k, word in ["1", dots, "1", "O", "1", dots, "1"] {
+    rows[k * direction.down][if direction.right < 0 { 6 - k } else { k * direction.right }] = word
+  }
+
+  size = max(p, q) + spare - 2
+  answer = placed(rows.map(row => row.join("&")).join("\n"), :letters(size), [("p", p), ("q", q)])
+  expect answer.starts_with("size {size} is too small") == (size < p + q)
 }
