@@ -37,7 +37,7 @@
 - An entry on an edge of the drawing stays on that edge, and entries that are side by side stay so.
 - Entries that touch at a corner stay together, unless that would stop a run from stretching.
 - An entry that nothing else places stays in line with its neighbors across blanks. If it has none, the drawing is refused.
-- Entries in one row or column can't pass each other.
+- Entries in one row, column or diagonal can't pass each other in it.
 - A run's two ends can't share a cell, so size 1 is too small for `1 ... n`.
 - n is the number of rows if the drawing fixes the number of columns and not of rows.
 - One number as the size sets both m and n. For a drawing that can't stretch, it has to be the longer side.

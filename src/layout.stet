@@ -2,6 +2,7 @@
 import ./cell { Cell }
 import ./drawing { Drawing, Run }
 import ./fraction { whole }
+import ./mark { Direction }
 import ./polynomial { Polynomial }
 import ./refusal { Refusal }
 import ./request { Count, Letters, Request, max_count }
@@ -198,24 +199,29 @@ fn within(amount: Polynomial, letters: Letters, most: Int) -> Int? {
   if 1 <= value <= most { value } else { none }
 }
 
-// Entries that share a row or a column, both in the drawing and in the matrix, keep their order.
+// Entries that share a row, a column or a diagonal, both in the drawing and in the matrix, keep
+// their order.
 fn check_order(drawing: Drawing, cells: [Cell]) {
-  var last_in_row = Map<(Int, Int), Size>(), last_in_column = Map<(Int, Int), Size>()
-  for index, cell in cells {
-    drawn = drawing.entries[index].cell
-    left = last_in_row.get((drawn.row, cell.row)) else index
-    above = last_in_column.get((drawn.column, cell.column)) else index
-    for other in [left, above] {
-      if cells[other].column > cell.column or cells[other].row > cell.row {
+  for direction in Direction.all {
+    var last_in_line = Map<(Int, Int), Size>()
+    for index, cell in cells {
+      drawn = drawing.entries[index].cell
+      lines = (line_through(drawn, direction), line_through(cell, direction))
+      if last_in_line.get(lines) is some(other)
+          and (cell.row, cell.column) < (cells[other].row, cells[other].column) {
         fail too_small(
           "the entries drawn at {drawing.entries[other].cell} and {drawn} would pass each other"
         )
       }
-    }
 
-    last_in_row[(drawn.row, cell.row)] = index
-    last_in_column[(drawn.column, cell.column)] = index
+      last_in_line[lines] = index
+    }
   }
+}
+
+// A number that's the same for all of the cells in one line.
+fn line_through(cell: Cell, direction: Direction) -> Int {
+  direction.down * cell.column - direction.right * cell.row
 }
 
 // Looks a little way above a size that was given as one number.

@@ -1,4 +1,3 @@
-import ./mark { Direction }
 import ./samples { sample }
 
 // Returns the entries' cells, or the reason for refusing.
