@@ -240,3 +240,13 @@ test "a region that has no determined value gets none at the smallest size" with
     )
   })
 }
+
+test "an indented drawing gives the same matrix" with scenarios {
+  with_tool(() => {
+    indent = each("", "    ")
+    expect run_command("-m 2", input: "{indent}1 2\n{indent}10 20\n")
+      == CommandResult { stdout: " 1   2\n10  20\n" }
+    expect run_command("-m 3", input: "{indent}-1 -1\n{indent}O O\n").stdout
+      == "-1  -1\n 0   0\n 0   0\n"
+  })
+}
