@@ -42,3 +42,21 @@ test "what can't be read is refused" {
   expect read("1000\n1 2") fails Refusal(ragged)
     and ragged.reason.starts_with("the columns don't line up")
 }
+
+type Few = Int where 1 <= it <= 4
+type Indent = Int where 0 <= it <= 9
+
+test "full rows that are typed with single spaces are read in order, at any indent" (
+  choices: [u8; 16],
+  height: Few,
+  width: Few,
+  indent: Indent,
+) {
+  words = ["1", "-1", "100", "O", "...", ":", "\\"]
+  rows = List.filled_by(
+    height,
+    i => List<Text>.filled_by(width, j => words[Int(choices[4 * i + j]) % words.size]),
+  )
+  expect read(rows.map(row => " ".repeat(indent) + row.join(" ")).join("\n"))
+    == rows.map(row => row.map(word => mark.parse(word) else panic("it's a mark")))
+}
