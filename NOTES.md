@@ -26,7 +26,7 @@
 ## Other rules
 ### Reading a drawing
 - Words that overlap on the screen are in the same column. Tab stops are 8 apart, and empty lines are skipped.
-- If every row has the same number of words, they're read in order when they're typed with single spaces, or when they can't be lined up.
+- If every row has the same number of words, they're read in order when they're typed with single spaces from one margin, or when they can't be lined up.
 - An `O` between two columns moves to a blank beside it if dots pass there. Otherwise it gets a column of its own.
 - A `0` stands alone if no dots lead to it and no entry touches it.
 - Dots may take several cells, and need a written entry at each end. Only those two entries set the step.

@@ -21,7 +21,9 @@ pub fn read(text: Str) -> List<List<Mark>> {
   if text.has('&') { return split_at_ampersands(lines) }
   rows = lines.map(line => words_of(line))
   is_rectangle = rows.all(row => row.size == rows[0].size)
-  if not (is_rectangle and rows.all(is_packed)) and line_up(rows) is some(grid) { return grid }
+  margin = rows[0][0].extent.start
+  is_in_order = is_rectangle and rows.all(row => is_packed(row, margin))
+  if not is_in_order and line_up(rows) is some(grid) { return grid }
   if is_rectangle { return rows.map(row => row.map(word => word.mark)) }
   fail Refusal(
     "the columns don't line up. Put each cell under the one above it, or put & between cells"
@@ -62,9 +64,9 @@ fn words_of(line: Line) -> List<Word> {
   words
 }
 
-// A row that's typed with single spaces, and not indented, can't be hiding a blank cell.
-fn is_packed(row: [Word]) -> Bool {
-  row[0].extent.start == 0
+// A row that starts at the margin, and is typed with single spaces, can't be hiding a blank cell.
+fn is_packed(row: [Word], margin: Int) -> Bool {
+  row[0].extent.start == margin
     and (every k in 1..row.size { row[k].extent.start == row[k - 1].extent.end + 1 })
 }
 

@@ -23,6 +23,7 @@ test "words that overlap on the screen share a column" {
 test "full rows needn't line up" {
   expect cells("10 2\n3 4") == "10 2; 3 4"
   expect cells(" 1 ... 1\n : \\ :\n 1 ... 1") == "1 h 1; v d v; 1 h 1"
+  expect cells("1  ...  1\n:  \\ :\n1  ...  1") == "1 h 1; v d v; 1 h 1"
 }
 
 test "ampersands separate cells, and short rows end in blanks" {
