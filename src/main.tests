@@ -250,3 +250,27 @@ test "an indented drawing gives the same matrix" with scenarios {
       == "-1  -1\n 0   0\n 0   0\n"
   })
 }
+
+test "a large zero that's typed between two columns doesn't push them apart" with scenarios {
+  with_tool(() => {
+    diagonal = """
+      1
+         2      O
+            3
+       O       \\
+                  n
+      """
+    expect run_command("-m 4", input: diagonal)
+      == CommandResult { stdout: "1  0  0  0\n0  2  0  0\n0  0  3  0\n0  0  0  4\n" }
+
+    triangle = """
+      1  1  1  ...  1
+         1  1  ...  1
+            1  ...  1
+       O        \\   :
+                    1
+      """
+    expect run_command("-m 4x5", input: triangle)
+      == refusal("size 4x5 doesn't suit the drawing: its rows and columns are always n by n")
+  })
+}
