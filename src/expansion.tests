@@ -104,6 +104,42 @@ test "a diagonal between two constants, drawn as books print it" (
   })
 }
 
+type Place = Int where 0 <= it <= 99
+
+// The band's first and last rows are written out, so its entries are side by side or touch.
+test "a large zero may be typed anywhere in its region's part of a line" (
+  above: Diagonals,
+  below: Diagonals,
+  margin: Margin,
+  places: [Place; 2],
+  growth: Growth,
+) {
+  band = below.reversed() + [1] + above
+  reach = max(above.size, below.size)
+  drawn = reach + 2 * margin + 4
+  var lines = draw(drawn, drawn, (i, j) => {
+    value = band.get(j - i + below.size) else return ""
+    if min(i, j) <= margin + 1 or max(i, j) >= drawn - margin { "{value}" } else { "\\" }
+  })
+    .lines()
+    .map(line => "{line}")
+
+  // The first line is blank after its words, and the last is blank before them.
+  blanks = [
+    (lines[0].trim_end().size + 1, 8 * drawn),
+    (7, 8 * drawn - lines[drawn - 1].trim_start().size - 1),
+  ]
+  for k, (first, end) in blanks {
+    at = first + places[k] % (end - first)
+    edit line = lines[k * (drawn - 1)]
+    line = "{line[..at]}O{line[at + 1..]}"
+  }
+
+  n = drawn - 2 + growth
+  expect printed(lines.join("\n"), Request { size: :letters(n) })
+    == model(n, n, (i, j) => band.get(j - i + below.size) else 0)
+}
+
 // The terms are a + bk + ck^2. The first two or three are written out, and so is the last, in n.
 test "a sequence comes out as it was meant, or is refused if it doesn't step evenly" (
   coefficients: [Small; 3],
