@@ -27,7 +27,8 @@
 ### Reading a drawing
 - Words that overlap on the screen are in the same column. Tab stops are 8 apart, and empty lines are skipped.
 - If every row has the same number of words, they're read in order when they're typed with single spaces from one margin, or when they can't be lined up.
-- An `O` between two columns moves to a blank beside it if dots pass there. Otherwise it gets a column of its own.
+- An `O` between two columns moves to a blank beside it if dots pass there, or if the gap isn't 2 wider than every gap with no `O`. Otherwise, or with no blank beside it, it gets a column of its own.
+- An `O` that's beyond the first or last column gets a column of its own, and so does a `0` that's in no other word's column.
 - A `0` stands alone if no dots lead to it and no entry touches it.
 - Dots may take several cells, and need a written entry at each end. Only those two entries set the step.
 - An entry has no parentheses, is divided only by numbers, and has powers from 1 to 9.

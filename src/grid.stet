@@ -93,11 +93,25 @@ fn line_up(rows: [List<Word>]) -> List<List<Mark>>? {
     }
   }
 
+  // A gap that holds a column is wider than those that don't, by a zero and a space at least.
+  var widest_empty_gap = 1
+  for column in 1..columns.size {
+    if zeros_before[column].is_empty() {
+      widest_empty_gap = max(widest_empty_gap, gap_before(columns, column))
+    }
+  }
+
   for column, zero_rows in reverse zeros_before {
-    if not zero_rows.is_empty() and not place_zeros(edit grid, column, zero_rows) { return none }
+    if zero_rows.is_empty() { continue }
+    is_narrow = 0 < column < columns.size and gap_before(columns, column) < widest_empty_gap + 2
+    if not place_zeros(edit grid, column, zero_rows, is_narrow) { return none }
   }
 
   grid
+}
+
+fn gap_before(columns: [Extent], column: Size) -> Int {
+  columns[column].start - columns[column - 1].end
 }
 
 fn merged(extents: [Extent]) -> List<Extent> {
@@ -113,18 +127,26 @@ fn merged(extents: [Extent]) -> List<Extent> {
   columns
 }
 
-// Large zeros are often typed between two columns. They get a column of their own, unless that
-// would cut through dots, and then each moves to a blank beside it. Returns false if one has no
-// blank.
-fn place_zeros(edit grid: List<List<Mark>>, column: Size, zero_rows: [Int]) -> Bool {
+// Large zeros are often typed between two columns. Each moves to a blank beside it if dots cross
+// the gap, or if the gap is narrow and they all have one. Otherwise they get a column of their own.
+// Returns false if one has to move and finds no blank.
+fn place_zeros(
+  edit grid: List<List<Mark>>,
+  column: Size,
+  zero_rows: [Int],
+  is_narrow: Bool,
+) -> Bool {
   is_crossed = 0 < column < grid[0].size
     and grid.any(row => leads_sideways(row[column - 1]) or leads_sideways(row[column]))
-  if not is_crossed {
+  moves_aside = is_crossed
+    or (is_narrow
+      and zero_rows.all(row => grid[row][column - 1] is :blank or grid[row][column] is :blank))
+  if not moves_aside {
     for edit row in grid { row.insert(column, :blank) }
   }
 
   for row in zero_rows {
-    target = if is_crossed and grid[row][column] is not :blank { column - 1 } else { column }
+    target = if moves_aside and grid[row][column] is not :blank { column - 1 } else { column }
     if grid[row][target] is :entry(_) | :dots(_) { return false }
     grid[row][target] = :large_zero
   }

@@ -36,6 +36,14 @@ test "a large zero between columns doesn't cut a run" {
   expect cells("1\n  \\   O\n    1") == "1 _ _ _; _ d _ O; _ _ 1 _"
 }
 
+test "a large zero gets a column of its own only where there's room for one, or no blank" {
+  expect cells("1   2   3\n  O     4") == "1 2 3; _ O 4"
+  expect cells("1    2   3\n  O      4") == "1 2 3; _ O 4"
+  expect cells("1     2   3\n   O      4") == "1 _ 2 3; _ O _ 4"
+  expect cells("1  2\n O\n3  4") == "1 2; _ O; 3 4"
+  expect cells("1   2   3\n4 O 5   6") == "1 _ 2 3; 4 O 5 6"
+}
+
 test "what can't be read is refused" {
   expect read(" \n\n") fails Refusal { reason: "the drawing is empty" }
   expect read("1\n\nx") fails Refusal(refused)
