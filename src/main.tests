@@ -274,3 +274,11 @@ test "a large zero that's typed between two columns doesn't push them apart" wit
       == refusal("size 4x5 doesn't suit the drawing: its rows and columns are always n by n")
   })
 }
+
+test "a high power after many runs doesn't hang the tool" with scenarios {
+  with_tool(() => {
+    lengths = "p q r s t u v w".words().map(name => "-l {name}=2").join(" ")
+    expect run_command("-m 18 {lengths}", input: "{"1 ... 1 ".repeat(8)}0 ... n^9").stdout
+      == "{"1  ".repeat(16)}0  198359290368\n"
+  })
+}
