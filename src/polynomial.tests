@@ -30,6 +30,24 @@ test "division undoes multiplication, and notices a remainder" (a: Samples, b: S
   if divisor.to_constant() is none { expect product.plus_int(1).divided_by(divisor) is none }
 }
 
+type HighPower = Int where 0 <= it <= 9
+type Choices = Int where 1 <= it <= 30
+
+// These are the divisions that give a run's step and its rule. A slow one runs out of time.
+test "division is quick however many lengths were chosen" (
+  powers: [HighPower; 2],
+  choices: Choices,
+) {
+  factors = List.filled(powers[0], Symbol.m) + List.filled(powers[1], Symbol.n)
+  rise = sum_of([Term { coefficient: whole(1), factors }])
+  start =
+    sum_of(List.filled_by(choices, k => Term { coefficient: whole(1), factors: [:choice(k)] }))
+  steps = variable(:n).minus(start)
+  expect rise.divided_by(steps) is none
+  expect rise.times(variable(:j).minus(start)).divided_by(steps) is none
+  expect rise.times(steps).divided_by(steps) == rise
+}
+
 test "a polynomial is written as people write it" {
   n = variable(:n)
   expect variable(:j).minus(variable(:i)).plus_int(1).text() == "j - i + 1"
