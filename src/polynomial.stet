@@ -10,8 +10,8 @@ pub type Symbol =
   | j
   | unknown(Size)  // Something that's still to be solved for.
 
-// The order matters twice: letters are printed in it, and an equation is solved for its last
-// symbol.
+// Letters are printed in this order. An equation is solved for its last symbol, and a division is
+// led by it.
 table rank(symbol: Symbol) -> (Int, Int) {
   :m              => (0, 0)
   :n              => (1, 0)
@@ -117,17 +117,23 @@ pub fn Polynomial.over(self, divisor: Fraction) -> Polynomial {
 
 // Returns none if the division leaves a remainder.
 pub fn Polynomial.divided_by(self, divisor: Polynomial) -> Polynomial? {
-  leading = try divisor.terms.first()
-  var rest = self, quotient = number(0)
-  while rest.terms.first() is some(term) {
+  leading = try divisor.leading_term()
+  var rest = self, quotient = List<Term>()
+  while rest.leading_term() is some(term) {
     var factors = term.factors
     for symbol in leading.factors { _ = factors.remove(try factors.find(symbol)) }
-    part = sum_of([Term { coefficient: term.coefficient.over(leading.coefficient), factors }])
-    quotient = quotient.plus(part)
-    rest = rest.minus(part.times(divisor))
+    part = Term { coefficient: term.coefficient.over(leading.coefficient), factors }
+    rest = rest.minus(sum_of([part]).times(divisor))
+    quotient.push(part)
   }
 
-  quotient
+  sum_of(quotient)
+}
+
+// The term with the highest powers of the last symbols. Those never have high powers, as m and n
+// may, so a division that's led by them takes few steps.
+fn Polynomial.leading_term(self) -> Term? {
+  try @terms.max_by(term => term.factors.reversed().map(rank))
 }
 
 // Replaces every symbol that has a value, all at once.
