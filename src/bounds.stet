@@ -48,15 +48,14 @@ pub fn of_region(region: Region, placed: Placed) -> Bounds {
       Limit { general, level: level(direction, placed.layout.cells[run.start]) }
     })
 
-    below = limits.filter(limit => region.gaps.all(gap => limit.level < levels(direction, gap).0))
-    above = limits.filter(limit => region.gaps.all(gap => levels(direction, gap).1 < limit.level))
-    if not below.is_empty() or not above.is_empty() {
-      bands.push(Band {
-        direction,
-        low: below.max_by(limit => limit.level),
-        high: above.min_by(limit => limit.level),
-      })
-    }
+    // The region is next to each of these lines, so any two on one side of it are the same line.
+    low = copy limits.first_where(
+      limit => region.gaps.all(gap => limit.level < levels(direction, gap).0)
+    )
+    high = copy limits.first_where(
+      limit => region.gaps.all(gap => levels(direction, gap).1 < limit.level)
+    )
+    if low is not none or high is not none { bands.push(Band { direction, low, high }) }
   }
 
   Bounds { bands }
