@@ -8,6 +8,17 @@
 - **Which is a large zero's region, once entries and runs have moved past each other?** Here, the one
   whose border is most like that of the region it's drawn in, and never one across a run from it.
   A region that's like none in the drawing gets no zero, so it follows its border or is refused.
+- **Where does a loose entry go, if the neighbors that it's drawn in line with have moved apart?**
+  Here, with the first of them in reading order, so a mirrored drawing can give another matrix. The
+  alternative is to refuse those sizes.
+- **Which entries stay together at their corners, if some pairs pull against each other?** Here, none
+  of equal standing, even elsewhere in the drawing, so it may be refused or ask for more lengths. The
+  alternative is to part just the pairs that conflict.
+- **Is an `O` that sticks out past the first or last column a column of zeros?** Here, yes, even if
+  it's only one space out. The alternative is to move it to a blank beside it.
+- **Should a size that needs more memory than there is be refused?** Here, any side up to
+  1,000,000,000 is tried, which would take about 200 GB. The alternatives are a lower limit, or
+  working out a row a piece at a time.
 
 ## Rules that must always hold
 1. Every cell of the result has exactly one value.
@@ -28,7 +39,7 @@
 - Words that overlap on the screen are in the same column. Tab stops are 8 apart, and empty lines are skipped.
 - If every row has the same number of words, they're read in order when they're typed with single spaces from one margin, or when they can't be lined up.
 - An `O` between two columns moves to a blank beside it if dots pass there, or if the gap isn't 2 wider than every gap with no `O`. Otherwise, or with no blank beside it, it gets a column of its own.
-- An `O` that's beyond the first or last column gets a column of its own, and so does a `0` that's in no other word's column.
+- A `0` that's between two columns always gets a column of its own, even if it stands alone.
 - A `0` stands alone if no dots lead to it and no entry touches it.
 - Dots may take several cells, and need a written entry at each end. Only those two entries set the step.
 - An entry has no parentheses, is divided only by numbers, and has powers from 1 to 9.
@@ -36,7 +47,7 @@
 
 ### Stretching
 - An entry on an edge of the drawing stays on that edge, and entries that are side by side stay so.
-- Entries that touch at a corner stay together, unless that would stop a run from stretching.
+- Entries that touch at a corner stay together, unless that would stop a run from stretching. Pairs that carry on a run's line are settled first.
 - An entry that nothing else places stays in line with its neighbors across blanks. If it has none, the drawing is refused.
 - Entries in one row, column or diagonal can't pass each other in it.
 - A run's two ends can't share a cell, so size 1 is too small for `1 ... n`.

@@ -108,8 +108,8 @@ command says which to give:
 
 A size that's too small, a term that doesn't carry on its run, runs that disagree where they meet, and
 a region with no determined value are refused with an explanation, and the exit code is 1. It's 2 for
-a wrong command line or a file that can't be read. A million cells take from 0.2 to 2 seconds, and
-each row and each column takes about 200 bytes of memory.
+a wrong command line or a file that can't be read, and 3 if the output can't be written. A million
+cells take from 0.2 to 2 seconds, and each row and each column takes up to about 200 bytes of memory.
 
 ## What's proved
 The proofs start from the entries and runs that were read from the drawing, and end at the exact
