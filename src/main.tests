@@ -282,3 +282,21 @@ test "a high power after many runs doesn't hang the tool" with scenarios {
       == "{"1  ".repeat(16)}0  198359290368\n"
   })
 }
+
+test "a large zero just outside the drawing doesn't add a column" with scenarios {
+  with_tool(() => {
+    expect run_command("-m 3", input: " 1          O\n-1   \\\n     \\    1\n O       -1\n")
+      == CommandResult { stdout: " 1   0   0\n-1   1   0\n 0  -1   1\n 0   0  -1\n" }
+    expect run_command("-m 4", input: "  -1   1       O\n       \\   \\\nO         -1   1\n")
+      == CommandResult { stdout: "-1   1   0  0\n 0  -1   1  0\n 0   0  -1  1\n" }
+  })
+}
+
+test "a large zero that's further out, or has no blank beside it, is a block" with scenarios {
+  with_tool(() => {
+    expect run_command("-m 3x5", input: "1       O\n    \\      O\nO       1\n")
+      == CommandResult { stdout: "1  0  0  0  0\n0  1  0  0  0\n0  0  1  0  0\n" }
+    expect run_command("-m 2x4 --length p=2", input: "1 ... 1\n:     : O\n1 ... 1\n")
+      == CommandResult { stdout: "1  1  0  0\n1  1  0  0\n" }
+  })
+}
