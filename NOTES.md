@@ -14,8 +14,6 @@
 - **Which entries stay together at their corners, if some pairs pull against each other?** Here, none
   of equal standing, even elsewhere in the drawing, so it may be refused or ask for more lengths. The
   alternative is to part just the pairs that conflict.
-- **Is an `O` that sticks out past the first or last column a column of zeros?** Here, yes, even if
-  it's only one space out. The alternative is to move it to a blank beside it.
 - **Should a size that needs more memory than there is be refused?** Here, any side up to
   1,000,000,000 is tried, which would take about 200 GB. The alternatives are a lower limit, or
   working out a row a piece at a time.
@@ -33,12 +31,15 @@
 7. The printed rules give the printed matrix.
 8. A term that I wrote beside a run whose step changes with the size carries on that step, or else I
    get no matrix. README.md gives the exceptions.
+9. A large zero that moves into the first or last column gives the same answer as if I'd typed it there.
 
 ## Other rules
 ### Reading a drawing
 - Words that overlap on the screen are in the same column. Tab stops are 8 apart, and empty lines are skipped.
 - If every row has the same number of words, they're read in order when they're typed with single spaces from one margin, or when they can't be lined up.
 - An `O` between two columns moves to a blank beside it if dots pass there, or if the gap isn't 2 wider than every gap with no `O`. Otherwise, or with no blank beside it, it gets a column of its own.
+- An `O` beyond the first or last column moves into it if its row has a blank there, and at most one space lies between it and the column's edge. That edge is as far as the column's entries and dots reach, in any row. If any `O` on that side can't move, all on that side keep a column of their own.
+- Those move before any `O` that's between columns, and the left side's before the right's.
 - A `0` that's between two columns always gets a column of its own, even if it stands alone.
 - A `0` stands alone if no dots lead to it and no entry touches it.
 - Dots may take several cells, and need a written entry at each end. Only those two entries set the step.

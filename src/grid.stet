@@ -20,11 +20,12 @@ pub fn read(text: Str) -> List<List<Mark>> {
   if lines.is_empty() { fail Refusal("the drawing is empty") }
   if text.has('&') { return split_at_ampersands(lines) }
   rows = lines.map(line => words_of(line))
-  is_rectangle = rows.all(row => row.size == rows[0].size)
-  margin = rows[0][0].extent.start
-  is_in_order = is_rectangle and rows.all(row => is_packed(row, margin))
-  if not is_in_order and line_up(rows) is some(grid) { return grid }
-  if is_rectangle { return rows.map(row => row.map(word => word.mark)) }
+  tidied = with_outer_zeros_moved_in(rows)
+  if not is_in_order(rows) and not is_in_order(tidied) and line_up(tidied) is some(grid) {
+    return grid
+  }
+
+  if is_rectangle(rows) { return rows.map(row => row.map(word => word.mark)) }
   fail Refusal(
     "the columns don't line up. Put each cell under the one above it, or put & between cells"
   )
@@ -64,18 +65,55 @@ fn words_of(line: Line) -> List<Word> {
   words
 }
 
+fn is_rectangle(rows: [List<Word>]) -> Bool { rows.all(row => row.size == rows[0].size) }
+
+fn is_in_order(rows: [List<Word>]) -> Bool {
+  is_rectangle(rows) and rows.all(row => is_packed(row, rows[0][0].extent.start))
+}
+
 // A row that starts at the margin, and is typed with single spaces, can't be hiding a blank cell.
 fn is_packed(row: [Word], margin: Int) -> Bool {
   row[0].extent.start == margin
     and (every k in 1..row.size { row[k].extent.start == row[k - 1].extent.end + 1 })
 }
 
-// Puts words that overlap on the screen in the same column. Returns none if two need the same cell.
-fn line_up(rows: [List<Word>]) -> List<List<Mark>>? {
-  columns = merged(rows.flat_map(row => row.filter_map(word => {
+// Large zeros make no columns, since they're often typed off them.
+fn columns_of(rows: [List<Word>]) -> List<Extent> {
+  merged(rows.flat_map(row => row.filter_map(word => {
     if word.mark is :large_zero { none } else { word.extent }
   })))
+}
 
+// The rows as they'd be if the large zeros just beyond an outer column had been typed in it.
+fn with_outer_zeros_moved_in(take rows: List<List<Word>>) -> List<List<Word>> {
+  columns = columns_of(rows)
+  (some(first), some(last)) = (columns.first(), columns.last()) else return rows
+  var moved = rows
+  move_in(edit moved, first, first.start, word => first.start - word.extent.end)
+  move_in(edit moved, last, last.end - 1, word => word.extent.start - last.end)
+  moved
+}
+
+// Moves the large zeros beyond one edge of a column to `at`, if they're all near it and have a
+// blank there. `spaces_beyond` is negative for any other word.
+fn move_in(edit rows: List<List<Word>>, column: Extent, at: Int, spaces_beyond: fn(Word) -> Int) {
+  for row in rows {
+    is_taken = row.any(word => word.extent.start < column.end and column.start < word.extent.end)
+    if row.any(word => spaces_beyond(word) > 1 or (is_taken and spaces_beyond(word) >= 0)) {
+      return
+    }
+  }
+
+  for edit row in rows {
+    for edit word in row {
+      if spaces_beyond(word) >= 0 { word.extent = Extent { start: at, end: at + 1 } }
+    }
+  }
+}
+
+// Puts words that overlap on the screen in the same column. Returns none if two need the same cell.
+fn line_up(rows: [List<Word>]) -> List<List<Mark>>? {
+  columns = columns_of(rows)
   var grid = List.filled(rows.size, List.filled(columns.size, Mark.blank))
 
   // For each column, the rows that have a large zero just to its left. The last is for the far

@@ -33,7 +33,8 @@ test "ampersands separate cells, and short rows end in blanks" {
 test "a large zero between columns doesn't cut a run" {
   expect cells("1\n   \\ O\n O     1") == "1 _ _; _ d O; _ O 1"
   expect cells("1   2\n  O\n3   4") == "1 _ 2; _ O _; 3 _ 4"
-  expect cells("1\n  \\   O\n    1") == "1 _ _ _; _ d _ O; _ _ 1 _"
+  expect cells("1\n  \\   O\n    1") == "1 _ _; _ d O; _ _ 1"
+  expect cells("1\n  \\    O\n    1") == "1 _ _ _; _ d _ O; _ _ 1 _"
 }
 
 test "a large zero gets a column of its own only where there's room for one, or no blank" {
@@ -42,6 +43,14 @@ test "a large zero gets a column of its own only where there's room for one, or 
   expect cells("1     2   3\n   O      4") == "1 _ 2 3; _ O _ 4"
   expect cells("1  2\n O\n3  4") == "1 2; _ O; 3 4"
   expect cells("1   2   3\n4 O 5   6") == "1 _ 2 3; 4 O 5 6"
+}
+
+test "a drawing's only column takes the large zero on its left first" {
+  expect cells("  1\nO   O") == "1 _; O O"
+}
+
+test "a large zero that moves in can complete rows that are typed with single spaces" {
+  expect cells(each(" 1 2 3\nO  10 20", " 1 2 3\n O 10 20")) == "1 2 3; O 10 20"
 }
 
 test "what can't be read is refused" {
