@@ -300,3 +300,39 @@ test "a large zero that's further out, or has no blank beside it, is a block" wi
       == CommandResult { stdout: "1  1  0  0\n1  1  0  0\n" }
   })
 }
+
+test "a 0 that stands alone between two columns doesn't push them apart" with scenarios {
+  with_tool(() => {
+    zero = each("O", "0")
+    expect run_command("-m 4", input: "1  ...  n\n    \\   :\n  {zero}     1\n")
+      == CommandResult { stdout: "1  2  3  4\n0  1  2  3\n0  0  1  2\n0  0  0  1\n" }
+
+    tridiagonal = """
+       2  -1
+      -1   2  -1     {zero}
+           \\   \\   \\
+         {zero}    -1   2  -1
+                  -1   2
+      """
+    expect run_command("-m 6", input: tridiagonal) == CommandResult {
+      stdout: """
+         2  -1   0   0   0   0
+        -1   2  -1   0   0   0
+         0  -1   2  -1   0   0
+         0   0  -1   2  -1   0
+         0   0   0  -1   2  -1
+         0   0   0   0  -1   2
+
+        """,
+    }
+
+    triangle = """
+      1   1  ...  1
+          1  ...  1
+              \\   :
+        {zero}         1
+      """
+    expect run_command("-m 4x5", input: triangle)
+      == refusal("size 4x5 doesn't suit the drawing: its rows and columns are always n by n")
+  })
+}
