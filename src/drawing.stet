@@ -1,7 +1,7 @@
 // A drawing as it was typed: its entries, the runs that join them, and its large zeros.
 import ./cell { Cell }
-import ./grid
-import ./mark { Direction, Mark }
+import ./grid { mark_at }
+import ./mark { Direction }
 import ./polynomial { Polynomial }
 import ./refusal { Refusal }
 
@@ -41,7 +41,6 @@ pub fn read(text: Str) -> Drawing {
       match content {
         :blank => {}
         :large_zero => drawing.large_zeros.push(cell)
-        :entry(value) if value.is_zero() and is_lone(marks, cell) => drawing.large_zeros.push(cell)
         :entry(value) => {
           drawing.entry_indexes[cell] = drawing.entries.size
           drawing.entries.push(Entry { cell, value })
@@ -107,29 +106,4 @@ pub fn Drawing.slanting_ends(self) -> Set<Size> {
 pub fn Drawing.describe_run(self, index: Size) -> Text {
   run = @runs[index]
   "the run drawn from {@entries[run.start].cell} to {@entries[run.end].cell}"
-}
-
-// Everything outside the grid is blank.
-fn mark_at(marks: [List<Mark>], cell: Cell) -> Mark {
-  line = marks.get(cell.row - 1) else return :blank
-  line.get(cell.column - 1) else :blank
-}
-
-// A cell is lone if no dots lead to it and no entry touches it. An entry at its corner doesn't
-// touch it if there are dots in both of the cells between them, as in the corner of a frame.
-fn is_lone(marks: [List<Mark>], cell: Cell) -> Bool {
-  for direction in Direction.all {
-    for sign in [-1, 1] {
-      down = sign * direction.down
-      right = sign * direction.right
-      neighbor = mark_at(marks, cell.moved(down, right))
-      is_fenced_off = mark_at(marks, cell.moved(down, 0)) is :dots(_)
-        and mark_at(marks, cell.moved(0, right)) is :dots(_)
-      if neighbor == :dots(direction) or (neighbor is :entry(_) and not is_fenced_off) {
-        return false
-      }
-    }
-  }
-
-  true
 }

@@ -1,6 +1,7 @@
 // Cuts typed text into a rectangle of marks, working out which words are in the same column.
 import unicode
-import ./mark { Mark }
+import ./cell { Cell }
+import ./mark { Direction, Mark }
 import ./refusal { Refusal }
 
 // A stretch of a line as it appears on a screen. `end` is just past it.
@@ -10,7 +11,8 @@ data Line { number: Int, text: Str }
 
 const tab_width = 8
 
-// Returns one row or more, which all have the same number of marks.
+// Returns one row or more, which all have the same number of marks. A 0 that stands alone is
+// returned as a large zero.
 pub fn read(text: Str) -> List<List<Mark>> {
   var lines = List<Line>()
   for index, line in text.trim_prefix("\u{feff}").lines() {
@@ -18,8 +20,11 @@ pub fn read(text: Str) -> List<List<Mark>> {
   }
 
   if lines.is_empty() { fail Refusal("the drawing is empty") }
-  if text.has('&') { return split_at_ampersands(lines) }
-  rows = lines.map(line => words_of(line))
+  if text.has('&') { return with_lone_zeros_enlarged(split_at_ampersands(lines)) }
+  with_lone_zeros_enlarged(arrange(lines.map(line => words_of(line))))
+}
+
+fn arrange(rows: List<List<Word>>) -> List<List<Mark>> {
   tidied = with_outer_zeros_moved_in(rows)
   if not is_in_order(rows) and not is_in_order(tidied) and line_up(tidied) is some(grid) {
     return grid
@@ -193,3 +198,43 @@ fn place_zeros(
 }
 
 fn leads_sideways(cell: Mark) -> Bool { cell is :dots(direction) and direction.right != 0 }
+
+fn with_lone_zeros_enlarged(marks: [List<Mark>]) -> List<List<Mark>> {
+  var enlarged = copy marks
+  for row, line in marks {
+    for column, content in line {
+      if content is :entry(value)
+          and value.is_zero()
+          and is_lone(marks, Cell { row: row + 1, column: column + 1 }) {
+        enlarged[row][column] = :large_zero
+      }
+    }
+  }
+
+  enlarged
+}
+
+// Everything outside the grid is blank.
+pub fn mark_at(marks: [List<Mark>], cell: Cell) -> Mark {
+  line = marks.get(cell.row - 1) else return :blank
+  line.get(cell.column - 1) else :blank
+}
+
+// A cell is lone if no dots lead to it and no entry touches it. An entry at its corner doesn't
+// touch it if there are dots in both of the cells between them, as in the corner of a frame.
+fn is_lone(marks: [List<Mark>], cell: Cell) -> Bool {
+  for direction in Direction.all {
+    for sign in [-1, 1] {
+      down = sign * direction.down
+      right = sign * direction.right
+      neighbor = mark_at(marks, cell.moved(down, right))
+      is_fenced_off = mark_at(marks, cell.moved(down, 0)) is :dots(_)
+        and mark_at(marks, cell.moved(0, right)) is :dots(_)
+      if neighbor == :dots(direction) or (neighbor is :entry(_) and not is_fenced_off) {
+        return false
+      }
+    }
+  }
+
+  true
+}
