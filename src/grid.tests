@@ -186,3 +186,76 @@ test "a large zero that moves into an outer column is read as if it were typed t
   expect cells_or_refusal(typed(rows, width))
     == cells_or_refusal(typed(moved_in(rows, width), width))
 }
+
+// The next test draws words of one character, at six places along a line that are unevenly apart.
+table Stroke | word: Str {
+  blank      | ""
+  zero       | "0"
+  one        | "1"
+  across     | "⋯"
+  down       | ":"
+  slant      | "\\"
+  antislant  | "/"
+}
+
+type Words = List<List<Text>>
+
+fn spread(words: Words, steps: [Few]) -> Text {
+  words.map(row => List.filled_by(6, j => row[j].pad_start(steps[j])).join("")).join("\n")
+}
+
+fn without_empty_columns(words: Words) -> Words {
+  used = List.filled_by(words[0].size, j => j).filter(j => words.any(row => row[j] != ""))
+  words.map(row => used.map(j => row[j]))
+}
+
+// Follows NOTES.md's words, for a grid in which every 0 has its column.
+fn stands_alone(words: Words, i: Int, j: Int) -> Bool {
+  var around = List<Text>()
+  for down in -1..=1 {
+    for right in -1..=1 { around.push(words.get(i + down)?.get(j + right) else "") }
+  }
+
+  for at, leading in ["\\", ":", "/", "⋯", "", "⋯", "/", ":", "\\"] {
+    if at == 4 { continue }
+    is_fenced_off =
+      [around[at / 3 * 3 + 1], around[3 + at % 3]].all(word => word is "⋯" | ":" | "\\" | "/")
+    if around[at] == leading or (around[at] is "0" | "1" and not is_fenced_off) { return false }
+  }
+
+  true
+}
+
+test "a 0 that stands alone is read as an O, and every other entry keeps its place" (
+  strokes: [[Stroke?; 6]; 4],
+  steps: [Few; 6],
+) {
+  var words: Words = strokes.map(row => row.map(stroke => "{stroke?.word else ""}"))
+  for edit row in words {
+    for j in 1..6 {
+      if steps[j] == 1 and row[j - 1] != "" { row[j] = "" }
+    }
+  }
+
+  words.retain(row => row.join("") != "")
+  if words.is_empty() { return }
+
+  var with_letters = copy words
+  columns = without_empty_columns(words)
+  for i, row in words {
+    for j, word in row {
+      column = List.filled_by(j, k => k).count(k => words.any(other => other[k] != ""))
+      if word == "0" and stands_alone(columns, i, column) { with_letters[i][j] = "O" }
+    }
+  }
+
+  text = spread(words, steps)
+  expect cells_or_refusal(text) == cells_or_refusal(spread(with_letters, steps))
+
+  grid = read(text) catch _ { return }
+  kept: Words =
+    grid.map(row => row.map(cell => if cell is :entry(value) { value.text() } else { "" }))
+  written: Words =
+    with_letters.map(row => row.map(word => if word is "0" | "1" { word } else { "" }))
+  expect without_empty_columns(kept) == without_empty_columns(written)
+}
