@@ -1,6 +1,20 @@
 # Notes
 
 ## Open questions about the spec
+- **What if one lone 0 decides whether another 0 stands alone?** A 0's own column can be all that
+  parts a second 0 from an entry, as below. Here, all are judged at once and only once, so both are
+  large zeros. But with an `O` typed for just the last one, the other touches the 7 and is an
+  entry. More rarely, typing an `O` parts a 0 from the entry that it touched. Rules 10 and 11 clash
+  on those drawings, and rule 11 wins, so that no entry is lost. The alternative is to judge a 0
+  with a column for every `O` as well, which would turn some of today's entries into large zeros.
+
+      1   2   3
+      4   5   6
+      7
+          0
+        0
+- **Is a lone `0.0` or `-0` read as an `O` too?** Here, it's a large zero, but it keeps its column,
+  since only the digit has one place where an `O` could stand. The alternative is to move it too.
 - **When does a run border a region?** Here, when the region is beside one of the run's inner cells,
   or is beside an end where the drawing has a blank that goes on along the dots. A run that stops
   short also borders any region beside the end that gives it its value. Lying beyond a run in its line
@@ -32,6 +46,9 @@
 8. A term that I wrote beside a run whose step changes with the size carries on that step, or else I
    get no matrix. README.md gives the exceptions.
 9. A large zero that moves into the first or last column gives the same answer as if I'd typed it there.
+10. Typing `O` for a 0 that stands alone never changes the matrix, the rules or a refusal, except as
+    the first open question says.
+11. A 0 that doesn't stand alone is never moved or dropped.
 
 ## Other rules
 ### Reading a drawing
@@ -40,8 +57,7 @@
 - An `O` between two columns moves to a blank beside it if dots pass there, or if the gap isn't 2 wider than every gap with no `O`. Otherwise, or with no blank beside it, it gets a column of its own.
 - An `O` beyond the first or last column moves into it if its row has a blank there, and at most one space lies between it and the column's edge. That edge is as far as the column's entries and dots reach, in any row. If any `O` on that side can't move, all on that side keep a column of their own.
 - Those move before any `O` that's between columns, and the left side's before the right's.
-- A `0` that's between two columns always gets a column of its own, even if it stands alone.
-- A `0` stands alone if no dots lead to it and no entry touches it.
+- A `0` stands alone if no dots lead to it and no entry touches it, judged while every `0` has a column. It's then read exactly as an `O` typed in its place. Any other `0` is a written entry.
 - Dots may take several cells, and need a written entry at each end. Only those two entries set the step.
 - An entry has no parentheses, is divided only by numbers, and has powers from 1 to 9.
 - Messages give places as (row, column), and say whether that's in the drawing or the matrix.

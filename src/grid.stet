@@ -21,19 +21,38 @@ pub fn read(text: Str) -> List<List<Mark>> {
 
   if lines.is_empty() { fail Refusal("the drawing is empty") }
   if text.has('&') { return with_lone_zeros_enlarged(split_at_ampersands(lines)) }
-  with_lone_zeros_enlarged(arrange(lines.map(line => words_of(line))))
+  var rows = lines.map(line => words_of(line))
+  enlarge_lone_zeros(edit rows)
+  arrange(rows) else fail Refusal(
+    "the columns don't line up. Put each cell under the one above it, or put & between cells"
+  )
 }
 
-fn arrange(rows: List<List<Word>>) -> List<List<Mark>> {
+fn arrange(rows: [List<Word>]) -> List<List<Mark>>? {
   tidied = with_outer_zeros_moved_in(rows)
   if not is_in_order(rows) and not is_in_order(tidied) and line_up(tidied) is some(grid) {
     return grid
   }
 
-  if is_rectangle(rows) { return rows.map(row => row.map(word => word.mark)) }
-  fail Refusal(
-    "the columns don't line up. Put each cell under the one above it, or put & between cells"
-  )
+  if is_rectangle(rows) { rows.map(row => row.map(word => word.mark)) } else { none }
+}
+
+// Turns each 0 that stands alone into a large zero. That's judged once, while every 0 still has its
+// column. An O that finds no blank then is left out, since the 0 in its way may be about to go.
+fn enlarge_lone_zeros(edit rows: List<List<Word>>) {
+  marks = arrange(rows)
+    else line_up(rows.map(row => row.filter(word => word.mark is not :large_zero)))
+    else return
+  for row, judged in with_lone_zeros_enlarged(marks) {
+    // A row's entries are in the same order in the grid as on the screen.
+    var column = 0
+    for edit word in rows[row] {
+      if word.mark is not :entry(_) { continue }
+      while marks[row][column] is not :entry(_) { column += 1 }
+      word.mark = judged[column]
+      column += 1
+    }
+  }
 }
 
 fn parse_mark(word: Str, line: Line) -> Mark {
@@ -82,18 +101,22 @@ fn is_packed(row: [Word], margin: Int) -> Bool {
     and (every k in 1..row.size { row[k].extent.start == row[k - 1].extent.end + 1 })
 }
 
-// Large zeros make no columns, since they're often typed off them.
+// An O or a lone 0 makes no column, since it's often typed off them. A longer zero, like 0.0, does.
 fn columns_of(rows: [List<Word>]) -> List<Extent> {
   merged(rows.flat_map(row => row.filter_map(word => {
-    if word.mark is :large_zero { none } else { word.extent }
+    if word.mark is :large_zero and word.extent.end == word.extent.start + 1 {
+      none
+    } else {
+      word.extent
+    }
   })))
 }
 
 // The rows as they'd be if the large zeros just beyond an outer column had been typed in it.
-fn with_outer_zeros_moved_in(take rows: List<List<Word>>) -> List<List<Word>> {
+fn with_outer_zeros_moved_in(rows: [List<Word>]) -> List<List<Word>> {
   columns = columns_of(rows)
-  (some(first), some(last)) = (columns.first(), columns.last()) else return rows
-  var moved = rows
+  var moved = copy rows
+  (some(first), some(last)) = (columns.first(), columns.last()) else return moved
   move_in(edit moved, first, first.start, word => first.start - word.extent.end)
   move_in(edit moved, last, last.end - 1, word => word.extent.start - last.end)
   moved

@@ -53,6 +53,23 @@ test "a large zero that moves in can complete rows that are typed with single sp
   expect cells(each(" 1 2 3\nO  10 20", " 1 2 3\n O 10 20")) == "1 2 3; O 10 20"
 }
 
+test "whether a 0 stands alone is judged while every 0 has its column" {
+  expect cells("1   2   3\n      0\n4   5   6") == "1 2 _ 3; _ _ 0 _; 4 5 _ 6"
+  expect cells("1\n  0\n    0\n      1") == "1 _ _ _; _ 0 _ _; _ _ 0 _; _ _ _ 1"
+
+  // The lower 0 touches the 1 only once the upper one has given up its column.
+  expect cells("  0\n:   :   :\n1\n    0") == "_ O _; v v v; 1 _ _; _ O _"
+}
+
+test "a 0 that stands alone doesn't leave an O with nowhere to go" {
+  expect cells("{each("O", "0")} O \\\n    :\n1") == "O d; _ v; 1 _"
+}
+
+test "a longer zero that stands alone is large, but keeps its column" {
+  expect cells("1   :\n      0") == "1 v; _ O"
+  expect cells("1   :\n      0.0") == "1 v _; _ _ O"
+}
+
 test "what can't be read is refused" {
   expect read(" \n\n") fails Refusal { reason: "the drawing is empty" }
   expect read("1\n\nx") fails Refusal(refused)
