@@ -336,3 +336,12 @@ test "a 0 that stands alone between two columns doesn't push them apart" with sc
       == refusal("size 4x5 doesn't suit the drawing: its rows and columns are always n by n")
   })
 }
+
+test "a large zero that moves aside from a gap gives what it would in the column" with scenarios {
+  with_tool(() => {
+    drawing = "1  2   3    4\n{each("       O", "     O")}\n         O\n"
+    expect run_command("-m 4x4", input: drawing).stdout == "1  2  3  4\n{"0  0  0  0\n".repeat(3)}"
+    expect run_command("-m 3x6", input: drawing)
+      == refusal("size 3x6 doesn't suit the drawing: its rows and columns are always n by 4")
+  })
+}
