@@ -276,3 +276,41 @@ test "a 0 that stands alone is read as an O, and every other entry keeps its pla
     with_letters.map(row => row.map(word => if word is "0" | "1" { word } else { "" }))
   expect without_empty_columns(kept) == without_empty_columns(written)
 }
+
+type Gap = Int where 3 <= it <= 8
+
+test "a large zero that moves aside from a gap is read as if it were typed where it went" (
+  gaps: [Gap; 4],
+  has_zero: [[Bool; 4]; 2],
+  slant_at: Few?,
+) {
+  var starts: List<Int> = [0]
+  for gap in gaps { starts.push(starts[starts.size - 1] + 1 + gap) }
+  top = line_of(
+    starts.map(at => (at, if slant_at is some(k) and starts[k] == at { "\\" } else { "1" }))
+  )
+  places =
+    has_zero.map(row => List.filled_by(4, k => k).filter(k => row[k]).map(k => starts[k] + 2))
+  if places.any(row => row.is_empty()) { return }
+
+  grid = read(with_zeros_at(top, places))
+  for i, row in places {
+    columns = List.filled_by(grid[0].size, j => j).filter(j => grid[i + 1][j] is :large_zero)
+    for k in 0..row.size {
+      if grid[0][columns[k]] is :blank { continue }
+      var retyped = copy places
+      retyped[i][k] = starts[grid[0][..columns[k]].count(cell => cell is not :blank)]
+      expect read(with_zeros_at(top, retyped)) == grid
+    }
+  }
+}
+
+fn line_of(words: [(Int, Str)]) -> Text {
+  var line = ""
+  for (at, word) in words { line = line.pad_end(at) + word }
+  line
+}
+
+fn with_zeros_at(top: Str, places: [List<Int>]) -> Text {
+  "{top}\n{places.map(row => line_of(row.map(at => (at, "O")))).join("\n")}"
+}
