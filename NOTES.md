@@ -45,7 +45,7 @@
 7. The printed rules give the printed matrix.
 8. A term that I wrote beside a run whose step changes with the size carries on that step, or else I
    get no matrix. README.md gives the exceptions.
-9. A large zero that moves into the first or last column gives the same answer as if I'd typed it there.
+9. A large zero that moves into a column gives the same answer as if I'd typed it there.
 10. Typing `O` for a 0 that stands alone never changes the matrix, the rules or a refusal, except as
     the first open question says.
 11. A 0 that doesn't stand alone is never moved or dropped.
@@ -54,7 +54,7 @@
 ### Reading a drawing
 - Words that overlap on the screen are in the same column. Tab stops are 8 apart, and empty lines are skipped.
 - If every row has the same number of words, they're read in order when they're typed with single spaces from one margin, or when they can't be lined up.
-- An `O` between two columns moves to a blank beside it if dots pass there, or if the gap isn't 2 wider than every gap with no `O`. Otherwise, or with no blank beside it, it gets a column of its own.
+- An `O` between two columns moves to a blank beside it if dots pass there, or if the gap isn't 2 wider than every gap with no `O` left in it. Otherwise, or with no blank beside it, it gets a column of its own.
 - An `O` beyond the first or last column moves into it if its row has a blank there, and at most one space lies between it and the column's edge. That edge is as far as the column's entries and dots reach, in any row. If any `O` on that side can't move, all on that side keep a column of their own.
 - Those move before any `O` that's between columns, and the left side's before the right's.
 - A `0` stands alone if no dots lead to it and no entry touches it, judged while every `0` has a column. It's then read exactly as an `O` typed in its place. Any other `0` is a written entry.

@@ -159,7 +159,27 @@ fn line_up(rows: [List<Word>]) -> List<List<Mark>>? {
     }
   }
 
-  // A gap that holds a column is wider than those that don't, by a zero and a space at least.
+  // A gap that its zeros have left is empty too, as if they'd been typed where they went.
+  while next_gap_to_empty(grid, columns, zeros_before) is some(column) {
+    for row in replace(edit zeros_before[column], []) {
+      target = if grid[row][column] is :blank { column } else { column - 1 }
+      if grid[row][target] is :entry(_) | :dots(_) { return none }
+      grid[row][target] = :large_zero
+    }
+  }
+
+  for column, zero_rows in reverse zeros_before {
+    if zero_rows.is_empty() { continue }
+    for edit row in grid { row.insert(column, :blank) }
+    for row in zero_rows { grid[row][column] = :large_zero }
+  }
+
+  grid
+}
+
+// Large zeros are often typed between two columns. Each moves to a blank beside it if dots cross
+// the gap, or if the gap is narrow and they all have one. Otherwise they get a column of their own.
+fn next_gap_to_empty(grid: [List<Mark>], columns: [Extent], zeros_before: [List<Int>]) -> Size? {
   var widest_empty_gap = 1
   for column in 1..columns.size {
     if zeros_before[column].is_empty() {
@@ -167,13 +187,19 @@ fn line_up(rows: [List<Word>]) -> List<List<Mark>>? {
     }
   }
 
-  for column, zero_rows in reverse zeros_before {
+  for column in reverse 1..columns.size {
+    zero_rows = zeros_before[column]
     if zero_rows.is_empty() { continue }
-    is_narrow = 0 < column < columns.size and gap_before(columns, column) < widest_empty_gap + 2
-    if not place_zeros(edit grid, column, zero_rows, is_narrow) { return none }
+    is_crossed = grid.any(row => leads_sideways(row[column - 1]) or leads_sideways(row[column]))
+
+    // A gap that holds a column is wider than those that don't, by a zero and a space at least.
+    is_narrow = gap_before(columns, column) < widest_empty_gap + 2
+    has_blanks =
+      zero_rows.all(row => grid[row][column - 1] is :blank or grid[row][column] is :blank)
+    if is_crossed or (is_narrow and has_blanks) { return column }
   }
 
-  grid
+  none
 }
 
 fn gap_before(columns: [Extent], column: Size) -> Int {
@@ -191,33 +217,6 @@ fn merged(extents: [Extent]) -> List<Extent> {
   }
 
   columns
-}
-
-// Large zeros are often typed between two columns. Each moves to a blank beside it if dots cross
-// the gap, or if the gap is narrow and they all have one. Otherwise they get a column of their own.
-// Returns false if one has to move and finds no blank.
-fn place_zeros(
-  edit grid: List<List<Mark>>,
-  column: Size,
-  zero_rows: [Int],
-  is_narrow: Bool,
-) -> Bool {
-  is_crossed = 0 < column < grid[0].size
-    and grid.any(row => leads_sideways(row[column - 1]) or leads_sideways(row[column]))
-  moves_aside = is_crossed
-    or (is_narrow
-      and zero_rows.all(row => grid[row][column - 1] is :blank or grid[row][column] is :blank))
-  if not moves_aside {
-    for edit row in grid { row.insert(column, :blank) }
-  }
-
-  for row in zero_rows {
-    target = if moves_aside and grid[row][column] is not :blank { column - 1 } else { column }
-    if grid[row][target] is :entry(_) | :dots(_) { return false }
-    grid[row][target] = :large_zero
-  }
-
-  true
 }
 
 fn leads_sideways(cell: Mark) -> Bool { cell is :dots(direction) and direction.right != 0 }
