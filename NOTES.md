@@ -3,10 +3,11 @@
 ## Open questions about the spec
 - **What if one lone 0 decides whether another 0 stands alone?** A 0's own column can be all that
   parts a second 0 from an entry, as below. Here, all are judged at once and only once, so both are
-  large zeros. But with an `O` typed for just the last one, the other touches the 7 and is an
-  entry. More rarely, typing an `O` parts a 0 from the entry that it touched. Rules 10 and 11 clash
-  on those drawings, and rule 11 wins, so that no entry is lost. The alternative is to judge a 0
-  with a column for every `O` as well, which would turn some of today's entries into large zeros.
+  large zeros. But with an `O` typed for just the last one, the other touches the 7 and is an entry.
+  More rarely, typing an `O` parts a 0 from the entry that it touched, as when the rows can then only
+  be read in order. Rules 10 and 11 clash on those drawings, and rule 11 wins, so that no entry is
+  lost. The alternative is to judge a 0 with a column for every `O` as well, which would turn some of
+  today's entries into large zeros.
 
       1   2   3
       4   5   6

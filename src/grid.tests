@@ -65,6 +65,13 @@ test "a 0 that stands alone doesn't leave an O with nowhere to go" {
   expect cells("{each("O", "0")} O \\\n    :\n1") == "O d; _ v; 1 _"
 }
 
+test "full rows are read in order if a 0 that stands alone has nowhere to go, as with an O" {
+  expect cells("1 0 /   ⋯\n  0 / {each("O", "0")} :") == "1 0 a h; 0 a O v"
+
+  // The last 0 in the top row touches the one below it on the screen, so it stays an entry.
+  expect cells("\\ 0 / 0\n:   : 0 ⋯") == "d O a 0; v v 0 h"
+}
+
 test "a longer zero that stands alone is large, but keeps its column" {
   expect cells("1   :\n      0") == "1 v; _ O"
   expect cells("1   :\n      0.0") == "1 v _; _ _ O"
@@ -267,9 +274,19 @@ test "a 0 that stands alone is read as an O, and every other entry keeps its pla
   }
 
   text = spread(words, steps)
-  expect cells_or_refusal(text) == cells_or_refusal(spread(with_letters, steps))
+  (answer, with_os) = (cells_or_refusal(text), cells_or_refusal(spread(with_letters, steps)))
+  grid = read(text) catch _ { List<List<Mark>>() }
 
-  grid = read(text) catch _ { return }
+  // Full rows are read in order if an O can't be lined up. Then the screen sets no columns, and
+  // another 0 may stand alone just where the O is typed, as the first question in NOTES.md says.
+  in_order = with_letters.map(row => row.filter(word => word != "").map(word => mark_of(word)))
+  if with_letters != words and grid == in_order {
+    expect answer.replace("O", "0") == with_os.replace("O", "0")
+    return
+  }
+
+  expect answer == with_os
+  if grid.is_empty() { return }  // Both are refused.
   kept: Words =
     grid.map(row => row.map(cell => if cell is :entry(value) { value.text() } else { "" }))
   written: Words =
