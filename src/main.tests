@@ -345,3 +345,24 @@ test "a large zero that moves aside from a gap gives what it would in the column
       == refusal("size 3x6 doesn't suit the drawing: its rows and columns are always n by 4")
   })
 }
+
+test "a side or a length over a million is refused" with scenarios {
+  with_tool(() => {
+    expect run_command("-m {each("1000001", "100000000", "1x1000001", "1000001x1")} in")
+      == CommandResult {
+        exit_code: 2,
+        stderr: "dots: SIZE must be a number from 1 to 1000000, or two of them as in 3x5 (see --help)\n",
+      }
+
+    expect run_command("-m 5 -l p=1000001", input: "1 ... 1 2 ... 2") == CommandResult {
+      exit_code: 2,
+      stderr: "dots: --length must be 1 to 1000000 (see --help)\n",
+    }
+
+    // There's one more row than there are columns.
+    expect run_command("-m 1000000", input: " 1       O\n-1   \\\n     \\   1\n O      -1\n")
+      == refusal(
+        "size 1000000 doesn't suit the drawing: the number of rows is n + 1, which comes to 1000001, and it can't be over 1000000"
+      )
+  })
+}
