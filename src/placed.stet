@@ -18,6 +18,10 @@ pub type Placed {
 }
   claim @layout.cells.size == @drawing.entries.size and @values.size == @drawing.entries.size
   claim layout.has_room_for_each(@layout)
+
+  // Memory is taken for each row and each column. This repeats the owner's number on purpose.
+  claim @layout.height <= 1_000_000 and @layout.width <= 1_000_000
+  claim every run in @drawing.runs { @layout.distance(run) + 1 <= 1_000_000 }
   claim every run in @drawing.runs { @layout.is_straight(run) }
   claim every index, short in @stops {
     index < @drawing.runs.size and short.is_for(@drawing.runs[index])
