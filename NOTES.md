@@ -29,9 +29,6 @@
 - **Which entries stay together at their corners, if some pairs pull against each other?** Here, none
   of equal standing, even elsewhere in the drawing, so it may be refused or ask for more lengths. The
   alternative is to part just the pairs that conflict.
-- **Should a size that needs more memory than there is be refused?** Here, any side up to
-  1,000,000,000 is tried, which would take about 200 GB. The alternatives are a lower limit, or
-  working out a row a piece at a time.
 
 ## Rules that must always hold
 1. Every cell of the result has exactly one value.
@@ -71,7 +68,6 @@
 - A run's two ends can't share a cell, so size 1 is too small for `1 ... n`.
 - n is the number of rows if the drawing fixes the number of columns and not of rows.
 - One number as the size sets both m and n. For a drawing that can't stretch, it has to be the longer side.
-- A side or a length is at most 1,000,000,000, so that positions can't overflow.
 
 ### Terms beside a run
 - An entry that touches a slanting run's end at a corner is checked at just those sizes where it still touches it.

@@ -108,8 +108,12 @@ command says which to give:
 
 A size that's too small, a term that doesn't carry on its run, runs that disagree where they meet, and
 a region with no determined value are refused with an explanation, and the exit code is 1. It's 2 for
-a wrong command line or a file that can't be read, and 3 if the output can't be written. A million
-cells take from 0.2 to 2 seconds, and each row and each column takes up to about 200 bytes of memory.
+a wrong command line or a file that can't be read, and 3 if the output can't be written.
+
+A side or a length is at most 1,000,000. Beyond that, the exit code is 2 for a number on the command
+line, and 1 for a side or a length that's worked out. A million cells take from 0.2 to 2 seconds. Each
+column takes about 200 bytes of memory. Each row takes about 50, and 40 more for each run or region
+that crosses it, so a million rows with fifty runs down them would need about 2 GB.
 
 ## What's proved
 The proofs start from the entries and runs that were read from the drawing, and end at the exact
@@ -117,6 +121,8 @@ values in each row, just before they're written as text. Whenever there's a matr
 
 - **Cells.** Each row has exactly one value for each column. Every row is accepted before the first
   is printed.
+- **Size.** No side and no run is longer than 1,000,000 cells. That a side of 1,000,000 works is only
+  tested.
 - **Entries.** Each written entry has a cell of its own inside the matrix, and that cell has the
   entry's value. Working that value out from m and n is only tested.
 - **Runs.** Each run steps evenly through all of its cells, from the entry at one end to the entry at

@@ -36,6 +36,8 @@ pub fn place(drawing: Drawing, shape: Shape, request: Request) -> Layout {
     every run in drawing.runs { result.is_straight(run) }
   }
 
+  claim if succeeds { result.height <= max_count and result.width <= max_count }
+
   letters = request.letters(drawing, shape)
   lay_out(drawing, shape, request, letters) catch misfit {
     hint = if next_fitting_size(drawing, shape, request) is some(size) {
@@ -107,6 +109,8 @@ fn lay_out(drawing: Drawing, shape: Shape, request: Request, letters: Letters) -
   claim if succeeds {
     every run in drawing.runs { result.is_straight(run) }
   }
+
+  claim if succeeds { result.height <= max_count and result.width <= max_count }
 
   check_sides(shape, request, letters)
   var lengths = List<Int>()

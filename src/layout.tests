@@ -16,13 +16,20 @@ test "entries move apart as the size grows, and together as it shrinks" {
     == "9x9: (1, 1) (1, 2) (2, 1) (8, 9) (9, 8) (9, 9)"
   expect placed(sample("identity"), :letters(2)) == "2x2: (1, 1) (2, 2)"
   expect placed(sample("counting"), :exactly(2, 5)) == "2x5: (1, 1) (1, 5) (2, 1) (2, 5)"
-  expect placed("1 ⋯ n", :letters(max_count)) == "1x1000000000: (1, 1) (1, 1000000000)"
+  expect placed("1 ⋯ n", :letters(max_count)) == "1x1000000: (1, 1) (1, 1000000)"
   expect placed("1 2", each(request.Dimensions.letters(2), :exactly(1, 2))) == "1x2: (1, 1) (1, 2)"
 }
 
 test "a run needs a cell for each of its ends" {
   expect placed(sample("tridiagonal"), :letters(2))
     == "size 2 is too small for the drawing: the length of the run drawn from (1, 2) to (3, 4) is n - 1, which comes to 1, and it has to be at least 2. The next size that fits is 3"
+}
+
+test "a side or a length that's worked out may reach the limit, but not pass it" {
+  tall = "1 &\n⋮ & ⋱\n⋮ & & 1\n1 & & 1"
+  expect placed(tall, :letters(999_999)).starts_with("1000000x999999: ")
+  expect placed(tall, :letters(1_000_000))
+    == "size 1000000 doesn't suit the drawing: the length of the run drawn from (1, 1) to (4, 1) is n + 1, which comes to 1000001, and it can't be over 1000000"
 }
 
 test "a run has a whole number of cells" {

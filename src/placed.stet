@@ -21,7 +21,9 @@ pub type Placed {
 
   // Memory is taken for each row and each column. This repeats the owner's number on purpose.
   claim @layout.height <= 1_000_000 and @layout.width <= 1_000_000
-  claim every run in @drawing.runs { @layout.distance(run) + 1 <= 1_000_000 }
+  claim every run in @drawing.runs {
+    @layout.is_straight(run) and @layout.distance(run) + 1 <= 1_000_000
+  }
   claim every run in @drawing.runs { @layout.is_straight(run) }
   claim every index, short in @stops {
     index < @drawing.runs.size and short.is_for(@drawing.runs[index])

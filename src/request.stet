@@ -5,8 +5,8 @@ import ./polynomial { Polynomial, Symbol, number }
 import ./refusal { Refusal }
 import ./shape { Shape }
 
-// Far more than can be printed, and little enough that sums of rows and columns can't overflow.
-pub const max_count = 1_000_000_000
+// The owner's limit on a side or a length, since each row and each column takes memory.
+pub const max_count = 1_000_000
 pub type Count = Int where 1 <= it <= max_count
 
 // One number gives both m and n, and the drawing decides the rest.
@@ -22,7 +22,7 @@ pub Dimensions is Shown {
 }
 
 pub Dimensions is FromText {
-  misfit = "must be a number from 1 to 1000000000, or two of them as in 3x5"
+  misfit = "must be a number from 1 to 1000000, or two of them as in 3x5"
 
   fn read(text: Str) -> Dimensions? {
     (first, second) = text.cut('x')

@@ -9,8 +9,8 @@ fn letters_for(text: Str, request: Request) -> Text {
 
 test "a size is one number or two" {
   expect Dimensions.read("7") == :letters(7)
-  expect Dimensions.read("3x1000000000") == :exactly(3, max_count)
-  expect Dimensions.read(each("", "0", "-1", "3x", "x3", "3x0", "3x4x5", "1000000001", "n")) is none
+  expect Dimensions.read("3x1000000") == :exactly(3, max_count)
+  expect Dimensions.read(each("", "0", "-1", "3x", "x3", "3x0", "3x4x5", "1000001", "n")) is none
 }
 
 test "a size gives just the letters that the drawing uses" {

@@ -24,3 +24,8 @@ for size in 500000x2 2x500000; do
   "$PROGRAM" -m "$size" counting > out
   tr -s ' ' '\n' < out | grep . | cmp - expected
 done
+
+# The longest side that's allowed, across and down.
+printf '1 ... n\n' | "$PROGRAM" -m 1000000 | tr -s ' ' '\n' | cmp - expected
+printf '1\n:\nn\n' | "$PROGRAM" -m 1000000 | tr -d ' ' | cmp - expected
+printf '1 ... 1 7 ... 7\n' | "$PROGRAM" -m 1000000 -l p=999998 | wc -w | grep -qx 1000000
