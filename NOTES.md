@@ -16,19 +16,6 @@
         0
 - **Is a lone `0.0` or `-0` read as an `O` too?** Here, it's a large zero, but it keeps its column,
   since only the digit has one place where an `O` could stand. The alternative is to move it too.
-- **When does a run border a region?** Here, when the region is beside one of the run's inner cells,
-  or is beside an end where the drawing has a blank that goes on along the dots. A run that stops
-  short also borders any region beside the end that gives it its value. Lying beyond a run in its line
-  doesn't count.
-- **Which is a large zero's region, once entries and runs have moved past each other?** Here, the one
-  whose border is most like that of the region it's drawn in, and never one across a run from it.
-  A region that's like none in the drawing gets no zero, so it follows its border or is refused.
-- **Where does a loose entry go, if the neighbors that it's drawn in line with have moved apart?**
-  Here, with the first of them in reading order, so a mirrored drawing can give another matrix. The
-  alternative is to refuse those sizes.
-- **Which entries stay together at their corners, if some pairs pull against each other?** Here, none
-  of equal standing, even elsewhere in the drawing, so it may be refused or ask for more lengths. The
-  alternative is to part just the pairs that conflict.
 
 ## Rules that must always hold
 1. Every cell of the result has exactly one value.
@@ -63,7 +50,8 @@
 ### Stretching
 - An entry on an edge of the drawing stays on that edge, and entries that are side by side stay so.
 - Entries that touch at a corner stay together, unless that would stop a run from stretching. Pairs that carry on a run's line are settled first.
-- An entry that nothing else places stays in line with its neighbors across blanks. If it has none, the drawing is refused.
+- If some of those pairs pull against each other, none of equal standing stays together, even elsewhere in the drawing. It may then be refused, or ask for more lengths.
+- An entry that nothing else places stays in line with its neighbors across blanks. If they've moved apart, it goes with the first of them in reading order. If it has none, the drawing is refused.
 - Entries in one row, column or diagonal can't pass each other in it.
 - A run's two ends can't share a cell, so size 1 is too small for `1 ... n`.
 - n is the number of rows if the drawing fixes the number of columns and not of rows.
@@ -75,6 +63,8 @@
 - "The next size that fits" is only about room for the entries, so a term may still be refused at that size.
 
 ### Regions and output
+- A run borders a region that's beside one of its inner cells, or beside an end where the drawing has a blank that goes on along the dots. A run that stops short also borders any region beside the end that gives it its value. Lying beyond a run in its line doesn't count.
+- Once entries and runs have moved past each other, a large zero's region is the one whose border is most like that of the region it's drawn in, and never one across a run from it. A region that's like none in the drawing gets no zero, so it follows its border or is refused.
 - A large zero overrules its region's border. A region may shrink to nothing, and then isn't listed.
 - If a large zero's region splits or merges with another, the zero fills each result that can still be recognized by its border.
 - A blank is never taken for zero.

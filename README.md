@@ -47,7 +47,23 @@ Dots join two entries, and the run steps evenly from one to the other, in exact 
 `1 ... 1` is constant and `1 ... n` counts, but `1 ... 0` steps down through fractions. A region with
 no large zero has to be closed in by a border that steps evenly, and then it does too.
 
-Two rules make allowance for the way that books draw matrices.
+### What's guessed
+Without `&`, the columns are guessed from where the words fall on the screen. A large zero needn't be
+right in a column: one that's between two, or at most a space beyond the first or last, moves to a
+blank in its row. **`&` settles the columns for certain.** The guesses have these limits:
+- A large zero with two or more spaces between it and the outer column is a block of zeros. So is one
+  with no blank in that column, and then so are all the others on that side.
+- Between two columns that no dots cross, a large zero is a block too, if it has no blank beside it or
+  the gap has room for a column.
+- A `0` that touches an entry is an entry, so `O` is the sure way to write a large zero.
+
+That last one holds with `&` as well, and so do these:
+- A loose entry, which no run, edge or touching entry places, follows the first of its neighbors in
+  reading order. So a mirrored drawing can give another matrix.
+- Entries that touch at a corner stay together, and corners that pull against each other can get a
+  drawing refused.
+
+The next two rules make allowance for the way that books draw matrices.
 
 ### Runs that stop short
     1  0  ...  0
@@ -154,4 +170,6 @@ that the printed rules give the printed matrix.
 The tests compare whole matrices with plain models. On random drawings, they compare both rules for
 textbook drawings with a slow model, check the printed rules against the matrix, and check that each
 large zero fills just its own region, at sizes where the regions keep their borders. Where regions
-split, merge or vanish, there are only examples, in src/zeros.tests.
+split, merge or vanish, there are only examples, in src/zeros.tests. Generated drawings also check that
+a large zero that moves is read as if it were typed where it went, that a 0 that stands alone is read
+as an `O`, and that every other 0 keeps its place.
