@@ -1,39 +1,30 @@
 # Notes
 
 ## Open questions about the spec
-- **What if one lone 0 decides whether another 0 stands alone?** A 0's own column can be all that
-  parts a second 0 from an entry, as below. Here, all are judged at once and only once, so both are
-  large zeros. But with an `O` typed for just the last one, the other touches the 7 and is an entry.
-  More rarely, typing an `O` parts a 0 from the entry that it touched, as when the rows can then only
-  be read in order. Rules 10 and 11 clash on those drawings, and rule 11 wins, so that no entry is
-  lost. The alternative is to judge a 0 with a column for every `O` as well, which would turn some of
-  today's entries into large zeros.
-
-      1   2   3
-      4   5   6
-      7
-          0
-        0
-- **Is a lone `0.0` or `-0` read as an `O` too?** Here, it's a large zero, but it keeps its column,
-  since only the digit has one place where an `O` could stand. The alternative is to move it too.
+- **Does a term that comes to 0 need whole subscripts?** Here, it doesn't, since it's dropped and the
+  cell no longer has them. So `-a_1 ... a_2` at size 3 is `-a_1 0 a_2`. The alternative is to refuse it.
+- **Is `3e+2f` a sum, or a number such as `1e-5` and then a name?** Here, it's refused, so that
+  `1e-5x` is never misread. `2f+3e` is read, and so is `3e + 2f` between `&`s. The alternative is to
+  refuse only an exponent that no letter follows.
 
 ## Rules that must always hold
 1. Every cell of the result has exactly one value.
 2. What I wrote is never changed: each entry is in the result, in a cell of its own.
-3. Each run is constant or steps evenly, from the entry at one end to the entry at the other, unless
-   it stops short. A run that stops short does so at every size, and puts only its one value between
-   its ends.
-4. Runs that meet agree there, or else I get no matrix.
+3. Each run is constant or steps evenly in each of its numbers, from the entry at one end to the entry
+   at the other, unless it stops short. A run that stops short does so at every size, and puts only its
+   one value between its ends.
+4. Runs that meet agree there, or else I get no matrix. Values agree when they print the same.
 5. A large zero fills its own region, and no other.
 6. Nothing is made up: a size that's too small, or a region with no determined value, is refused with
    an explanation, and no part of a matrix is printed.
-7. The printed rules give the printed matrix.
-8. A term that I wrote beside a run whose step changes with the size carries on that step, or else I
-   get no matrix. README.md gives the exceptions.
+7. The printed rules give the printed matrix, with names too.
+8. A term that I wrote beside a run whose step changes with the size carries on that step in all of its
+   numbers, if it's like the run's ends, or else I get no matrix. README.md gives the exceptions.
 9. A large zero that moves into a column gives the same answer as if I'd typed it there.
-10. Typing `O` for a 0 that stands alone never changes the matrix, the rules or a refusal, except as
-    the first open question says.
+10. Typing `O` for a 0 that stands alone never changes the matrix, the rules or a refusal, unless that
+    changes whether another 0 stands alone. Then rule 11 wins.
 11. A 0 that doesn't stand alone is never moved or dropped.
+12. Dots never turn one name into another, or give a subscript or power that isn't whole.
 
 ## Other rules
 ### Reading a drawing
@@ -43,9 +34,22 @@
 - An `O` beyond the first or last column moves into it if its row has a blank there, and at most one space lies between it and the column's edge. That edge is as far as the column's entries and dots reach, in any row. If any `O` on that side can't move, all on that side keep a column of their own.
 - Those move before any `O` that's between columns, and the left side's before the right's.
 - A `0` stands alone if no dots lead to it and no entry touches it, judged while every `0` has a column. It's then read exactly as an `O` typed in its place. Any other `0` is a written entry.
+- All `0`s are judged at once, and only once. So if one's column is all that parts another from an entry, both are large zeros, but with an `O` typed for the first, the other is an entry. Typing an `O` can also part a `0` from an entry, as when the rows can then only be read in order.
+- Any other zero that stands alone, such as `0.0`, `-0` or `a-a`, is a large zero that keeps its column.
 - Dots may take several cells, and need a written entry at each end. Only those two entries set the step.
-- An entry has no parentheses, is divided only by numbers, and has powers from 1 to 9.
+- An entry has no parentheses, and is divided only by numbers. The powers of m and n are from 1 to 9.
 - Messages give places as (row, column), and say whether that's in the drawing or the matrix.
+
+### Names
+- A name is a capital or small letter of the Latin or Greek script, so `ϕ` and `â` are names, and a raised `ⁿ` isn't.
+- Names aren't reordered or multiplied out: `xy` and `yx` are different terms, `xx` isn't `x^2`, and `a+b` doesn't agree with `b+a`.
+- Terms that are added up stand where the first of them stood.
+- Where the drawing fixes m or n, or ties m to n, terms are added up with that put in. So in a square drawing, `a_m+a_n` is the one term `2a_n`.
+- The size plays no part in whether entries are alike, so `nx-4x` is like `x` even at size 4.
+- A name that's typed counts for reading `a_{12}` and for naming lengths, even if its term comes to 0.
+- Lengths to choose are p to w, without the drawing's names, and then p9, p10 and so on.
+- A run with unlike ends is refused before the size or the lengths are looked at.
+- A rule has spaces between its terms, and none in its braces. Its coefficients are multiplied out, as in `jx - x`, unless they have a letter in the denominator, as in `(j - 1)x/(n - 1)`.
 
 ### Stretching
 - An entry on an edge of the drawing stays on that edge, and entries that are side by side stay so.
@@ -59,7 +63,7 @@
 
 ### Terms beside a run
 - An entry that touches a slanting run's end at a corner is checked at just those sizes where it still touches it.
-- The first entry that doesn't fit is named, ahead of any region with no determined value or runs that disagree.
+- The first entry that doesn't fit is named, ahead of any region with no determined value, runs that disagree or a subscript or power that isn't whole. If the run's own next cell has such a subscript or power, the message says that too.
 - "The next size that fits" is only about room for the entries, so a term may still be refused at that size.
 
 ### Regions and output
@@ -68,10 +72,10 @@
 - A large zero overrules its region's border. A region may shrink to nothing, and then isn't listed.
 - If a large zero's region splits or merges with another, the zero fills each result that can still be recognized by its border.
 - A blank is never taken for zero.
-- Unless a run that stops short borders it, a region's rule has the form a + bi + cj, and has to fit each bordering run from end to end. So a multiplication table is refused.
+- Unless a run that stops short borders it, each number in a region's rule has the form a + bi + cj, and has to fit each bordering run from end to end. So a multiplication table is refused.
 - Beside a run that stops short, the border's values are compared at the size that was asked for. A horizontal or vertical run there that doesn't stop short has to have the value from end to end.
 - A blank that's closed in by entries alone, none of which ends a run, has no determined value.
 - The printed rules are for the size that was asked for, even though they're written in letters.
 - If a region's inequalities take in another rule's cells, its line also names one of its own cells.
 - Values are printed in lowest terms. If the drawing has a decimal in it, they're printed as decimals wherever that's exact.
-- If whole entries step through fractions, in a drawing with no decimals, a note on standard error names the first such run. A run that stops short gets none.
+- If whole entries step through fractions, in a drawing with no decimals, a note on standard error names the first such run. An entry with names is whole if all of its numbers are. A run that stops short gets none.

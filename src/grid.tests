@@ -278,7 +278,7 @@ test "a 0 that stands alone is read as an O, and every other entry keeps its pla
   grid = read(text) catch _ { List<List<Mark>>() }
 
   // Full rows are read in order if an O can't be lined up. Then the screen sets no columns, and
-  // another 0 may stand alone just where the O is typed, as the first question in NOTES.md says.
+  // another 0 may stand alone just where the O is typed, as NOTES.md says.
   in_order = with_letters.map(row => row.filter(word => word != "").map(word => mark_of(word)))
   if with_letters != words and grid == in_order {
     expect answer.replace("O", "0") == with_os.replace("O", "0")
