@@ -148,32 +148,36 @@ pub fn Polynomial.substituted(self, values: Map<Symbol, Polynomial>) -> Polynomi
   }))
 }
 
-// Writes a term without its sign, as in 3mn^2/2.
-fn Term.unsigned_text(self) -> Text {
+// Writes a term without its sign, as in 3mn^2/2. Any names go before the divisor.
+fn Term.unsigned_text(self, names: Str) -> Text {
   amount = @coefficient.abs()
   var text = amount.numerator.decimal()
-  if text == "1" and not @factors.is_empty() { text = "" }
+  if text == "1" and not (@factors.is_empty() and names.is_empty()) { text = "" }
   for power in @factors.chunks_by(symbol => symbol) {
     text.add(if power.size == 1 { "{power[0]}" } else { "{power[0]}^{power.size}" })
   }
 
+  text.add(names)
   if amount.is_whole() { text } else { "{text}/{amount.denominator}" }
 }
 
-pub Polynomial is Shown {
-  fn text(self) -> Text {
-    if @is_zero() { return "0" }
+// Writes this times some names, multiplied out, as in nx - x.
+pub fn Polynomial.text_times(self, names: Str) -> Text {
+  if @is_zero() { return "0" }
 
-    // People write j - i, and not -i + j.
-    first = @terms.find_where(term => not term.coefficient.is_negative()) else 0
-    sign = if @terms[first].coefficient.is_negative() { "-" } else { "" }
-    var text = "{sign}{@terms[first].unsigned_text()}"
-    for index, term in @terms {
-      if index == first { continue }
-      text.add(if term.coefficient.is_negative() { " - " } else { " + " })
-      text.add(term.unsigned_text())
-    }
-
-    text
+  // People write j - i, and not -i + j.
+  first = @terms.find_where(term => not term.coefficient.is_negative()) else 0
+  sign = if @terms[first].coefficient.is_negative() { "-" } else { "" }
+  var text = "{sign}{@terms[first].unsigned_text(names)}"
+  for index, term in @terms {
+    if index == first { continue }
+    text.add(if term.coefficient.is_negative() { " - " } else { " + " })
+    text.add(term.unsigned_text(names))
   }
+
+  text
+}
+
+pub Polynomial is Shown {
+  fn text(self) -> Text { @text_times("") }
 }

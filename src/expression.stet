@@ -1,0 +1,67 @@
+// An entry taken apart into its names and its numbers, so that each number can step on its own.
+import ./fraction { Fraction }
+import ./polynomial { Polynomial, Symbol }
+import ./sum { Name, Sum, Term, Value }
+
+// The names in each named term.
+pub type Form = List<List<Name>>
+
+// The numbers are the plain part, and then each term's coefficient, subscripts and powers.
+pub data Expression<T> { form: Form, numbers: List<T> }
+
+pub fn plain<T>(take number: T) -> Expression<T> { Expression { form: [], numbers: [number] } }
+
+pub fn of_sum(take written: Sum<Polynomial>) -> Expression<Polynomial> {
+  var result = plain(written.plain)
+  for term in sum.added_up(written.terms, (a, b) => a.plus(b), number => number.is_zero()) {
+    result.form.push(term.names)
+    result.numbers.push(term.coefficient)
+    result.numbers.extend(term.scripts)
+  }
+
+  result
+}
+
+// The form settles how many numbers there are. Comparing that too tells the prover so.
+pub fn Expression.is_like<T, U>(self, other: Expression<U>) -> Bool {
+  @form == other.form and @numbers.size == other.numbers.size
+}
+
+pub fn Expression.map<T, U>(self, change: fn(T) -> U) -> Expression<U> {
+  Expression { form: @form, numbers: @numbers.map(change) }
+}
+
+// Puts the numbers back among the names, without adding up any terms.
+pub fn Expression.to_sum<T: Copy>(take self) -> Sum<T> {
+  var terms = List<Term<T>>(), first = 1
+  terms.reserve(@form.size)
+  for names in @form {
+    end = first + 1 + names.sum(name => name.subscript_count + 1)
+    terms.push(Term { coefficient: @numbers[first], names, scripts: copy @numbers[first + 1..end] })
+    first = end
+  }
+
+  Sum { terms, plain: @numbers.swap_remove(0) }
+}
+
+pub fn value_of(take exact: Expression<Fraction>) -> Value {
+  Sum { terms, plain } = take exact.to_sum()
+  Sum { terms: sum.added_up(terms, (a, b) => a.plus(b), number => number.is_zero()), plain }
+}
+
+pub fn is_zero(entry: Expression<Polynomial>) -> Bool {
+  entry.form.is_empty() and entry.numbers.all(number => number.is_zero())
+}
+
+// Replaces the symbols in every number, and adds up the terms again.
+pub fn substituted(
+  entry: Expression<Polynomial>,
+  values: Map<Symbol, Polynomial>,
+) -> Expression<Polynomial> {
+  of_sum(entry.map(number => number.substituted(values)).to_sum())
+}
+
+// Writes an entry as it's printed in a rule.
+pub fn text(entry: Expression<Polynomial>) -> Text {
+  entry.to_sum().written(" ", (number, names) => number.text_times(names))
+}
