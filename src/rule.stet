@@ -12,11 +12,14 @@ pub data Point { at: Position, value: Polynomial }
 // The numerator is linear in i and j, and the denominator mentions neither.
 pub type Rule { numerator: Polynomial, denominator: Polynomial }
 
+// Writes this times some names, which go before the divisor.
+pub fn Rule.text_times(self, names: Str) -> Text {
+  if @denominator == number(1) { return @numerator.text_times(names) }
+  "{grouped(@numerator)}{names}/{grouped(@denominator)}"
+}
+
 pub Rule is Shown {
-  fn text(self) -> Text {
-    if @denominator == number(1) { return @numerator.text() }
-    "{grouped(@numerator)}/{grouped(@denominator)}"
-  }
+  fn text(self) -> Text { @text_times("") }
 }
 
 // A rule at one size.

@@ -1,0 +1,89 @@
+// Gives a run or a region its names, and a rule for each of its numbers.
+import ./cell { Cell }
+import ./expression { Expression, Form }
+import ./fraction { Fraction }
+import ./mark { Direction }
+import ./polynomial { Polynomial }
+import ./request { Letters }
+import ./rule { Plane, Point, Rule }
+import ./shape { Position }
+
+// A written entry that a formula has to pass through, in terms of the size.
+pub data Anchor { at: Position, value: Expression<Polynomial> }
+
+fn Anchor.point(self, number: Size) -> Point { Point { at: @at, value: @value.numbers[number] } }
+
+pub data Formula { form: Form, rules: List<Rule> }
+
+pub Formula is Shown {
+  fn text(self) -> Text {
+    Expression { form: @form, numbers: @rules }.to_sum()
+      .written(" ", (number, names) => number.text_times(names))
+  }
+}
+
+pub fn constant(value: Expression<Polynomial>) -> Formula {
+  Formula { form: value.form, rules: value.numbers.map(number => rule.constant(number)) }
+}
+
+pub fn zero() -> Formula { constant(expression.plain(polynomial.number(0))) }
+
+pub fn between(start: Anchor, end: Anchor, direction: Direction) -> Formula {
+  require start.value.is_like(end.value)
+
+  rules = List.filled_by(
+    start.value.numbers.size,
+    k => rule.between(start.point(k), end.point(k), direction),
+  )
+  Formula { form: start.value.form, rules }
+}
+
+// Returns none if the three are in line at this size.
+pub fn through(
+  a: Anchor,
+  b: Anchor,
+  c: Anchor,
+  letters: Letters,
+  likely_factors: [Polynomial],
+) -> Formula? {
+  require a.value.is_like(b.value), a.value.is_like(c.value)
+
+  var rules = List<Rule>()
+  for k in 0..a.value.numbers.size {
+    rules.push(try rule.through(a.point(k), b.point(k), c.point(k), letters, likely_factors))
+  }
+
+  Formula { form: a.value.form, rules }
+}
+
+// A formula at one size.
+pub data Pattern { form: Form, planes: List<Plane> }
+
+pub fn Formula.pattern(self, letters: Letters) -> Pattern {
+  Pattern { form: @form, planes: @rules.map(each_one => each_one.plane(letters)) }
+}
+
+pub spec fn Pattern.gives(self, row: Int, column: Int, exact: Expression<Fraction>) -> Bool {
+  @form == exact.form
+    and @planes.size == exact.numbers.size
+    and every k, plane in @planes { plane.gives(row, column, exact.numbers[k]) }
+}
+
+// Whether it gives these names and numbers to every cell.
+pub spec fn Pattern.is_level(self, exact: Expression<Fraction>) -> Bool {
+  @form == exact.form
+    and @planes.size == exact.numbers.size
+    and every k, plane in @planes { plane.is_level(exact.numbers[k]) }
+}
+
+pub fn level(exact: Expression<Fraction>) -> Pattern {
+  claim result.is_level(exact)
+
+  Pattern { form: exact.form, planes: exact.numbers.map(number => rule.level(number)) }
+}
+
+pub fn Pattern.at(self, cell: Cell) -> Expression<Fraction> {
+  claim @gives(cell.row, cell.column, result)
+
+  Expression { form: @form, numbers: @planes.map(plane => plane.at(cell)) }
+}
