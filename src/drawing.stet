@@ -1,11 +1,12 @@
 // A drawing as it was typed: its entries, the runs that join them, and its large zeros.
 import ./cell { Cell }
+import ./expression { Expression }
 import ./grid { mark_at }
 import ./mark { Direction }
 import ./polynomial { Polynomial }
 import ./refusal { Refusal }
 
-pub data Entry { cell: Cell, value: Polynomial }
+pub data Entry { cell: Cell, value: Expression<Polynomial> }
 
 // `start` and `end` are indexes of entries. A run includes both.
 pub data Run { start: Size, end: Size, direction: Direction }

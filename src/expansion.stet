@@ -1,11 +1,11 @@
 // The whole job, from typed text to a matrix that's known to have a value in every cell.
 import ./filling { Filling }
-import ./fraction { Fraction }
 import ./matrix { Clash, Matrix }
 import ./placed { Placed }
 import ./refusal { Refusal }
 import ./request { Request }
 import ./span { Piece }
+import ./sum { Value }
 import ./terms { Mismatch }
 
 pub type Expansion {
@@ -22,7 +22,7 @@ pub fn expand(text: Str, request: Request) -> Expansion {
   // There's no matrix unless the terms beside each run carry on its step.
   claim if succeeds {
     every index, run in result.placed.drawing.runs {
-      result.placed.has_fixed_step(index)
+      result.placed.has_fixed_steps(index)
         or result.placed.stops.has(index)
         or terms.all_carry_on(result.placed, run)
     }
@@ -58,13 +58,13 @@ pub fn expand(text: Str, request: Request) -> Expansion {
 }
 
 // The values in one row of the matrix, which are what's printed.
-pub fn Expansion.values(self, row: Int) -> List<Fraction> {
+pub fn Expansion.values(self, row: Int) -> List<Value> {
   require 1 <= row <= @matrix.spans.size
   claim result.size == @placed.layout.width
 
   // A written entry is never changed.
   claim every index, cell in @placed.layout.cells {
-    if cell.row == row { result[cell.column - 1] == @placed.values[index] }
+    if cell.row == row { result[cell.column - 1] == @placed.value(index) }
   }
 
   // Each run steps evenly from end to end, or has its one value if it stops short. That goes for
@@ -82,8 +82,8 @@ pub fn Expansion.values(self, row: Int) -> List<Fraction> {
     every gap in filling.region.gaps {
       every column in 1..=result.size {
         if gap.row == row and gap.first <= column <= gap.last {
-          filling.plane.gives(row, column, result[column - 1])
-            and (not filling.is_large_zero or result[column - 1].top() == 0)
+          filling.pattern.gives_value(row, column, result[column - 1])
+            and (not filling.is_large_zero or sum.is_zero(result[column - 1]))
         }
       }
     }
@@ -104,8 +104,8 @@ pub fn Expansion.values(self, row: Int) -> List<Fraction> {
     every gap in filling.region.gaps {
       every column in 1..=values.size {
         if gap.row == row and gap.first <= column <= gap.last {
-          filling.plane.gives(row, column, values[column - 1])
-            and (not filling.is_large_zero or values[column - 1].top() == 0)
+          filling.pattern.gives_value(row, column, values[column - 1])
+            and (not filling.is_large_zero or sum.is_zero(values[column - 1]))
         }
       }
     }
@@ -127,8 +127,8 @@ pub fn Expansion.line(self, row: Int) -> Text {
   line + "\n"
 }
 
-fn written(value: Fraction, at_size: Placed) -> Text {
-  if at_size.drawing.has_decimals { value.decimal_text() } else { value.text() }
+fn written(value: Value, at_size: Placed) -> Text {
+  sum.cell_text(value, at_size.drawing.has_decimals)
 }
 
 fn explain(clash: Clash, at_size: Placed, full: Matrix) -> Refusal {
@@ -143,9 +143,9 @@ fn explain(clash: Clash, at_size: Placed, full: Matrix) -> Refusal {
 fn explain_mismatch(mismatch: Mismatch, at_size: Placed) -> Refusal {
   entry = describe(:entry(mismatch.entry), at_size)
   run = describe(:run(mismatch.run), at_size)
-  step = written(at_size.step(mismatch.run), at_size)
-  fit = written(mismatch.fit, at_size)
-  value = written(at_size.value(mismatch.entry), at_size)
+  step = at_size.describe_steps(mismatch.run)
+  fit = written(mismatch.fit.to_sum(), at_size)
+  value = written(at_size.entries[mismatch.entry].to_sum(), at_size)
   Refusal(
     "{entry} doesn't carry on {run}: at this size the run's step is {step}, so the entry would have to be {fit}, and not {value}"
   )

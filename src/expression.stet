@@ -49,6 +49,26 @@ pub fn value_of(take exact: Expression<Fraction>) -> Value {
   Sum { terms: sum.added_up(terms, (a, b) => a.plus(b), number => number.is_zero()), plain }
 }
 
+// Whether this is reached by `taken` steps from `first`, where `steps` equal ones reach `last`.
+pub spec fn is_in_step(
+  exact: Expression<Fraction>,
+  first: Expression<Fraction>,
+  last: Expression<Fraction>,
+  taken: Int,
+  steps: Int,
+) -> Bool {
+  exact.is_like(first) and exact.is_like(last) and every k, number in exact.numbers {
+    number.is_in_step(first.numbers[k], last.numbers[k], taken, steps)
+  }
+}
+
+// Whether these have the same names, and the same numbers in any terms.
+pub spec fn is_same(exact: Expression<Fraction>, other: Expression<Fraction>) -> Bool {
+  exact.is_like(other) and every k, number in exact.numbers {
+    number.is_ratio(other.numbers[k].top(), other.numbers[k].bottom())
+  }
+}
+
 pub fn is_zero(entry: Expression<Polynomial>) -> Bool {
   entry.form.is_empty() and entry.numbers.all(number => number.is_zero())
 }

@@ -1,46 +1,46 @@
 // Decides what fills each region: a large zero, or else the rule that its border determines.
-import ./fraction { Fraction, whole }
+import ./expression
+import ./formula { Formula, Pattern }
+import ./fraction { whole }
 import ./layout
 import ./placed { Placed }
 import ./refusal { Refusal }
 import ./region { Region }
-import ./rule { Plane, Rule }
 import ./stop { Stop }
+import ./sum { Value }
 import ./zeros
 
-// `rule` is in letters, for printing, and `plane` gives the values at this size.
-pub data Filling { region: Region, rule: Rule, plane: Plane, is_large_zero: Bool }
+// `rule` is in letters, for printing, and `pattern` gives the values at this size.
+pub data Filling { region: Region, rule: Formula, pattern: Pattern, is_large_zero: Bool }
 
 // Nothing is made up: a region is filled by a large zero, or else it's closed in and its border
 // fits.
 pub spec fn Filling.is_justified(self, placed: Placed) -> Bool {
-  if @is_large_zero {
-    return @plane.is_level(@plane.base) and @plane.base.top() == 0
-  }
+  if @is_large_zero { return @pattern.is_zero() }
 
-  @region.is_closed_in(placed.layout) and is_determined(placed, @region, @plane)
+  @region.is_closed_in(placed.layout) and is_determined(placed, @region, @pattern)
 }
 
-spec fn is_determined(placed: Placed, found: Region, plane: Plane) -> Bool {
+spec fn is_determined(placed: Placed, found: Region, pattern: Pattern) -> Bool {
   if every index, short in placed.stops { not is_bordered_by(placed, found, index, short) } {
-    return fits_border(placed, found, plane)
+    return fits_border(placed, found, pattern)
   }
 
   any index, short in placed.stops {
     is_bordered_by(placed, found, index, short)
-      and plane.is_level(placed.values[short.source])
-      and has_level_border(placed, found, placed.values[short.source])
+      and pattern.is_level(placed.entries[short.source])
+      and has_level_border(placed, found, placed.value(short.source))
   }
 }
 
-// The plane fits each entry on the border, and each run there from end to end.
-spec fn fits_border(placed: Placed, found: Region, plane: Plane) -> Bool {
+// The pattern fits each entry on the border, and each run there from end to end.
+spec fn fits_border(placed: Placed, found: Region, pattern: Pattern) -> Bool {
   every contact in found.border {
     match contact {
-      :entry(index, _, _) => placed.is_on_plane(index, plane)
+      :entry(index, _, _) => placed.is_in_pattern(index, pattern)
       :run(index, _) => index < placed.drawing.runs.size
-        and placed.is_on_plane(placed.drawing.runs[index].start, plane)
-        and placed.is_on_plane(placed.drawing.runs[index].end, plane)
+        and placed.is_in_pattern(placed.drawing.runs[index].start, pattern)
+        and placed.is_in_pattern(placed.drawing.runs[index].end, pattern)
     }
   }
 }
@@ -57,11 +57,11 @@ spec fn is_bordered_by(placed: Placed, found: Region, index: Size, short: Stop) 
 }
 
 // Apart from slanting runs and their ends, the border has just this value.
-spec fn has_level_border(placed: Placed, found: Region, value: Fraction) -> Bool {
+spec fn has_level_border(placed: Placed, found: Region, value: Value) -> Bool {
   every contact in found.border {
     match contact {
       :entry(index, _, _) => placed.drawing.ends_slanting_run(index)
-        or (index < placed.values.size and placed.values[index] == value)
+        or (index < placed.entries.size and placed.value(index) == value)
       :run(index, _) => index < placed.drawing.runs.size
         and (placed.drawing.runs[index].direction is :diagonal | :antidiagonal
           or placed.is_level_run(index, value))
@@ -97,13 +97,13 @@ pub fn of_regions(placed: Placed) -> List<Filling> {
     is_large_zero = has_zero[index]
     var found = touching
     if not is_large_zero { found.add_runs_drawn_along(placed.drawing) }
-    (fill, plane) = if is_large_zero {
-      (rule.zero(), rule.level(whole(0)))
+    (fill, pattern) = if is_large_zero {
+      (formula.zero(), formula.level(expression.plain(whole(0))))
     } else {
       rule_from_border(placed, found)
     }
 
-    fillings.push(Filling { region: found, rule: fill, plane, is_large_zero })
+    fillings.push(Filling { region: found, rule: fill, pattern, is_large_zero })
   }
 
   fillings
@@ -111,7 +111,7 @@ pub fn of_regions(placed: Placed) -> List<Filling> {
 
 // Every run on the border has to fit from end to end, and not only where the region touches it.
 // Otherwise a small region would often fit by chance.
-fn rule_from_border(placed: Placed, found: Region) -> (Rule, Plane) {
+fn rule_from_border(placed: Placed, found: Region) -> (Formula, Pattern) {
   claim if succeeds {
     not found.reaches_edge and is_determined(placed, found, result.1)
   }
@@ -132,12 +132,12 @@ fn rule_from_border(placed: Placed, found: Region) -> (Rule, Plane) {
     fail undetermined(found, "no run borders it")
   }
 
-  points = entries.map(index => placed.point(index))
+  anchors = entries.map(index => placed.anchor(index))
   steps = runs.map(index => placed.shape.lengths[index].plus_int(-1))
-  for third in points[2..] {
-    fit = rule.through(points[0], points[1], third, placed.letters, steps) else continue
-    plane = fit.plane(placed.letters)
-    if entries.all(index => placed.fits(index, plane)) { return (fit, plane) }
+  for third in anchors[2..] {
+    fit = formula.through(anchors[0], anchors[1], third, placed.letters, steps) else continue
+    pattern = fit.pattern(placed.letters)
+    if entries.all(index => placed.fits(index, pattern)) { return (fit, pattern) }
 
     fail undetermined(found, "no evenly stepping rule fits all of its border")
   }
@@ -201,11 +201,16 @@ fn lies_along(placed: Placed, found: Region, index: Size, short: Stop) -> Bool {
 }
 
 // The rest of the border has to have the run's value too, apart from slanting runs and their ends.
-fn rule_from_short_run(placed: Placed, found: Region, index: Size, short: Stop) -> (Rule, Plane) {
-  require short.source < placed.values.size
+fn rule_from_short_run(
+  placed: Placed,
+  found: Region,
+  index: Size,
+  short: Stop,
+) -> (Formula, Pattern) {
+  require short.source < placed.entries.size
   claim if succeeds {
-    result.1.is_level(placed.values[short.source])
-      and has_level_border(placed, found, placed.values[short.source])
+    result.1.is_level(placed.entries[short.source])
+      and has_level_border(placed, found, placed.value(short.source))
   }
 
   value = placed.value(short.source)
@@ -219,11 +224,11 @@ fn rule_from_short_run(placed: Placed, found: Region, index: Size, short: Stop) 
   if not agrees {
     fail undetermined(
       found,
-      "{placed.drawing.describe_run(index)} stops short and gives it {placed.shape.values[short.source]}, but the rest of its border has other values",
+      "{placed.drawing.describe_run(index)} stops short and gives it {expression.text(placed.shape.values[short.source])}, but the rest of its border has other values",
     )
   }
 
-  (placed.run_rule(index), rule.level(value))
+  (placed.run_rule(index), formula.level(placed.entries[short.source]))
 }
 
 fn undetermined(found: Region, why: Str) -> Refusal {

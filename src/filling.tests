@@ -58,7 +58,7 @@ test "a run that stops short borders a region that's only beside its end" {
     lengths: [("p", 3)],
   })
 
-  expect of_regions(at_size).map(filling => filling.rule) == [rule.zero()]
+  expect of_regions(at_size).map(filling => filling.rule) == [formula.zero()]
 }
 
 test "a large zero overrules a run that stops short" {
@@ -188,5 +188,5 @@ test "a run that stops short borders a region that's drawn along it, at the smal
     0 0 ⋯ 5
     """
   at_size = placed.read(above, Request { size: :exactly(7, each(3, 4, 5)) })
-  expect of_regions(at_size)[0].rule == rule.zero()
+  expect of_regions(at_size)[0].rule == formula.zero()
 }

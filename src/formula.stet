@@ -7,6 +7,7 @@ import ./polynomial { Polynomial }
 import ./request { Letters }
 import ./rule { Plane, Point, Rule }
 import ./shape { Position }
+import ./sum { Sum, Value }
 
 // A written entry that a formula has to pass through, in terms of the size.
 pub data Anchor { at: Position, value: Expression<Polynomial> }
@@ -76,6 +77,17 @@ pub spec fn Pattern.is_level(self, exact: Expression<Fraction>) -> Bool {
     and every k, plane in @planes { plane.is_level(exact.numbers[k]) }
 }
 
+pub spec fn Pattern.is_zero(self) -> Bool {
+  @form.size == 0 and @planes is [plane] and plane.is_level(plane.base) and plane.base.top() == 0
+}
+
+// Whether this is a cell's value, once the terms that the pattern gives it are added up.
+pub spec fn Pattern.gives_value(self, row: Int, column: Int, value: Value) -> Bool {
+  any exact: Expression<Fraction> {
+    @gives(row, column, exact) and expression.value_of(exact) == value
+  }
+}
+
 pub fn level(exact: Expression<Fraction>) -> Pattern {
   claim result.is_level(exact)
 
@@ -86,4 +98,76 @@ pub fn Pattern.at(self, cell: Cell) -> Expression<Fraction> {
   claim @gives(cell.row, cell.column, result)
 
   Expression { form: @form, numbers: @planes.map(plane => plane.at(cell)) }
+}
+
+pub fn Pattern.value(self, cell: Cell) -> Value {
+  claim @gives_value(cell.row, cell.column, result)
+
+  // This saves making a list for each cell of a matrix without names.
+  if @form.is_empty() and @planes is [only] { return Sum { terms: [], plain: only.at(cell) } }
+  expression.value_of(@at(cell))
+}
+
+// Each of a pattern's numbers steps evenly along a line, and its names stay as they are.
+pub proof fn steps_evenly(
+  pattern: Pattern,
+  start: Cell,
+  down: Int,
+  right: Int,
+  taken: Int,
+  steps: Int,
+  first: Expression<Fraction>,
+  last: Expression<Fraction>,
+  exact: Expression<Fraction>,
+) {
+  require steps > 0, pattern.gives(start.row, start.column, first)
+  require pattern.gives(start.row + down * steps, start.column + right * steps, last)
+  require pattern.gives(start.row + down * taken, start.column + right * taken, exact)
+  claim expression.is_in_step(exact, first, last, taken, steps)
+
+  prove every k, number in exact.numbers {
+    number.is_in_step(first.numbers[k], last.numbers[k], taken, steps)
+  } by {
+    rule.steps_evenly(
+      pattern.planes[k],
+      start,
+      down,
+      right,
+      taken,
+      steps,
+      first.numbers[k],
+      last.numbers[k],
+      number,
+    )
+  }
+}
+
+// A level pattern gives nothing but what it's level with.
+pub proof fn stays_level(
+  pattern: Pattern,
+  row: Int,
+  column: Int,
+  base: Expression<Fraction>,
+  exact: Expression<Fraction>,
+) {
+  require pattern.is_level(base), pattern.gives(row, column, exact)
+  claim expression.is_same(exact, base)
+
+  prove every k, number in exact.numbers {
+    number.is_ratio(base.numbers[k].top(), base.numbers[k].bottom())
+  } by {
+    rule.stays_level(pattern.planes[k], row, column, base.numbers[k], number)
+  }
+}
+
+pub proof fn stays_zero(pattern: Pattern, row: Int, column: Int, value: Value) {
+  require pattern.is_zero(), pattern.gives_value(row, column, value)
+  claim sum.is_zero(value)
+
+  plane = pattern.planes[0]
+  prove every number: Fraction {
+    if plane.gives(row, column, number) { number.top() == 0 }
+  } by {
+    rule.stays_level(plane, row, column, plane.base, number)
+  }
 }

@@ -1,6 +1,7 @@
 // Cuts typed text into a rectangle of marks, working out which words are in the same column.
 import unicode
 import ./cell { Cell }
+import ./expression
 import ./mark { Direction, Mark }
 import ./refusal { Refusal }
 
@@ -226,7 +227,7 @@ fn with_lone_zeros_enlarged(marks: [List<Mark>]) -> List<List<Mark>> {
   for row, line in marks {
     for column, content in line {
       if content is :entry(value)
-          and value.is_zero()
+          and expression.is_zero(value)
           and is_lone(marks, Cell { row: row + 1, column: column + 1 }) {
         enlarged[row][column] = :large_zero
       }

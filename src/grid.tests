@@ -5,7 +5,7 @@ fn cells(text: Str) -> Text {
       row => row
         .map(cell => match cell {
           :blank => "_"
-          :entry(value) => value.text()
+          :entry(value) => expression.text(value)
           :dots(direction) => direction.name[..1]
           :large_zero => "O"
         })
@@ -287,8 +287,12 @@ test "a 0 that stands alone is read as an O, and every other entry keeps its pla
 
   expect answer == with_os
   if grid.is_empty() { return }  // Both are refused.
-  kept: Words =
-    grid.map(row => row.map(cell => if cell is :entry(value) { value.text() } else { "" }))
+  kept: Words = grid.map(row => row.map(cell => if cell is :entry(value) {
+    expression.text(value)
+  } else {
+    ""
+  }))
+
   written: Words =
     with_letters.map(row => row.map(word => if word is "0" | "1" { word } else { "" }))
   expect without_empty_columns(kept) == without_empty_columns(written)

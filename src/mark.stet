@@ -1,5 +1,6 @@
 // What one cell of a drawing can hold, and how each thing is spelled.
 import scan
+import ./expression { Expression }
 import ./fraction { Fraction, whole }
 import ./polynomial { Polynomial, Symbol, Term }
 
@@ -13,7 +14,7 @@ pub table Direction | down: Int | right: Int {
 
 pub fn Direction.is_slanting(self) -> Bool { self is :diagonal | :antidiagonal }
 
-pub type Mark = blank | entry(Polynomial) | dots(Direction) | large_zero
+pub type Mark = blank | entry(Expression<Polynomial>) | dots(Direction) | large_zero
 
 pub fn parse(word: Str) -> Mark? {
   match word {
@@ -23,7 +24,7 @@ pub fn parse(word: Str) -> Mark? {
     ":" | "⋮" => :dots(:vertical)
     "\\" | "⋱" => :dots(:diagonal)
     "/" | "⋰" => :dots(:antidiagonal)
-    else => :entry(try parse_entry(word.replace("−", "-")))
+    else => :entry(expression.plain(try parse_entry(word.replace("−", "-"))))
   }
 }
 

@@ -1,5 +1,5 @@
 fn entry_text(word: Str) -> Text? {
-  if parse(word) is some(:entry(value)) { value.text() } else { none }
+  if parse(word) is some(:entry(value)) { expression.text(value) } else { none }
 }
 
 test "each kind of dots has a plain spelling and a typeset one" {
@@ -28,5 +28,5 @@ test "an entry reads back as it's printed" (a: i16, b: i16, c: i16, divisor: u8)
     Term { coefficient: whole(b), factors: [:n] },
     Term { coefficient: whole(c), factors: [] },
   ]).over(whole(Int(divisor) + 1))
-  expect parse(value.text()) == :entry(value)
+  expect parse(value.text()) == :entry(expression.plain(value))
 }

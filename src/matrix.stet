@@ -1,18 +1,20 @@
 // The full matrix. It's kept as spans and rules, and its values are worked out a row at a time.
 import ./cell { Cell }
+import ./expression { Expression }
 import ./filling { Filling }
+import ./formula { Pattern }
 import ./fraction { Fraction }
 import ./placed { Placed }
 import ./region { Gap }
-import ./rule { Plane }
 import ./span { Piece, Span }
+import ./sum { Value }
 
 pub type Matrix {
   pub readonly width: Int,
   pub readonly spans: List<List<Span>>,  // A list for each row.
-  entries: List<Fraction>,
-  runs: List<Plane>,
-  regions: List<Plane>,
+  entries: List<Expression<Fraction>>,
+  runs: List<Pattern>,
+  regions: List<Pattern>,
 }
 
 // Two pieces that want different values in one cell.
@@ -25,15 +27,15 @@ pub spec fn Matrix.has_entries_and_runs(self, placed: Placed) -> Bool {
     and span.has_entries(@spans, placed.layout.cells)
     and span.has_runs(@spans, placed.drawing, placed.layout, placed.stops, placed.drawing.runs.size)
     and span.has_no_strays(@spans, placed.drawing, placed.layout, placed.stops)
-    and @entries == placed.values
+    and @entries == placed.entries
     and @runs.size == placed.drawing.runs.size
-    and every index, plane in @runs { placed.is_plane_of(index, plane) }
+    and every index, pattern in @runs { placed.is_pattern_of(index, pattern) }
 }
 
 // Each region has a span for each of its gaps, and its filling's values to give them.
 pub spec fn Matrix.has_regions(self, fillings: [Filling]) -> Bool {
   @regions.size == fillings.size and every index, filling in fillings {
-    @regions[index] == filling.plane and has_gaps(@spans, filling.region.gaps, index)
+    @regions[index] == filling.pattern and has_gaps(@spans, filling.region.gaps, index)
   }
 }
 
@@ -51,7 +53,7 @@ spec fn has_gaps(rows: [List<Span>], gaps: [Gap], index: Int) -> Bool {
 pub fn assemble(placed: Placed, fillings: [Filling]) -> Matrix {
   claim span.has_entries(result.spans, placed.layout.cells) and result.width == placed.layout.width
   claim result.entries.size == placed.drawing.entries.size
-  claim every index in 0..result.entries.size { result.entries[index] == placed.value(index) }
+  claim every index in 0..result.entries.size { result.entries[index] == placed.entries[index] }
   claim result.has_entries_and_runs(placed) and result.has_regions(fillings)
 
   var spans = span.of_entries_and_runs(placed.drawing, placed.layout, placed.stops)
@@ -64,35 +66,35 @@ pub fn assemble(placed: Placed, fillings: [Filling]) -> Matrix {
   Matrix {
     width: placed.layout.width,
     spans,
-    entries: placed.values,
-    runs: List.filled_by(placed.drawing.runs.size, index => placed.run_plane(index)),
-    regions: fillings.map(filling => filling.plane),
+    entries: placed.entries,
+    runs: List.filled_by(placed.drawing.runs.size, index => placed.run_pattern(index)),
+    regions: fillings.map(filling => filling.pattern),
   }
 }
 
 // Says what `value` has to return, in exact arithmetic that shares no code with it.
-pub spec fn Matrix.gives(self, piece: Piece, row: Int, column: Int, value: Fraction) -> Bool {
+pub spec fn Matrix.gives(self, piece: Piece, row: Int, column: Int, value: Value) -> Bool {
   opaque
 
   match piece {
-    :entry(index) => index < @entries.size and value == @entries[index]
-    :run(index) => index < @runs.size and @runs[index].gives(row, column, value)
-    :region(index) => index < @regions.size and @regions[index].gives(row, column, value)
+    :entry(index) => index < @entries.size and value == expression.value_of(@entries[index])
+    :run(index) => index < @runs.size and @runs[index].gives_value(row, column, value)
+    :region(index) => index < @regions.size and @regions[index].gives_value(row, column, value)
   }
 }
 
 // The value that one piece gives to one of its cells.
-pub fn Matrix.value(self, piece: Piece, row: Int, column: Int) -> Fraction {
+pub fn Matrix.value(self, piece: Piece, row: Int, column: Int) -> Value {
   claim @gives(piece, row, column, result)
 
   match piece {
-    :entry(index) => @entries[index]
-    :run(index) => @runs[index].at(Cell { row, column })
-    :region(index) => @regions[index].at(Cell { row, column })
+    :entry(index) => expression.value_of(@entries[index])
+    :run(index) => @runs[index].value(Cell { row, column })
+    :region(index) => @regions[index].value(Cell { row, column })
   }
 }
 
-pub fn Matrix.row(self, row: Int) -> List<Fraction> {
+pub fn Matrix.row(self, row: Int) -> List<Value> {
   require 1 <= row <= @spans.size
 
   // Every cell gets one value, which some piece gave it, and which every piece there agrees with.
@@ -121,7 +123,9 @@ pub fn Matrix.row(self, row: Int) -> List<Fraction> {
   claim if succeeds {
     every span in @spans[row - 1] {
       if span.piece is :entry(index) and index < @entries.size {
-        every column in span.first..=span.last { result[column - 1] == @entries[index] }
+        every column in span.first..=span.last {
+          result[column - 1] == expression.value_of(@entries[index])
+        }
       }
     }
   }
@@ -171,7 +175,7 @@ pub fn Matrix.row(self, row: Int) -> List<Fraction> {
   }
 
   spec all = painted
-  var values = List<Fraction>()
+  var values = List<Value>()
   for index, cell in take painted {
     invariant values.size == index
     invariant every done in 0..index { all[done] is some(found) and values[done] == found.value }
@@ -188,9 +192,9 @@ pub fn Matrix.row(self, row: Int) -> List<Fraction> {
 }
 
 // A cell's value, and the index of the first span that gave it.
-data Painted { value: Fraction, span: Size }
+data Painted { value: Value, span: Size }
 
-spec fn holds(painted: [Painted?], column: Int, value: Fraction) -> Bool {
+spec fn holds(painted: [Painted?], column: Int, value: Value) -> Bool {
   1 <= column <= painted.size and painted[column - 1] is some(cell) and cell.value == value
 }
 
@@ -233,13 +237,19 @@ pub proof fn run_value(
   index: Size,
   row: Int,
   column: Int,
-  value: Fraction,
+  value: Value,
 ) {
   require matrix.has_entries_and_runs(at_size), matrix.gives(:run(index), row, column, value)
   require span.is_in_run(at_size.drawing, at_size.layout, at_size.stops, index, row, column)
   claim at_size.is_run_value(index, row, column, value)
 
-  placed.plane_gives_run_value(at_size, index, matrix.runs[index], row, column, value)
+  prove every exact: Expression<Fraction> {
+    if matrix.runs[index].gives(row, column, exact) {
+      at_size.is_run_term(index, row, column, exact)
+    }
+  } by {
+    placed.pattern_gives_run_term(at_size, index, matrix.runs[index], row, column, exact)
+  }
 }
 
 pub proof fn region_value(
@@ -248,17 +258,14 @@ pub proof fn region_value(
   index: Size,
   row: Int,
   column: Int,
-  value: Fraction,
+  value: Value,
 ) {
   require matrix.has_regions(fillings),
     index < fillings.size,
     matrix.gives(:region(index), row, column, value)
-  claim fillings[index].plane.gives(row, column, value)
-  claim if fillings[index].plane.is_level(fillings[index].plane.base)
-      and fillings[index].plane.base.top() == 0 {
-    value.top() == 0
-  }
+  claim fillings[index].pattern.gives_value(row, column, value)
+  claim if fillings[index].pattern.is_zero() { sum.is_zero(value) }
 
-  plane = fillings[index].plane
-  if plane.is_level(plane.base) { rule.stays_level(plane, row, column, plane.base, value) }
+  pattern = fillings[index].pattern
+  if pattern.is_zero() { formula.stays_zero(pattern, row, column, value) }
 }

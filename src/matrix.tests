@@ -6,7 +6,7 @@ fn expanded(text: Str, n: Count) -> Text {
   matrix = assemble(at_size, filling.of_regions(at_size))
   List
     .filled_by(matrix.spans.size, index => index + 1)
-    .map(row => matrix.row(row).map(value => value.text()).join(" "))
+    .map(row => matrix.row(row).map(value => sum.cell_text(value, in_decimals: false)).join(" "))
     .join("; ")
 }
 

@@ -1,12 +1,14 @@
 // A drawing at one size, both in letters and in numbers.
 import ./drawing { Drawing, Run }
+import ./expression { Expression }
+import ./formula { Anchor, Formula, Pattern }
 import ./fraction { Fraction }
 import ./layout { Layout }
 import ./request { Letters, Request }
-import ./rule { Plane, Point, Rule }
 import ./shape { Shape }
 import ./span
 import ./stop { Stop }
+import ./sum { Sum, Value }
 
 pub type Placed {
   pub readonly drawing: Drawing,
@@ -14,9 +16,9 @@ pub type Placed {
   pub readonly stops: Map<Size, Stop>,  // The runs that stop short.
   pub readonly letters: Letters,
   pub readonly layout: Layout,
-  pub readonly values: List<Fraction>,  // Each entry's value at this size.
+  pub readonly entries: List<Expression<Fraction>>,  // Their names and numbers at this size.
 }
-  claim @layout.cells.size == @drawing.entries.size and @values.size == @drawing.entries.size
+  claim @layout.cells.size == @drawing.entries.size and @entries.size == @drawing.entries.size
   claim layout.has_room_for_each(@layout)
 
   // Memory is taken for each row and each column. This repeats the owner's number on purpose.
@@ -31,8 +33,10 @@ pub type Placed {
 
 pub fn read(text: Str, request: Request) -> Placed {
   claim if succeeds {
-    every index, value in result.values {
-      value == result.letters.evaluate(result.shape.values[index])
+    every index, entry in result.entries {
+      entry.is_like(result.shape.values[index]) and every k, number in entry.numbers {
+        number == result.letters.evaluate(result.shape.values[index].numbers[k])
+      }
     }
   }
 
@@ -45,159 +49,210 @@ pub fn read(text: Str, request: Request) -> Placed {
   Placed {
     layout: layout.place(drawn, inferred, request),
     stops: stop.find(drawn, inferred),
-    values: inferred.values.map(value => letters.evaluate(value)),
+    entries: inferred.values.map(value => value.map(number => letters.evaluate(number))),
     letters,
     drawing: drawn,
     shape: inferred,
   }
 }
 
-pub fn Placed.point(self, entry: Size) -> Point {
-  Point { at: @shape.positions[entry], value: @shape.values[entry] }
+pub fn Placed.anchor(self, entry: Size) -> Anchor {
+  Anchor { at: @shape.positions[entry], value: @shape.values[entry] }
 }
 
-pub fn Placed.value(self, entry: Size) -> Fraction { @values[entry] }
+pub fn Placed.value(self, entry: Size) -> Value { expression.value_of(@entries[entry]) }
 
-// The even step from a run's start to its end, at this size.
-pub fn Placed.step(self, index: Size) -> Fraction {
+// The even step of each number from a run's start to its end, at this size.
+pub fn Placed.steps(self, index: Size) -> List<Fraction> {
   require index < @drawing.runs.size
   spec ends = @drawing.runs[index]
-  claim result.is_step(@values[ends.start], @values[ends.end], @layout.distance(ends))
+  require @entries[@drawing.runs[index].start].is_like(@entries[@drawing.runs[index].end])
+  claim result.size == @entries[ends.start].numbers.size
+  claim every k, step in result {
+    step.is_step(
+      @entries[ends.start].numbers[k],
+      @entries[ends.end].numbers[k],
+      @layout.distance(ends),
+    )
+  }
 
   run = @drawing.runs[index]
-  fraction.step_between(@value(run.start), @value(run.end), @layout.steps(run))
+  (first, last) = (@entries[run.start].numbers, @entries[run.end].numbers)
+  List.filled_by(first.size, k => fraction.step_between(first[k], last[k], @layout.steps(run)))
 }
 
-// Whether a run's step is the same number at every size.
-pub fn Placed.has_fixed_step(self, index: Size) -> Bool {
-  @shape.step(@drawing, index)?.to_constant() is not none
+// Gives a run's steps for a message.
+pub fn Placed.describe_steps(self, index: Size) -> Text {
+  sum.cell_text(Sum { terms: [], plain: @steps(index)[0] }, @drawing.has_decimals)
 }
 
-// The value that's reached by `taken` of a run's steps from its start.
-pub fn Placed.term(self, index: Size, taken: Int) -> Fraction {
+// Whether each of a run's steps is the same number at every size.
+pub fn Placed.has_fixed_steps(self, index: Size) -> Bool {
+  @shape.steps(@drawing, index) is some(steps) and steps.all(step => step.to_constant() is not none)
+}
+
+// What's reached by `taken` of a run's steps from its start.
+pub fn Placed.term(self, index: Size, taken: Int) -> Expression<Fraction> {
   require index < @drawing.runs.size
   claim @is_term(@drawing.runs[index], taken, result)
 
   run = @drawing.runs[index]
-  step = @step(index)
-  term = @value(run.start).stepped(step, taken)
-  proof fraction.steps_from_first(
-    @values[run.start],
-    @values[run.end],
-    step,
-    term,
-    taken,
-    @layout.distance(run),
-  )
-  term
+  (first, last) = (@entries[run.start], @entries[run.end])
+  var numbers = List<Fraction>()
+  for k, step in @steps(index) {
+    number = first.numbers[k].stepped(step, taken)
+    proof fraction.steps_from_first(
+      first.numbers[k],
+      last.numbers[k],
+      step,
+      number,
+      taken,
+      @layout.distance(run),
+    )
+    numbers.push(number)
+  }
+
+  Expression { form: first.form, numbers }
 }
 
-pub fn Placed.run_rule(self, index: Size) -> Rule {
-  if @stops.get(index) is some(short) { return rule.constant(@shape.values[short.source]) }
+pub fn Placed.run_rule(self, index: Size) -> Formula {
+  if @stops.get(index) is some(short) { return formula.constant(@shape.values[short.source]) }
   run = @drawing.runs[index]
-  rule.between(@point(run.start), @point(run.end), run.direction)
+  formula.between(@anchor(run.start), @anchor(run.end), run.direction)
 }
 
-pub spec fn Placed.is_on_plane(self, entry: Size, plane: Plane) -> Bool {
-  entry < @values.size
-    and plane.gives(@layout.cells[entry].row, @layout.cells[entry].column, @values[entry])
+pub spec fn Placed.is_in_pattern(self, entry: Size, pattern: Pattern) -> Bool {
+  entry < @entries.size
+    and pattern.gives(@layout.cells[entry].row, @layout.cells[entry].column, @entries[entry])
 }
 
-// A run's plane passes through both of its ends, or is level with one if the run stops short.
-pub spec fn Placed.is_plane_of(self, index: Size, plane: Plane) -> Bool {
+// A run's pattern passes through both of its ends, or is level with one if the run stops short.
+pub spec fn Placed.is_pattern_of(self, index: Size, pattern: Pattern) -> Bool {
   if index >= @drawing.runs.size { return false }
-  if @stops.get(index) is some(short) { return plane.is_level(@values[short.source]) }
-  @is_on_plane(@drawing.runs[index].start, plane) and @is_on_plane(@drawing.runs[index].end, plane)
+  if @stops.get(index) is some(short) { return pattern.is_level(@entries[short.source]) }
+  @is_in_pattern(@drawing.runs[index].start, pattern)
+    and @is_in_pattern(@drawing.runs[index].end, pattern)
 }
 
-pub fn Placed.fits(self, entry: Size, plane: Plane) -> Bool {
-  claim if result { @is_on_plane(entry, plane) }
+pub fn Placed.fits(self, entry: Size, pattern: Pattern) -> Bool {
+  claim if result { @is_in_pattern(entry, pattern) }
 
-  plane.at(@layout.cells[entry]) == @value(entry)
+  pattern.at(@layout.cells[entry]) == @entries[entry]
 }
 
 // The algebra behind a rule isn't proved, so this checks the rule against the run's ends.
-pub fn Placed.run_plane(self, index: Size) -> Plane {
+pub fn Placed.run_pattern(self, index: Size) -> Pattern {
   require index < @drawing.runs.size
-  claim @is_plane_of(index, result)
+  claim @is_pattern_of(index, result)
 
-  if @stops.get(index) is some(short) { return rule.level(@value(short.source)) }
+  if @stops.get(index) is some(short) { return formula.level(@entries[short.source]) }
   run = @drawing.runs[index]
-  plane = @run_rule(index).plane(@letters)
-  if not (@fits(run.start, plane) and @fits(run.end, plane)) { panic("a run's rule fits its ends") }
-  plane
+  pattern = @run_rule(index).pattern(@letters)
+  if not (@fits(run.start, pattern) and @fits(run.end, pattern)) {
+    panic("a run's rule fits its ends")
+  }
+
+  pattern
 }
 
-// Whether a run has this value at both ends, or stops short with it.
-pub spec fn Placed.is_level_run(self, index: Size, value: Fraction) -> Bool {
+// Whether a run has this value from end to end, or stops short with it.
+pub spec fn Placed.is_level_run(self, index: Size, value: Value) -> Bool {
   if index >= @drawing.runs.size { return false }
-  if @stops.get(index) is some(short) { return @values[short.source] == value }
+  if @stops.get(index) is some(short) { return @value(short.source) == value }
   run = @drawing.runs[index]
-  @values[run.start].is_ratio(value.top(), value.bottom())
-    and @values[run.end].is_ratio(value.top(), value.bottom())
+  if @entries[run.start] == @entries[run.end] { return @value(run.start) == value }
+  every taken in 0..=@layout.distance(run) {
+    any exact: Expression<Fraction> {
+      @is_term(run, taken, exact) and expression.value_of(exact) == value
+    }
+  }
 }
 
 // Whether a run gives this value to all of its cells.
-pub fn Placed.has_only(self, index: Size, value: Fraction) -> Bool {
+pub fn Placed.has_only(self, index: Size, value: Value) -> Bool {
   require index < @drawing.runs.size
   claim if result { @is_level_run(index, value) }
 
-  @run_plane(index).is_constant(value)
+  if @stops.get(index) is some(short) { return @value(short.source) == value }
+  run = @drawing.runs[index]
+  if @entries[run.start] == @entries[run.end] { return @value(run.start) == value }
+
+  // Terms that cancel can hide a step, in some cells or in all of them.
+  every taken in 0..=@layout.steps(run) { expression.value_of(@term(index, taken)) == value }
 }
 
-// The value that belongs `taken` steps along a run. Before its start, `taken` is negative.
-pub spec fn Placed.is_term(self, run: Run, taken: Int, value: Fraction) -> Bool {
+// What belongs `taken` steps along a run. Before its start, `taken` is negative.
+pub spec fn Placed.is_term(self, run: Run, taken: Int, exact: Expression<Fraction>) -> Bool {
   opaque
 
   @layout.is_straight(run)
-    and value.is_in_step(@values[run.start], @values[run.end], taken, @layout.distance(run))
+    and expression.is_in_step(
+      exact,
+      @entries[run.start],
+      @entries[run.end],
+      taken,
+      @layout.distance(run),
+    )
 }
 
-// The value that belongs in one of a run's cells.
-pub spec fn Placed.is_run_value(self, index: Size, row: Int, column: Int, value: Fraction) -> Bool {
+// The names and numbers that belong in one of a run's cells.
+pub spec fn Placed.is_run_term(
+  self,
+  index: Size,
+  row: Int,
+  column: Int,
+  exact: Expression<Fraction>,
+) -> Bool {
   if index >= @drawing.runs.size { return false }
   run = @drawing.runs[index]
   if @stops.get(index) is some(short) {
     kept =
-      @values[if @layout.is_at(short.spared, row, column) { short.spared } else { short.source }]
-    return value.is_ratio(kept.top(), kept.bottom())
+      @entries[if @layout.is_at(short.spared, row, column) { short.spared } else { short.source }]
+    return expression.is_same(exact, kept)
   }
 
   start = @layout.cells[run.start]
-  @is_term(run, max(row - start.row, column - start.column), value)
+  @is_term(run, max(row - start.row, column - start.column), exact)
 }
 
-pub proof fn plane_gives_run_value(
+// The value that belongs in one of a run's cells.
+pub spec fn Placed.is_run_value(self, index: Size, row: Int, column: Int, value: Value) -> Bool {
+  any exact: Expression<Fraction> {
+    @is_run_term(index, row, column, exact) and expression.value_of(exact) == value
+  }
+}
+
+pub proof fn pattern_gives_run_term(
   placed: Placed,
   index: Size,
-  plane: Plane,
+  pattern: Pattern,
   row: Int,
   column: Int,
-  value: Fraction,
+  exact: Expression<Fraction>,
 ) {
-  require placed.is_plane_of(index, plane), plane.gives(row, column, value)
+  require placed.is_pattern_of(index, pattern), pattern.gives(row, column, exact)
   require span.is_in_run(placed.drawing, placed.layout, placed.stops, index, row, column)
-  claim placed.is_run_value(index, row, column, value)
+  claim placed.is_run_term(index, row, column, exact)
 
   run = placed.drawing.runs[index]
   if placed.stops.get(index) is some(short) {
-    rule.stays_level(plane, row, column, placed.values[short.source], value)
+    formula.stays_level(pattern, row, column, placed.entries[short.source], exact)
   } else {
     start = placed.layout.cells[run.start]
     taken = max(row - start.row, column - start.column)
     (down, right, steps) = (run.direction.down, run.direction.right, placed.layout.distance(run))
 
     prove start.row + down * taken == row and start.column + right * taken == column
-    rule.steps_evenly(
-      plane,
+    formula.steps_evenly(
+      pattern,
       start,
       down,
       right,
       taken,
       steps,
-      placed.values[run.start],
-      placed.values[run.end],
-      value,
+      placed.entries[run.start],
+      placed.entries[run.end],
+      exact,
     )
   }
 }

@@ -2,10 +2,12 @@
 import unicode
 import ./bounds
 import ./expansion { Expansion }
+import ./expression
 import ./filling { Filling }
 import ./placed { Placed }
 import ./polynomial { variable }
 import ./shape { Position }
+import ./sum
 
 pub fn text(expanded: Expansion) -> Text {
   placed = expanded.placed
@@ -28,11 +30,12 @@ pub fn warning(placed: Placed) -> Text? {
   if placed.drawing.has_decimals { return none }
   for index, run in placed.drawing.runs {
     if placed.stops.has(index) { continue }
-    first = placed.value(run.start)
-    last = placed.value(run.end)
-    step = placed.step(index)
-    if first.is_whole() and last.is_whole() and not step.is_whole() {
-      return "{placed.drawing.describe_run(index)} goes from {first} to {last} in steps of {step}. For a constant run, write the same entry at both ends"
+    ends = placed.entries[run.start].numbers + placed.entries[run.end].numbers
+    if ends.all(number => number.is_whole())
+        and placed.steps(index).any(step => not step.is_whole()) {
+      first = sum.cell_text(placed.value(run.start), in_decimals: false)
+      last = sum.cell_text(placed.value(run.end), in_decimals: false)
+      return "{placed.drawing.describe_run(index)} goes from {first} to {last} in steps of {placed.describe_steps(index)}. For a constant run, write the same entry at both ends"
     }
   }
 
@@ -90,7 +93,9 @@ fn entry_rows(placed: Placed) -> List<List<Text>> {
   var ends = Set<Size>(), rows = List<List<Text>>()
   for run in placed.drawing.runs { ends.extend([run.start, run.end]) }
   for entry, at in placed.shape.positions {
-    if not ends.has(entry) { rows.push(["a{at} = {placed.shape.values[entry]}"]) }
+    if not ends.has(entry) {
+      rows.push(["a{at} = {expression.text(placed.shape.values[entry])}"])
+    }
   }
 
   rows

@@ -68,21 +68,10 @@ pub fn Plane.at(self, cell: Cell) -> Fraction {
   value
 }
 
-pub fn Plane.is_constant(self, value: Fraction) -> Bool {
-  claim result == @is_level(value)
-  claim if result {
-    every cell: Cell { @gives(cell.row, cell.column, value) }
-  }
-
-  @base == value and @per_row.is_zero() and @per_column.is_zero()
-}
-
 // The value mustn't mention i or j.
 pub fn constant(take value: Polynomial) -> Rule {
   Rule { numerator: value, denominator: number(1) }
 }
-
-pub fn zero() -> Rule { constant(number(0)) }
 
 // The rule for a run. It's written in j if the run is horizontal, and otherwise in i.
 pub fn between(start: Point, end: Point, direction: Direction) -> Rule {

@@ -3,7 +3,7 @@ import ./drawing
 
 fn parsed(text: Str) -> Polynomial {
   some(:entry(value)) = mark.parse(text) else panic("it's an entry")
-  value
+  value.numbers[0]
 }
 
 fn point(row: Str, column: Str, value: Str) -> Point {

@@ -6,6 +6,7 @@
 import graph { UnionFind }
 import ./drawing { Drawing }
 import ./equations { Equations }
+import ./expression { Expression }
 import ./mark { Direction }
 import ./polynomial { Polynomial, Symbol, number, variable }
 import ./refusal { Refusal }
@@ -22,17 +23,23 @@ pub data Shape {
   width: Polynomial,
   lengths: List<Polynomial>,  // Each run's cells, with both of its ends.
   positions: List<Position>,
-  values: List<Polynomial>,
+  values: List<Expression<Polynomial>>,
   chosen_runs: List<Size>,  // For each choice, the run whose length it is.
 }
 
 pub fn Shape.can_stretch(self) -> Bool { @height.mentions(:n) or @width.mentions(:n) }
 
-// The even step from a run's start to its end, or none if it would have a letter in its
-// denominator.
-pub fn Shape.step(self, drawing: Drawing, index: Size) -> Polynomial? {
+// The even step of each number from a run's start to its end, or none if any would have a letter in
+// its denominator.
+pub fn Shape.steps(self, drawing: Drawing, index: Size) -> List<Polynomial>? {
   run = drawing.runs[index]
-  @values[run.end].minus(@values[run.start]).divided_by(@lengths[index].plus_int(-1))
+  (first, last) = (@values[run.start], @values[run.end])
+  var steps = List<Polynomial>()
+  for k, start in first.numbers {
+    steps.push(try last.numbers[k].minus(start).divided_by(@lengths[index].plus_int(-1)))
+  }
+
+  steps
 }
 
 // An equation is solved for its last unknown, so these are numbered in the order of the fields:
@@ -79,7 +86,7 @@ pub fn infer(drawing: Drawing) -> Shape {
     width,
     lengths: solver.lengths.map(length => equations.reduce(length)),
     positions,
-    values: drawing.entries.map(entry => entry.value.substituted(letters)),
+    values: drawing.entries.map(entry => expression.substituted(entry.value, letters)),
     chosen_runs,
   }
 }

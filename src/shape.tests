@@ -50,8 +50,10 @@ test "an entry that nothing places is refused" {
 }
 
 test "m and n in an entry are the rows and the columns" {
-  expect infer(drawing.read("m n 0")).values == [number(1), number(3), number(0)]
-  expect infer(drawing.read("m\n⋮\nn")).values == [variable(:n), variable(:n)]
+  expect infer(drawing.read("m n 0")).values.flat_map(value => value.numbers)
+    == [number(1), number(3), number(0)]
+  expect infer(drawing.read("m\n⋮\nn")).values.flat_map(value => value.numbers)
+    == [variable(:n), variable(:n)]
 }
 
 test "an entry that carries on a run's line stays with it, ahead of other corners" {

@@ -1,6 +1,8 @@
 // Finds the runs that stop short. Books draw 1 ... 0 beside a diagonal to mean a one and then
 // zeros.
 import ./drawing { Drawing, Run }
+import ./expression { Expression }
+import ./polynomial { Polynomial }
 import ./shape { Shape }
 
 // The two ends of a run that stops short, as indexes of entries. The run has the value of `source`
@@ -17,10 +19,14 @@ pub spec fn Stop.is_for(self, run: Run) -> Bool {
 spec fn may_stop_short(drawing: Drawing, shape: Shape, source: Int, spared: Int) -> Bool {
   drawing.ends_slanting_run(spared)
     and not drawing.ends_slanting_run(source)
-    and (shape.values[source].terms.size == 0 or any other in drawing.runs {
+    and (is_zero(shape.values[source]) or any other in drawing.runs {
       shape.values[other.start] == shape.values[source]
         and shape.values[other.end] == shape.values[source]
     })
+}
+
+spec fn is_zero(value: Expression<Polynomial>) -> Bool {
+  value.form.size == 0 and every number in value.numbers { number.terms.size == 0 }
 }
 
 // The keys are indexes of runs. No size is given, so a run that stops short does so at every size.
@@ -33,13 +39,13 @@ pub fn find(drawing: Drawing, shape: Shape) -> Map<Size, Stop> {
     index < drawing.runs.size
       and stop.is_for(drawing.runs[index])
       and may_stop_short(drawing, shape, stop.source, stop.spared)
-      and shape.step(drawing, index) is none
+      and shape.steps(drawing, index) is none
   }
 
   claim every index, run in drawing.runs {
     if may_stop_short(drawing, shape, run.start, run.end)
         or may_stop_short(drawing, shape, run.end, run.start) {
-      result.has(index) or shape.step(drawing, index) is not none
+      result.has(index) or shape.steps(drawing, index) is not none
     }
   }
 
@@ -53,11 +59,11 @@ pub fn find(drawing: Drawing, shape: Shape) -> Map<Size, Stop> {
     }
 
     value = shape.values[stop.source]
-    is_known_constant = value.is_zero()
+    is_known_constant = expression.is_zero(value)
       or drawing.runs.any(
         other => shape.values[other.start] == value and shape.values[other.end] == value
       )
-    if is_known_constant and shape.step(drawing, index) is none { stops[index] = stop }
+    if is_known_constant and shape.steps(drawing, index) is none { stops[index] = stop }
   }
 
   stops

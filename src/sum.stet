@@ -12,12 +12,14 @@ pub data Sum<T> { terms: List<Term<T>>, plain: T }
 // What a cell of the matrix holds. Its terms are added up, so `==` says if two print the same.
 pub type Value = Sum<Fraction>
 
+pub spec fn is_zero(value: Value) -> Bool { value.terms.size == 0 and value.plain.top() == 0 }
+
 // Adds each term to the first that differs from it only in its coefficient, and drops any that
 // comes to zero.
 pub fn added_up<T: Equal + Copy + Owned>(
   take terms: List<Term<T>>,
   add: fn(T, T) -> T,
-  is_zero: fn(T) -> Bool,
+  is_dropped: fn(T) -> Bool,
 ) -> List<Term<T>> {
   var added = List<Term<T>>()
   added.reserve(terms.size)
@@ -30,7 +32,7 @@ pub fn added_up<T: Equal + Copy + Owned>(
     }
   }
 
-  added.retain(term => not is_zero(term.coefficient))
+  added.retain(term => not is_dropped(term.coefficient))
   added
 }
 

@@ -2,12 +2,13 @@
 // from its two ends alone, so these are what shows that the sequence was meant to be another one.
 import ./cell { Cell }
 import ./drawing { Run }
+import ./expression { Expression }
 import ./fraction { Fraction }
 import ./mark { Direction }
 import ./placed { Placed }
 
 // An entry that doesn't carry on a run's step. `fit` is the value that would.
-pub data Mismatch { run: Size, entry: Size, fit: Fraction }
+pub data Mismatch { run: Size, entry: Size, fit: Expression<Fraction> }
 
 // Whether an entry is a written term of a run, `taken` steps from its start. It has to be just
 // before or just after the run, both in the drawing and in the matrix, and end no run in that line.
@@ -32,7 +33,7 @@ spec fn follows(earlier: Cell, later: Cell, direction: Direction) -> Bool {
 }
 
 spec fn carries_on(placed: Placed, run: Run, taken: Int) -> Bool {
-  every entry, value in placed.values {
+  every entry, value in placed.entries {
     if is_written_term(placed, run, entry, taken) { placed.is_term(run, taken, value) }
   }
 }
@@ -47,24 +48,24 @@ pub spec fn all_carry_on(placed: Placed, run: Run) -> Bool {
 pub fn first_mismatch(placed: Placed) -> Mismatch? {
   claim if result is none {
     every index, run in placed.drawing.runs {
-      placed.has_fixed_step(index) or placed.stops.has(index) or all_carry_on(placed, run)
+      placed.has_fixed_steps(index) or placed.stops.has(index) or all_carry_on(placed, run)
     }
   }
 
   // Only a term that's wrong is named, and the value that's offered in its place is right.
   claim if result is some(found) {
     found.run < placed.drawing.runs.size
-      and not (placed.has_fixed_step(found.run) or placed.stops.has(found.run))
+      and not (placed.has_fixed_steps(found.run) or placed.stops.has(found.run))
       and any taken in [-1, placed.layout.distance(placed.drawing.runs[found.run]) + 1] {
         is_written_term(placed, placed.drawing.runs[found.run], found.entry, taken)
           and placed.is_term(placed.drawing.runs[found.run], taken, found.fit)
-          and placed.values[found.entry] != found.fit
+          and placed.entries[found.entry] != found.fit
       }
   }
 
   for index, run in placed.drawing.runs {
     // A step that's the same at every size was chosen, so n 1 ... n-1 may start with anything.
-    if placed.has_fixed_step(index) or placed.stops.has(index) { continue }
+    if placed.has_fixed_steps(index) or placed.stops.has(index) { continue }
     found =
       mismatch_at(placed, index, -1) else mismatch_at(placed, index, placed.layout.steps(run) + 1)
     if found is not none { return found }
@@ -81,21 +82,21 @@ fn mismatch_at(placed: Placed, index: Size, taken: Int) -> Mismatch? {
     found.run == index
       and is_written_term(placed, run, found.entry, taken)
       and placed.is_term(run, taken, found.fit)
-      and placed.values[found.entry] != found.fit
+      and placed.entries[found.entry] != found.fit
   } else {
     carries_on(placed, run, taken)
   }
 
   entry = try written_term(placed, placed.drawing.runs[index], taken)
   fit = placed.term(index, taken)
-  if placed.value(entry) != fit { Mismatch { run: index, entry, fit } } else { none }
+  if placed.entries[entry] != fit { Mismatch { run: index, entry, fit } } else { none }
 }
 
 fn written_term(placed: Placed, run: Run, taken: Int) -> Size? {
   proved require placed.layout.is_straight(run)
   proved require taken == -1 or taken == placed.layout.distance(run) + 1
   claim if result is some(entry) { is_written_term(placed, run, entry, taken) }
-  claim every entry in 0..placed.values.size {
+  claim every entry in 0..placed.entries.size {
     if is_written_term(placed, run, entry, taken) { result == entry }
   }
 
