@@ -50,7 +50,7 @@ pub fn expand(text: Str, request: Request) -> Expansion {
   for row in 1..=full.spans.size {
     values = full.row(row) catch clash { fail explain(clash, at_size, full) }
     for column, value in values {
-      column_widths[column] = max(column_widths[column], written(value, at_size).size)
+      column_widths[column] = max(column_widths[column], written(value, at_size).char_count())
     }
   }
 
@@ -121,7 +121,9 @@ pub fn Expansion.line(self, row: Int) -> Text {
   var line = ""
   for column, value in @values(row) {
     if column > 0 { line.add("  ") }
-    line.add(written(value, @placed).pad_start(@column_widths[column]))
+    text = written(value, @placed)
+    for _ in text.char_count()..@column_widths[column] { line.push(' ') }
+    line.add(text)
   }
 
   line + "\n"

@@ -133,6 +133,10 @@ fn rule_from_border(placed: Placed, found: Region) -> (Formula, Pattern) {
   }
 
   anchors = entries.map(index => placed.anchor(index))
+  if not anchors.all(anchor => anchor.value.is_like(anchors[0].value)) {
+    fail undetermined(found, "the entries on its border don't all have the same names")
+  }
+
   steps = runs.map(index => placed.shape.lengths[index].plus_int(-1))
   for third in anchors[2..] {
     fit = formula.through(anchors[0], anchors[1], third, placed.letters, steps) else continue

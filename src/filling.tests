@@ -190,3 +190,29 @@ test "a run that stops short borders a region that's drawn along it, at the smal
   at_size = placed.read(above, Request { size: :exactly(7, each(3, 4, 5)) })
   expect of_regions(at_size)[0].rule == formula.zero()
 }
+
+test "a region follows a border that's all alike, if each of its numbers fits" {
+  frame = "x_1 & ⋯ & x_1^n\n⋮ & & ⋮\nx_m & ⋯ & x_m^n"
+  expect rules(frame, each(3, 9)) == "x_i^j"
+  expect rules(frame.replace("x_m^n", "nx_m^n"), each(3, 9))
+    == "the region that starts at (2, 2) in the matrix has no determined value: no evenly stepping rule fits all of its border"
+  expect rules("x ⋯ x y\n⋮     ⋮\nx ⋯ x y", each(3, 9))
+    == "the region that starts at (2, 2) in the matrix has no determined value: the entries on its border don't all have the same names"
+  expect rules("x ⋯ x y\n⋮ O   ⋮\nx ⋯ x y", each(3, 9)) == "O"
+}
+
+test "beside a run that stops short, the border's values have to print the same in every cell" {
+  drawn = """
+    7 & ⋯ & ⋯ & 0 & TOP
+      & ⋱ &   &   & ⋮
+      &   & ⋱ &   & ⋮
+    O &   &   & 7 & END
+    """
+  vanishing = drawn.replace("TOP", "na_1-5a_1").replace("END", "na_n-5a_n")
+  expect rules(vanishing, 5) == "O; 0"
+  expect rules(vanishing, 6).ends_with("the rest of its border has other values")
+
+  // At size 5 the terms cancel at both ends of the right side, but in other pairs, and not between.
+  ends_cancel = drawn.replace("TOP", `a_1-a_{n-4}+a_5-a_n`).replace("END", `a_1-a_5+a_n-a_{n-4}`)
+  expect rules(ends_cancel, 5).ends_with("the rest of its border has other values")
+}

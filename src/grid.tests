@@ -79,8 +79,8 @@ test "a longer zero that stands alone is large, but keeps its column" {
 
 test "what can't be read is refused" {
   expect read(" \n\n") fails Refusal { reason: "the drawing is empty" }
-  expect read("1\n\nx") fails Refusal(refused)
-    and refused.reason.starts_with("line 3: can't read \"x\"")
+  expect read("1\n\ni") fails Refusal(refused)
+    and refused.reason.starts_with("line 3: can't read \"i\"")
   expect read("1000\n1 2") fails Refusal(ragged)
     and ragged.reason.starts_with("the columns don't line up")
 }

@@ -9,7 +9,7 @@ import ./request { Count, Dimensions, Request }
 
 // Expands a matrix that's drawn with dots. It reads FILE, or else standard input.
 // SIZE is the value of n, such as 5, or rows and columns, such as 3x5.
-// A drawing has numbers, entries such as n-1, dots (... : \ /) and large zeros (O).
+// A drawing has numbers, entries such as n-1 or a_n, dots (... : \ /) and large zeros (O).
 data Options {
   size: Dimensions,
   file: cli.FileOrDash?,

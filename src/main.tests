@@ -366,3 +366,70 @@ test "a side or a length over a million is refused" with scenarios {
       )
   })
 }
+
+test "between alike ends, each number steps on its own" with scenarios {
+  with_tool(() => {
+    expect run_command("-m 4", input: "x ... nx^n")
+      == CommandResult { stdout: "x  2x^2  3x^3  4x^4\n" }
+    expect run_command("-m 3", input: "0.5x ... 1-0.5x").stdout == "0.5x  0.5  1-0.5x\n"
+
+    vandermonde = "1 & x_1 & ... & x_1^\{n-1}\n: & : & & :\n1 & x_m & ... & x_m^\{n-1}\n"
+    expect run_command("-m 4x5", input: vandermonde) == CommandResult {
+      stdout: """
+        1  x_1  x_1^2  x_1^3  x_1^4
+        1  x_2  x_2^2  x_2^3  x_2^4
+        1  x_3  x_3^2  x_3^3  x_3^4
+        1  x_4  x_4^2  x_4^3  x_4^4
+
+        """,
+    }
+
+    expect run_command("4x5", input: vandermonde).stdout.contains(`a(i, j) = x_i^{j-1}  for`)
+
+    springs =
+      "k_1+k_2 & -k_2 & & O\n-k_2 & \\ & \\ &\n& \\ & \\ & -k_n\nO & & -k_n & k_n+k_\{n+1}\n"
+    expect run_command("-m 4", input: springs) == CommandResult {
+      stdout: """
+        k_1+k_2     -k_2        0        0
+           -k_2  k_2+k_3     -k_3        0
+              0     -k_3  k_3+k_4     -k_4
+              0        0     -k_4  k_4+k_5
+
+        """,
+    }
+  })
+}
+
+test "a run with unlike ends is refused, unless it stops short" with scenarios {
+  with_tool(() => {
+    expect run_command("-m {each(1, 4)}", input: "a ... b\n") == refusal(
+      "the run drawn from (1, 1) to (1, 3) can't step from a to b. Its ends need the same names, with as many subscripts, in the same order"
+    )
+    for unlike in [
+      "1 ... x^n",
+      "0 ... x",
+      "a ... a_n",
+      `a_1 ... a_{1,n}`,
+      "a+b ... b+a",
+      "xy ... yx",
+    ] {
+      expect run_command("-m 4", input: unlike).stderr.contains("can't step from")
+    }
+
+    among_bs = """
+      1-λ_1    b    ...    b
+        b    1-λ_2  ...    b
+        :      :     \\     :
+        b      b    ...  1-λ_n
+      """
+    expect run_command("-m 4", input: among_bs) == CommandResult {
+      stdout: """
+        1-λ_1      b      b      b
+            b  1-λ_2      b      b
+            b      b  1-λ_3      b
+            b      b      b  1-λ_4
+
+        """,
+    }
+  })
+}

@@ -27,3 +27,10 @@ test "runs that cross have to agree, if they share a cell" {
 
   expect expanded("1 O O 2\nO ⋱ ⋰ O\nO ⋰ ⋱ O\n2 O O 3", 3) == "1 0 2; 0 2 0; 2 0 3"
 }
+
+test "runs that cross agree if they print the same, even if they're unlike" {
+  expect expanded("-a O O -b\nO ⋱ ⋰ O\nO ⋰ ⋱ O\nb O O a", 3) == "-a 0 -b; 0 0 0; b 0 a"
+  expect expanded("a_1+a_3 O O 2a_1\nO ⋱ ⋰ O\nO ⋰ ⋱ O\n2a_3 O O a_3+a_1", 3)
+    == "a_1+a_3 0 2a_1; 0 2a_2 0; 2a_3 0 a_3+a_1"
+  expect expanded("a+b O O b+a\nO ⋱ ⋰ O\nO ⋰ ⋱ O\nb+a O O a+b", 3) fails Clash { .. }
+}

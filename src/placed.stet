@@ -4,6 +4,7 @@ import ./expression { Expression }
 import ./formula { Anchor, Formula, Pattern }
 import ./fraction { Fraction }
 import ./layout { Layout }
+import ./refusal { Refusal }
 import ./request { Letters, Request }
 import ./shape { Shape }
 import ./span
@@ -31,6 +32,11 @@ pub type Placed {
     index < @drawing.runs.size and short.is_for(@drawing.runs[index])
   }
 
+  // Dots never turn one name into another.
+  claim every index, run in @drawing.runs {
+    @stops.has(index) or @entries[run.start].is_like(@entries[run.end])
+  }
+
 pub fn read(text: Str, request: Request) -> Placed {
   claim if succeeds {
     every index, entry in result.entries {
@@ -45,10 +51,20 @@ pub fn read(text: Str, request: Request) -> Placed {
 
   drawn = drawing.read(text)
   inferred = shape.infer(drawn)
+  stops = stop.find(drawn, inferred)
+  for index, run in drawn.runs {
+    (first, last) = (inferred.values[run.start], inferred.values[run.end])
+    if not (stops.has(index) or first.is_like(last)) {
+      fail Refusal(
+        "{drawn.describe_run(index)} can't step from {expression.text(first)} to {expression.text(last)}. Its ends need the same names, with as many subscripts, in the same order"
+      )
+    }
+  }
+
   letters = request.letters(drawn, inferred)
   Placed {
     layout: layout.place(drawn, inferred, request),
-    stops: stop.find(drawn, inferred),
+    stops,
     entries: inferred.values.map(value => value.map(number => letters.evaluate(number))),
     letters,
     drawing: drawn,

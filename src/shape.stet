@@ -29,11 +29,12 @@ pub data Shape {
 
 pub fn Shape.can_stretch(self) -> Bool { @height.mentions(:n) or @width.mentions(:n) }
 
-// The even step of each number from a run's start to its end, or none if any would have a letter in
-// its denominator.
+// The even step of each number from a run's start to its end, or none if the ends are unlike, or if
+// any step would have a letter in its denominator.
 pub fn Shape.steps(self, drawing: Drawing, index: Size) -> List<Polynomial>? {
   run = drawing.runs[index]
   (first, last) = (@values[run.start], @values[run.end])
+  if not first.is_like(last) { return none }
   var steps = List<Polynomial>()
   for k, start in first.numbers {
     steps.push(try last.numbers[k].minus(start).divided_by(@lengths[index].plus_int(-1)))

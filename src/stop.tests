@@ -28,3 +28,17 @@ test "a run whose step has no letter in its denominator goes on stepping" {
   // Here the run can't stretch, so its step is -1/2.
   expect short_runs("7 7 7\n1 ⋯ 0\n  ⋱\nO   1") == ""
 }
+
+test "a run stops short if its ends are unlike, or any number has a letter in its step's denominator" {
+  for first in ["y", "1", "x_1", "2x", "x+1", "x^2", "nx^2"] {
+    expect short_runs("{first} & ⋯ & x\n & ⋱ & ⋮\nO & & x") == "(1, 3) to (1, 1)"
+  }
+
+  expect short_runs("x_2 & ⋯ & x_1\n & ⋱ & ⋮\nO & & x_1") == "(1, 3) to (1, 1)"
+  expect short_runs("{each("nx", "x^n", "x+n-1")} & ⋯ & x\n & ⋱ & ⋮\nO & & x") == ""
+}
+
+test "unlike ends aren't enough for a run to stop short" {
+  expect short_runs("x ⋯ 0\n  ⋱\nO   x") == "(1, 3) to (1, 1)"
+  expect short_runs(each("x ⋯ 0", "x ⋯ y\n  ⋱\nO   x", "x & ⋯ & a+b\n & ⋱ & ⋮\nO & & b+a")) == ""
+}

@@ -10,11 +10,13 @@ import ./placed { Placed }
 // An entry that doesn't carry on a run's step. `fit` is the value that would.
 pub data Mismatch { run: Size, entry: Size, fit: Expression<Fraction> }
 
-// Whether an entry is a written term of a run, `taken` steps from its start. It has to be just
-// before or just after the run, both in the drawing and in the matrix, and end no run in that line.
+// Whether an entry is a written term of a run, `taken` steps from its start. It has to be like
+// the run's ends, be just before or just after the run, both in the drawing and in the matrix, and
+// end no run in that line.
 pub spec fn is_written_term(placed: Placed, run: Run, entry: Int, taken: Int) -> Bool {
   placed.layout.is_straight(run)
     and 0 <= entry < placed.drawing.entries.size
+    and placed.entries[entry].is_like(placed.entries[run.start])
     and ((taken == -1 and is_next(placed, entry, run.start, run.direction))
       or (taken == placed.layout.distance(run) + 1
         and is_next(placed, run.end, entry, run.direction)))
@@ -107,5 +109,6 @@ fn written_term(placed: Placed, run: Run, taken: Int) -> Size? {
   ends_another = placed.drawing.runs.any(
     other => other.direction == run.direction and (other.start == entry or other.end == entry)
   )
-  if is_still_there and not ends_another { entry } else { none }
+  is_alike = placed.entries[entry].is_like(placed.entries[run.start])
+  if is_alike and is_still_there and not ends_another { entry } else { none }
 }

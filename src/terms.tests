@@ -41,3 +41,16 @@ test "an entry is only checked while it's still next to the run in the matrix" {
   expect mismatch(touching, 6, [("p", 3)]) == "(1, 3) should be 9/2"
   expect mismatch(touching, 6, [("p", each(2, 5))]) == ""
 }
+
+test "all of a term's numbers have to carry on, if the step of any changes with the size" {
+  expect mismatch("a_1 a_2 ... a_9", 9) == ""
+  expect mismatch("a_1 a_3 ... a_9", 5) == ""
+  expect mismatch("a_2 a_3 ... a_9", 5) == "(1, 1) should be a_1"
+  expect mismatch("{each("2a_1", "a_1^2", "a_1+1")} a_2 ... a_9", 9) == "(1, 1) should be a_1"
+  expect mismatch("5a_7 a_2 ... a_n", each(3, 9)) == ""
+}
+
+test "a term that's unlike a run's ends isn't checked" {
+  expect mismatch("{each("1", "b_7", "a", `a_{7,7}`, "a_7+a_8")} a_2 ... a_9", 9) == ""
+  expect mismatch("x 2 ... 9", 5) == ""
+}
