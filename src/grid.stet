@@ -21,8 +21,12 @@ pub fn read(text: Str) -> List<List<Mark>> {
   }
 
   if lines.is_empty() { fail Refusal("the drawing is empty") }
-  if text.has('&') { return with_lone_zeros_enlarged(split_at_ampersands(lines)) }
-  var rows = lines.map(line => words_of(line))
+  singles = mark.singly_subscripted(text)
+  if text.has('&') {
+    return with_lone_zeros_enlarged(split_at_ampersands(lines, singles))
+  }
+
+  var rows = lines.map(line => words_of(line, singles))
   enlarge_lone_zeros(edit rows)
   arrange(rows) else fail Refusal(
     "the columns don't line up. Put each cell under the one above it, or put & between cells"
@@ -56,26 +60,31 @@ fn enlarge_lone_zeros(edit rows: List<List<Word>>) {
   }
 }
 
-fn parse_mark(word: Str, line: Line) -> Mark {
-  mark.parse(word) else fail Refusal(
+fn parse_mark(word: Str, line: Line, singles: Set<Char>) -> Mark {
+  mark.parse(word, singles) else fail Refusal(
     "line {line.number}: can't read \"{word}\". Write a number, an entry such as 2n-1, dots (... : \\ /) or a large zero (O)"
   )
 }
 
-fn split_at_ampersands(lines: [Line]) -> List<List<Mark>> {
-  var rows =
-    lines.map(line => line.text.split('&').map(cell => parse_mark(unicode.trim(cell), line)))
+fn split_at_ampersands(lines: [Line], singles: Set<Char>) -> List<List<Mark>> {
+  var rows = lines.map(
+    line => line.text.split('&').map(cell => parse_mark(unicode.trim(cell), line, singles))
+  )
   width = rows.map(row => row.size).max() else panic("there's a line")
   for edit row in rows { row.grow_to(width, :blank) }
   rows
 }
 
-fn words_of(line: Line) -> List<Word> {
+fn words_of(line: Line, singles: Set<Char>) -> List<Word> {
   var words = List<Word>(), word = "", start = 0, at = 0
   for char in "{line.text} ".chars {
     if char.is_space() {
       if not word.is_empty() {
-        words.push(Word { mark: parse_mark(word, line), extent: Extent { start, end: at } })
+        words.push(Word {
+          mark: parse_mark(word, line, singles),
+          extent: Extent { start, end: at },
+        })
+
         word.clear()
       }
 

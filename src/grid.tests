@@ -77,6 +77,23 @@ test "a longer zero that stands alone is large, but keeps its column" {
   expect cells("1   :\n      0.0") == "1 v _; _ _ O"
 }
 
+test "a subscript of two digits, m or n is two subscripts" {
+  expect cells(`a_{1n} a_{mn} a_{10} b_2 a_{1,2} a^2 a`)
+    == `a_{1,n} a_{m,n} a_{1,0} b_2 a_{1,2} a^2 a`
+  expect cells(`a_{-1}^{12} b_{123} c_{10,11}`) == `a_{-1}^{12} b_{123} c_{10,11}`
+}
+
+test "it's one subscript if its name has a plainly single one anywhere in the drawing" {
+  single = each("a_2", `a_{2}`, `a_{n+1}`, `a_{-1}`, `a_{100}`, "1+b_1a_n", "0a_1+1")
+  expect cells("a_\{2n} b_\{2,n}\n1 {single}").starts_with(`a_{2n} b_{2,n};`)
+  expect cells("{single} & a_\{10}").ends_with(` a_{10}`)
+}
+
+test "subscripts are settled before terms are added up, and a lone entry is judged" {
+  expect cells(`a_{12}-a_{1,2}`) == "O"
+  expect cells(`a_{12}-a_{1,2}+a_1-a_1`) == `a_{12} - a_{1,2}`
+}
+
 test "what can't be read is refused" {
   expect read(" \n\n") fails Refusal { reason: "the drawing is empty" }
   expect read("1\n\ni") fails Refusal(refused)

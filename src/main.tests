@@ -433,3 +433,35 @@ test "a run with unlike ends is refused, unless it stops short" with scenarios {
     }
   })
 }
+
+test "a subscript of two characters is read by the rest of the drawing" with scenarios {
+  with_tool(() => {
+    general = "b_\{11}  ...  b_\{1n}\n  :            :\nb_\{m1}  ...  b_\{mn}\n"
+    expect run_command("3x4", input: general) == CommandResult {
+      stdout: """
+        b_\{1,1}  b_\{1,2}  b_\{1,3}  b_\{1,4}
+        b_\{2,1}  b_\{2,2}  b_\{2,3}  b_\{2,4}
+        b_\{3,1}  b_\{3,2}  b_\{3,3}  b_\{3,4}
+
+        Size: m by n, where m = 3, n = 4
+
+        Lengths of the runs:
+          A = D = n = 4
+          B = C = m = 3
+
+        Runs:
+          A  a(1, j) = b_\{1,j}  for 1 <= j <= n
+          B  a(i, 1) = b_\{i,1}  for 1 <= i <= m
+          C  a(i, n) = b_\{i,n}  for 1 <= i <= m
+          D  a(m, j) = b_\{m,j}  for 1 <= j <= n
+
+        Regions, in the cells that are left:
+          a(i, j) = b_\{i,j}  for 1 < i < m, 1 < j < n  (from its border)
+
+        """,
+    }
+
+    expect run_command("-m 6", input: "a_2/2 ... na_\{2n}/2\n")
+      == CommandResult { stdout: "a_2/2  a_4  3a_6/2  2a_8  5a_\{10}/2  3a_\{12}\n" }
+  })
+}

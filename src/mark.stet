@@ -18,7 +18,25 @@ pub fn Direction.is_slanting(self) -> Bool { self is :diagonal | :antidiagonal }
 
 pub type Mark = blank | entry(Expression<Polynomial>) | dots(Direction) | large_zero
 
-pub fn parse(word: Str) -> Mark? {
+// The names that have a plainly single subscript somewhere in a drawing. Any other name's subscript
+// of two characters, as in a_{1n}, is two subscripts.
+pub fn singly_subscripted(text: Str) -> Set<Char> {
+  var scanner = scan.new(text), letters = Set<Char>()
+  while scanner.next() is some(letter) {
+    if scanner.eat("_") and read_script(edit scanner) is some(script) {
+      if not script.has(',') and not may_be_pair(script) { letters.add(letter) }
+    }
+  }
+
+  letters
+}
+
+fn may_be_pair(script: Str) -> Bool {
+  script.size == 2 and script.bytes.all(byte => byte is '0'..='9' | 'm' | 'n')
+}
+
+// `singles` is what `singly_subscripted` returns for the word's drawing.
+pub fn parse(word: Str, singles: Set<Char> = Set()) -> Mark? {
   match word {
     "" => :blank
     "O" => :large_zero
@@ -26,7 +44,7 @@ pub fn parse(word: Str) -> Mark? {
     ":" | "⋮" => :dots(:vertical)
     "\\" | "⋱" => :dots(:diagonal)
     "/" | "⋰" => :dots(:antidiagonal)
-    else => :entry(expression.of_sum(try parse_entry(word.replace("−", "-"))))
+    else => :entry(expression.of_sum(try parse_entry(word.replace("−", "-"), singles)))
   }
 }
 
@@ -34,7 +52,7 @@ const digits = ascii_set("0123456789")
 const number_chars = ascii_set("0123456789.")
 
 // Reads a sum of terms, such as n^2 - 3nx_1/2 + 0.5.
-fn parse_entry(text: Str) -> Sum<Polynomial>? {
+fn parse_entry(text: Str, singles: Set<Char>) -> Sum<Polynomial>? {
   var scanner = scan.new(text), named = List<sum.Term<Polynomial>>(), plain = List<Term>()
   while not scanner.is_at_end() {
     is_first = scanner.offset() == 0
@@ -42,7 +60,7 @@ fn parse_entry(text: Str) -> Sum<Polynomial>? {
     is_negative = scanner.eat("-")
     if not is_negative and not scanner.eat("+") and not is_first { return none }
     scanner.skip_while(" ")
-    var term = try parse_term(edit scanner)
+    var term = try parse_term(edit scanner, singles)
     if is_negative { term.coefficient = term.coefficient.times_int(-1) }
     if term.names.is_empty() { plain.extend(term.coefficient.terms) } else { named.push(term) }
   }
@@ -50,7 +68,7 @@ fn parse_entry(text: Str) -> Sum<Polynomial>? {
   Sum { terms: named, plain: polynomial.sum_of(plain) }
 }
 
-fn parse_term(edit scanner: scan.Scanner) -> sum.Term<Polynomial>? {
+fn parse_term(edit scanner: scan.Scanner, singles: Set<Char>) -> sum.Term<Polynomial>? {
   amount = scanner.eat_while(number_chars)
   if not amount.is_empty() and is_at_exponent(scanner) { return none }
   var coefficient = if amount.is_empty() { whole(1) } else { try fraction.parse(amount) }
@@ -64,7 +82,7 @@ fn parse_term(edit scanner: scan.Scanner) -> sum.Term<Polynomial>? {
   while scanner.peek() is some(letter) and is_name(letter) {
     _ = scanner.next()
     subscripts = if scanner.eat("_") {
-      try parse_subscripts(try read_script(edit scanner))
+      try parse_subscripts(try read_script(edit scanner), singles.has(letter))
     } else {
       []
     }
@@ -108,7 +126,11 @@ fn read_script(edit scanner: scan.Scanner) -> Text? {
   if scanner.eat("}") { script.trim() } else { none }
 }
 
-fn parse_subscripts(script: Str) -> List<Polynomial>? {
+fn parse_subscripts(script: Str, is_single: Bool) -> List<Polynomial>? {
+  if may_be_pair(script) and not is_single {
+    return [try parse_script(script[..1]), try parse_script(script[1..])]
+  }
+
   (first, some(second)) = script.cut(',') else return [try parse_script(script)]
   [try parse_script(first.trim()), try parse_script(second.trim())]
 }
@@ -116,7 +138,7 @@ fn parse_subscripts(script: Str) -> List<Polynomial>? {
 // A subscript or a power is an entry without names. So it has no braces, and can't nest.
 fn parse_script(text: Str) -> Polynomial? {
   if text.is_empty() or text.chars.any(letter => is_name(letter)) { return none }
-  (try parse_entry(text)).plain
+  (try parse_entry(text, Set())).plain
 }
 
 fn parse_letter(edit scanner: scan.Scanner) -> Symbol? {
