@@ -1,6 +1,7 @@
 // The whole job, from typed text to a matrix that's known to have a value in every cell.
+import ./expression
 import ./filling { Filling }
-import ./matrix { Clash, Matrix }
+import ./matrix { Clash, Matrix, NotWhole }
 import ./placed { Placed }
 import ./refusal { Refusal }
 import ./request { Request }
@@ -48,7 +49,13 @@ pub fn expand(text: Str, request: Request) -> Expansion {
   full = matrix.assemble(at_size, fillings)
   var column_widths = List<Size>.filled(full.width, 0)
   for row in 1..=full.spans.size {
-    values = full.row(row) catch clash { fail explain(clash, at_size, full) }
+    values = full.row(row) catch e {
+      fail match e {
+        Clash(clash) => explain(clash, at_size, full)
+        NotWhole(found) => Refusal(describe_not_whole(found, at_size))
+      }
+    }
+
     for column, value in values {
       column_widths[column] = max(column_widths[column], written(value, at_size).char_count())
     }
@@ -61,6 +68,8 @@ pub fn expand(text: Str, request: Request) -> Expansion {
 pub fn Expansion.values(self, row: Int) -> List<Value> {
   require 1 <= row <= @matrix.spans.size
   claim result.size == @placed.layout.width
+
+  claim every value in result { sum.is_whole_in_scripts(value) }
 
   // A written entry is never changed.
   claim every index, cell in @placed.layout.cells {
@@ -148,9 +157,25 @@ fn explain_mismatch(mismatch: Mismatch, at_size: Placed) -> Refusal {
   step = at_size.describe_steps(mismatch.run)
   fit = written(mismatch.fit.to_sum(), at_size)
   value = written(at_size.entries[mismatch.entry].to_sum(), at_size)
-  Refusal(
-    "{entry} doesn't carry on {run}: at this size the run's step is {step}, so the entry would have to be {fit}, and not {value}"
-  )
+  var reason = "{entry} doesn't carry on {run}: at this size the run's step is {step}, so the entry would have to be {fit}, and not {value}"
+
+  // The value that would fit is no cure if the run can't take its first step, as in a_0 a_1 ...
+  // a_n.
+  dots = at_size.drawing.runs[mismatch.run]
+  next = NotWhole {
+    cell: at_size.layout.cells[dots.start].moved(dots.direction.down, dots.direction.right),
+    value: expression.value_of(at_size.term(mismatch.run, 1)),
+  }
+
+  if not sum.has_whole_scripts(next.value) {
+    reason.add(". Besides, {describe_not_whole(next, at_size)}")
+  }
+
+  Refusal(reason)
+}
+
+fn describe_not_whole(found: NotWhole, at_size: Placed) -> Text {
+  "the cell {found.cell} in the matrix would be {written(found.value, at_size)}, but subscripts and powers have to be whole"
 }
 
 fn describe(piece: Piece, at_size: Placed) -> Text {

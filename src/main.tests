@@ -465,3 +465,42 @@ test "a subscript of two characters is read by the rest of the drawing" with sce
       == CommandResult { stdout: "a_2/2  a_4  3a_6/2  2a_8  5a_\{10}/2  3a_\{12}\n" }
   })
 }
+
+fn not_whole(cell: Str, value: Str) -> CommandResult {
+  refusal(
+    "the cell {cell} in the matrix would be {value}, but subscripts and powers have to be whole"
+  )
+}
+
+test "a subscript or a power that isn't whole is refused, with its cell" with scenarios {
+  with_tool(() => {
+    expect run_command("-m 5", input: "a_0 ... a_n\n") == not_whole("(1, 2)", `a_{5/4}`)
+    expect run_command("-m 3", input: "x\n:\nx^2") == not_whole("(2, 1)", `x^{3/2}`)
+    expect run_command("-m 3", input: `1 ... 1 a_{1,n/2}`) == not_whole("(1, 3)", `a_{1,3/2}`)
+    expect run_command("-m 3", input: `a_1^{-1} ... a_{2-n}`).stdout
+      == `a_1^{-1}  a_0^0  a_{-1}` + "\n"
+
+    // The middle term is dropped, and its subscript with it.
+    expect run_command("-m 3", input: "-a_1 ... a_2").stdout == "-a_1  0  a_2\n"
+
+    // The subscript is (i + j - 2)/2, which is whole all around the region.
+    diamond = """
+      O &   & a_1 &   & O
+        & / &     & \\ &
+      a_1 & &     &   & a_3
+        & \\ &     & / &
+      O &   & a_3 &   & O
+      """
+    expect run_command("-m 5 -l p=3", input: diamond) == not_whole("(2, 3)", `a_{3/2}`)
+  })
+}
+
+test "a term that doesn't carry on is refused along with a run that isn't whole" with scenarios {
+  with_tool(() => {
+    reason = run_command("-m 5", input: "a_0 a_1 ... a_n").stderr
+    expect reason.starts_with("dots: the entry drawn at (1, 1) doesn't carry on")
+    expect reason.ends_with(
+      ". Besides, the cell (1, 3) in the matrix would be a_\{7/3}, but subscripts and powers have to be whole\n"
+    )
+  })
+}

@@ -20,6 +20,9 @@ pub type Matrix {
 // Two pieces that want different values in one cell.
 pub data Clash { cell: Cell, earlier: Piece, later: Piece }
 
+// A value with a subscript or a power that isn't whole.
+pub data NotWhole { cell: Cell, value: Value }
+
 // Each entry and each run has spans for just its own cells, and the right values to give them.
 pub spec fn Matrix.has_entries_and_runs(self, placed: Placed) -> Bool {
   @width == placed.layout.width
@@ -130,11 +133,15 @@ pub fn Matrix.row(self, row: Int) -> List<Value> {
     }
   }
 
-  // A row is refused only where two pieces do disagree.
+  claim if succeeds {
+    every value in result { sum.is_whole_in_scripts(value) }
+  }
+
+  // A row is refused only where two pieces do disagree, or a subscript or a power isn't whole.
   claim if fails {
     any span in @spans[row - 1] {
       any column in span.first..=span.last {
-        any other in @spans[row - 1] {
+        not sum.has_whole_scripts(@value(span.piece, row, column)) or any other in @spans[row - 1] {
           other.has(column) and @value(other.piece, row, column) != @value(span.piece, row, column)
         }
       }
@@ -176,11 +183,16 @@ pub fn Matrix.row(self, row: Int) -> List<Value> {
 
   spec all = painted
   var values = List<Value>()
+  values.reserve(@width)
   for index, cell in take painted {
     invariant values.size == index
     invariant every done in 0..index { all[done] is some(found) and values[done] == found.value }
 
     found = cell else panic("the regions cover what the entries and runs leave")
+    if not sum.has_whole_scripts(found.value) {
+      fail NotWhole { cell: Cell { row, column: index + 1 }, value: found.value }
+    }
+
     values.push(found.value)
   }
 

@@ -14,6 +14,19 @@ pub type Value = Sum<Fraction>
 
 pub spec fn is_zero(value: Value) -> Bool { value.terms.size == 0 and value.plain.top() == 0 }
 
+pub spec fn is_whole_in_scripts(value: Value) -> Bool {
+  every term in value.terms {
+    every script in term.scripts { script.bottom() == 1 }
+  }
+}
+
+// Whether every subscript and power is a whole number.
+pub fn has_whole_scripts(value: Value) -> Bool {
+  claim if result { is_whole_in_scripts(value) }
+
+  value.terms.all(term => term.scripts.all(script => script.is_whole()))
+}
+
 // Adds each term to the first that differs from it only in its coefficient, and drops any that
 // comes to zero.
 pub fn added_up<T: Equal + Copy + Owned>(
