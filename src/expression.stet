@@ -44,6 +44,20 @@ pub fn Expression.to_sum<T: Copy>(take self) -> Sum<T> {
   Sum { terms, plain: @numbers.swap_remove(0) }
 }
 
+// Says what each of the numbers is, for a message.
+pub fn Expression.roles(self) -> List<Text> {
+  var roles: List<Text> = ["the plain part"]
+  for names in @form {
+    roles.push("the coefficient of {names.map(name => "{name.letter}").join("")}")
+    for name in names {
+      roles.grow_by(name.subscript_count, "a subscript of {name.letter}")
+      roles.push("the power of {name.letter}")
+    }
+  }
+
+  roles
+}
+
 pub fn value_of(take exact: Expression<Fraction>) -> Value {
   Sum { terms, plain } = take exact.to_sum()
   Sum { terms: sum.added_up(terms, (a, b) => a.plus(b), number => number.is_zero()), plain }

@@ -504,3 +504,18 @@ test "a term that doesn't carry on is refused along with a run that isn't whole"
     )
   })
 }
+
+test "a message about a run with names says which of its numbers step" with scenarios {
+  with_tool(() => {
+    expect run_command("-m 4", input: "a_1b a_3b ... a_9b^3") == refusal(
+      "the entry drawn at (1, 1) doesn't carry on the run drawn from (1, 2) to (1, 4): at this size the run's step is 3 in a subscript of a and 1 in the power of b, so the entry would have to be a_0b^0, and not a_1b"
+    )
+    expect run_command("-m 4", input: "2a a ... a^\{n-3}") == refusal(
+      "the entry drawn at (1, 1) doesn't carry on the run drawn from (1, 2) to (1, 4): at this size the run's step is 0, so the entry would have to be a, and not 2a"
+    )
+    expect run_command("-m 3", input: "xy ... 2xy+1") == CommandResult {
+      stdout: "xy  3xy/2+1/2  2xy+1\n",
+      stderr: "dots: note: the run drawn from (1, 1) to (1, 3) goes from xy to 2xy+1 in steps of 1/2 in the plain part and 1/2 in the coefficient of xy. For a constant run, write the same entry at both ends\n",
+    }
+  })
+}

@@ -9,7 +9,7 @@ import ./request { Letters, Request }
 import ./shape { Shape }
 import ./span
 import ./stop { Stop }
-import ./sum { Sum, Value }
+import ./sum { Value }
 
 pub type Placed {
   pub readonly drawing: Drawing,
@@ -97,9 +97,18 @@ pub fn Placed.steps(self, index: Size) -> List<Fraction> {
   List.filled_by(first.size, k => fraction.step_between(first[k], last[k], @layout.steps(run)))
 }
 
-// Gives a run's steps for a message.
+// Gives a run's steps for a message. With names, it says which of the numbers change.
 pub fn Placed.describe_steps(self, index: Size) -> Text {
-  sum.cell_text(Sum { terms: [], plain: @steps(index)[0] }, @drawing.has_decimals)
+  start = @entries[@drawing.runs[index].start]
+  roles = start.roles()
+  var phrases = List<Text>()
+  for k, step in @steps(index) {
+    if step.is_zero() { continue }
+    amount = if @drawing.has_decimals { step.decimal_text() } else { step.text() }
+    phrases.push(if start.form.is_empty() { amount } else { "{amount} in {roles[k]}" })
+  }
+
+  if phrases.is_empty() { "0" } else { phrases.join(" and ") }
 }
 
 // Whether each of a run's steps is the same number at every size.
