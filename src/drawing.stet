@@ -16,6 +16,7 @@ pub type Drawing {
   pub readonly height: Int,
   pub readonly width: Int,
   pub readonly has_decimals: Bool,  // Whether any number is written like 0.5.
+  pub readonly names: Set<Text>,    // Each letter that's typed as a name.
   pub readonly entries: List<Entry> = [],
   pub readonly runs: List<Run> = [],
   pub readonly large_zeros: List<Cell> = [],
@@ -30,7 +31,8 @@ pub type Drawing {
 pub fn read(text: Str) -> Drawing {
   marks = grid.read(text)
   has_decimals = any at in 1..text.size { text[at - 1] == '.' and text[at].is_digit() }
-  var drawing = Drawing { height: marks.size, width: marks[0].size, has_decimals }
+  names = Set.of(text.chars.filter(letter => mark.is_name(letter)).map(letter => "{letter}"))
+  var drawing = Drawing { height: marks.size, width: marks[0].size, has_decimals, names }
   var dots = List<(Cell, Direction)>()
   for row, line in marks {
     for column, content in line {

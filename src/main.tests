@@ -519,3 +519,16 @@ test "a message about a run with names says which of its numbers step" with scen
     }
   })
 }
+
+test "lengths to choose skip the drawing's names" with scenarios {
+  with_tool(() => {
+    drawing = "1+p ... 1+p nq-q ... nq-q\n"
+    expect run_command("-m 5 --length r=2", input: drawing)
+      == CommandResult { stdout: "p+1  p+1  4q  4q  4q\n" }
+    expect run_command("5 --length r=2", input: drawing).stdout
+      .ends_with("  B  a(1, j) = nq - q  for r + 1 <= j <= n\n")
+    expect run_command("-m 5", input: drawing).stderr.contains("Give --length r=N")
+    expect run_command("-m 5 --length p=2", input: drawing)
+      == refusal("the drawing has no length named p to choose")
+  })
+}

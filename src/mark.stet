@@ -113,7 +113,7 @@ fn is_at_exponent(scanner: scan.Scanner) -> Bool {
 }
 
 // Raised and lowered letters, such as ⁿ, are Latin too, but are neither capital nor small.
-fn is_name(letter: Char) -> Bool {
+pub fn is_name(letter: Char) -> Bool {
   letter is not 'm' | 'n' | 'i' | 'j' | 'O'
     and unicode.script(letter) is :latin | :greek
     and unicode.category(letter) is :uppercase_letter | :lowercase_letter

@@ -52,16 +52,16 @@ pub fn Request.letters(self, drawing: Drawing, shape: Shape) -> Letters {
   var values = Map<Symbol, Polynomial>()
   if shape.height.mentions(:m) { values[:m] = number(m) }
   if shape.can_stretch() { values[:n] = number(n) }
+  choices = shape.chosen_runs.keys()
   for (name, length) in @lengths {
-    index = List.filled_by(shape.chosen_runs.size, index => Symbol.choice(index).text()).find(name)
+    choice = choices.first_where(symbol => symbol.text() == name)
       else fail Refusal("the drawing has no length named {name} to choose")
-    if values.has(:choice(index)) { fail Refusal("the length {name} is given twice") }
-    values[:choice(index)] = number(length)
+    if values.has(choice) { fail Refusal("the length {name} is given twice") }
+    values[choice] = number(length)
   }
 
   var missing = List<Text>()
-  for index, run in shape.chosen_runs {
-    name = Symbol.choice(index)
+  for name, run in shape.chosen_runs {
     if not values.has(name) {
       missing.push("--length {name}=N for {drawing.describe_run(run)}")
     }

@@ -24,7 +24,7 @@ pub data Shape {
   lengths: List<Polynomial>,  // Each run's cells, with both of its ends.
   positions: List<Position>,
   values: List<Expression<Polynomial>>,
-  chosen_runs: List<Size>,  // For each choice, the run whose length it is.
+  chosen_runs: Map<Symbol, Size>,  // For each choice, the run whose length it is.
 }
 
 pub fn Shape.can_stretch(self) -> Bool { @height.mentions(:n) or @width.mentions(:n) }
@@ -64,7 +64,7 @@ pub fn infer(drawing: Drawing) -> Shape {
   solver.join_corners(drawing)
   solver.align_loose_entries(drawing)
   solver.name_size()
-  chosen_runs = solver.name_choices()
+  chosen_runs = solver.name_choices(drawing)
 
   equations = solver.equations
   positions = solver.positions.map(at => Position {
@@ -222,13 +222,16 @@ fn Solver.name_size(edit self) {
   }
 }
 
-// Gives a letter to each length that the size and the earlier letters don't settle.
-fn Solver.name_choices(edit self) -> List<Size> {
-  var chosen_runs = List<Size>()
+// Gives a letter to each length that the size and the earlier letters don't settle. It skips the
+// drawing's names.
+fn Solver.name_choices(edit self, drawing: Drawing) -> Map<Symbol, Size> {
+  var chosen_runs = Map<Symbol, Size>(), next: Size = 0
   for run, length in @lengths {
     if has_unknown(@equations.reduce(length)) {
-      @equations.equate(length, variable(:choice(chosen_runs.size)))
-      chosen_runs.push(run)
+      while drawing.names.has(Symbol.choice(next).text()) { next += 1 }
+      @equations.equate(length, variable(:choice(next)))
+      chosen_runs[:choice(next)] = run
+      next += 1
     }
   }
 

@@ -20,6 +20,12 @@ test "a length that the size doesn't settle gets a letter" {
   expect summary("1 ⋯ 1 2 ⋯ 2 3 ⋯ 3") == "1 by n: p, q, n - p - q"
 }
 
+test "a length's letter isn't one of the drawing's names" {
+  expect summary("q ⋯ q 2 ⋯ 2 3 ⋯ 3") == "1 by n: p, r, n - p - r"
+  expect summary("P ⋯ P p_1 ⋯ p_1 q-q+3 ⋯ 3") == "1 by n: r, s, n - r - s"
+  expect summary("pqrstuvw ⋯ pqrstuvw 2 ⋯ 2") == "1 by n: p9, n - p9"
+}
+
 test "entries that touch at a corner stay together" {
   expect summary("1   O\n  2\nO   3") == "3 by 3: "
   expect summary("1     O\n  2\n    ⋱\nO     n") == "n by n: n - 1"
