@@ -10,8 +10,10 @@ import re
 import sys
 from collections import Counter, namedtuple
 from fractions import Fraction
+from functools import cache
 
-from random_drawings import DOTS, check_rules, evaluate, expand, random_drawing
+from entries import Name, added_up, evaluate, numbers_of, terms_of, value_of, written
+from random_drawings import DOTS, check_rules, expand, random_drawing
 
 SIDES = [(0, 1), (1, 0), (0, -1), (-1, 0)]
 Run = namedtuple("Run", "start end way")
@@ -60,18 +62,76 @@ def blocks(rng):
     return grid
 
 
-def with_values(grid, rng):
+PLAIN = ["0", "0", "1", "1", "2", "n", "n-1", "2n", "n^2", "n^2-1"]
+
+# The entries in each of these are alike. i and j stand for an entry's own row and column.
+FAMILIES = [
+    ["x", "x", "2x", "-x", "nx-x", "x^n", "x^0", "1-x", "x/2+n"],
+    ["a_1", "a_2", "a_n", "a_0", "-a_n", "a_{n-1}", "na_1^n", "a_{i}", "a_{j}^{i}"],
+    ["b_{1,1}", "b_{1,n}", "b_{n,n}", "b_{i,j}", "b_{j,i}^{j-1}", "1-b_{i,j}"],
+    ["a_1-a_2", "a_n-a_3", "a_1+a_n", "a_{i}-a_{j}+1", "2a_{i}+a_{j+1}"],
+    ["λ_1x+b", "λ_nx^n-b", "λ_{i}x^{j}+b/2"],
+]
+
+
+def with_names(grid, rng):
+    """Takes most entries from one family. Some slanting runs' ends come from another."""
+    usual, other = rng.sample(FAMILIES + [PLAIN], 2)
+    grid = with_values(grid, rng, usual + ["0"] * rng.choice([0, 2]), rng.choice([usual, other]))
+
+    def index(at, lines):
+        """Counts from the start as far as the first dots, and otherwise from the end."""
+        dots = [k for k, line in enumerate(lines) if not any(map(is_entry, line))]
+        return str(at + 1) if not dots or at < dots[0] else f"n-{len(lines) - at - 1}"
+
+    columns = list(zip(*grid))
+    return [
+        [word.replace("i", index(i, grid)).replace("j", index(j, columns)) for j, word in enumerate(row)]
+        for i, row in enumerate(grid)
+    ]
+
+
+@cache
+def read(word, n, huge_n):
+    """Returns an entry's named terms, which are added up in letters, and then its plain part."""
+    terms, general = terms_of(word, {"n": n}), terms_of(word, {"n": huge_n})
+    result = []
+    for _, names in added_up(general):
+        same = [term for term, other in zip(terms, general) if other[1] == names]
+        result.append((Fraction(sum(amount for amount, _ in same)), same[0][1] if names else ()))
+    return result
+
+
+def form(terms):
+    """Entries are alike if they have the same form."""
+    return [[(name.letter, len(name.subscripts)) for name in names] for _, names in terms]
+
+
+def stepped(terms, steps, times):
+    """Adds a multiple of its step to each number."""
+    numbers = iter([number + times * step for number, step in zip(numbers_of(terms), steps)])
+    return [
+        (next(numbers), tuple(Name(n.letter, tuple(next(numbers) for _ in n.subscripts), next(numbers)) for n in names))
+        for _, names in terms
+    ]
+
+
+def is_whole(value):
+    return not re.search(r"\{[^}]*/", str(value))
+
+
+def with_values(grid, rng, pool=PLAIN, tip_pool=PLAIN):
     """Gives most entries one value, except at the ends of slanting runs."""
     words = words_of(grid)
     runs = runs_of(words)
     ends = {end for run in runs for end in (run.start, run.end)}
     tips = {end for run in runs if is_slanting(run) for end in (run.start, run.end)}
-    pool = ["0", "0", "1", "1", "2", "n", "n-1", "2n", "n^2", "n^2-1"]
-    usual = {False: rng.choice(pool), True: rng.choice(pool)}
+    pools = {False: pool, True: tip_pool}
+    usual = {is_tip: rng.choice(pools[is_tip]) for is_tip in pools}
     share = rng.choice([0.5, 0.9, 1])
     for (i, j), word in words.items():
         if is_entry(word):
-            word = usual[(i, j) in tips] if rng.random() < share else rng.choice(pool)
+            word = usual[(i, j) in tips] if rng.random() < share else rng.choice(pools[(i, j) in tips])
             could_stand_alone = (i, j) not in ends and not any(
                 is_entry(words.get(moved((i, j), side), "")) for side in SIDES
             )
@@ -105,15 +165,23 @@ class Model:
         index = evaluate(index, letters)
         return tuple(evaluate(part, {**letters, "i": index, "j": index}) for part in (row, column))
 
+    def terms(self, entry, letters):
+        return read(self.words[entry], *(at.get("n", Fraction(self.width)) for at in (letters, self.huge[0])))
+
     def value(self, entry, letters):
-        return evaluate(self.words[entry], {"n": Fraction(self.width), **letters})
+        return value_of(self.terms(entry, letters))
+
+    def are_alike(self, a, b):
+        return form(self.terms(a, self.size)) == form(self.terms(b, self.size))
 
     def steps(self, run, letters):
         axis = 0 if run.way[0] else 1
         return self.place(run.end, letters)[axis] - self.place(run.start, letters)[axis]
 
     def step(self, run, letters):
-        return (self.value(run.end, letters) - self.value(run.start, letters)) / self.steps(run, letters)
+        """Returns the step of each number."""
+        first, last = (numbers_of(self.terms(end, letters)) for end in (run.start, run.end))
+        return [(b - a) / self.steps(run, letters) for a, b in zip(first, last)]
 
     def source(self, run):
         """Returns the end that gives a run its value if it stops short, and otherwise None."""
@@ -123,21 +191,23 @@ class Model:
             return None
         value = self.value(others[0], huge)
         is_constant = any(value == self.value(r.start, huge) == self.value(r.end, huge) for r in self.runs)
-        if (value == 0 or is_constant) and self.step(run, huge).denominator > 10**9:
+        is_uneven = not self.are_alike(run.start, run.end) or any(s.denominator > 10**9 for s in self.step(run, huge))
+        if (value == 0 or is_constant) and is_uneven:
             return others[0]
         return None
 
     def cells(self, run):
         """Returns the value of each cell of a run, with both of its ends."""
-        start, first, step = self.place(run.start, self.size), self.value(run.start, self.size), self.step(run, self.size)
+        start, first, step = self.place(run.start, self.size), self.terms(run.start, self.size), self.step(run, self.size)
         steps = int(self.steps(run, self.size))
-        values = [first + k * step for k in range(steps + 1)]
-        if self.source(run):
-            values[1:-1] = [self.value(self.source(run), self.size)] * (steps - 1)
+        if source := self.source(run):
+            values = [self.value(end, self.size) for end in [run.start, *[source] * (steps - 1), run.end]]
+        else:
+            values = [value_of(stepped(first, step, k)) for k in range(steps + 1)]
         return {moved(start, run.way, k): value for k, value in enumerate(values)}
 
     def misfits(self, seen):
-        """Returns each written term that doesn't carry on its run, with what would, and a message."""
+        """Returns each written term that doesn't carry on its run, with what would, and a message's pattern."""
         found = []
         for run in self.runs:
             if self.source(run) or self.step(run, self.huge[0]) == self.step(run, self.huge[1]):
@@ -149,14 +219,17 @@ class Model:
                     continue
                 if self.place(entry, self.size) != moved(self.place(end, self.size), run.way, sign):
                     continue
-                fit, value = self.value(end, self.size) + sign * step, self.value(entry, self.size)
+                if not self.are_alike(entry, end):
+                    continue
+                fit, value = stepped(self.terms(end, self.size), step, sign), self.terms(entry, self.size)
                 seen["terms that fit" if value == fit else "terms that don't fit"] += 1
                 if value != fit:
                     message = (
-                        f"the entry drawn at {entry} doesn't carry on the run drawn from {run.start} to {run.end}: "
-                        f"at this size the run's step is {step}, so the entry would have to be {fit}, and not {value}"
+                        re.escape(f"the entry drawn at {entry} doesn't carry on the run drawn from {run.start} to {run.end}: ")
+                        + f"at this size the run's step is {step[0] if len(step) == 1 else '.*'}, "
+                        + re.escape(f"so the entry would have to be {written(fit)}, and not {written(value)}")
                     )
-                    found.append((entry, fit, message))
+                    found.append((entry, written(fit), message))
         return found
 
     def regions(self, left, cells):
@@ -191,7 +264,7 @@ class Model:
     def expected(self, seen):
         """Returns the values that are known, and the words of a refusal if one is due.
 
-        Regions that no run that stops short borders are left out, and their first cells are returned.
+        Regions that follow an alike border are left out, and the refusals that they may get are returned.
         """
         entries = {entry: self.place(entry, self.size) for entry in self.places}
         cells = {run: self.cells(run) for run in self.runs}
@@ -203,6 +276,9 @@ class Model:
             if any(values.setdefault(cell, value) != value for cell, value in cells[run].items()):
                 refusals.append("disagrees with itself")
             values = {**cells[run], **values}
+        for (i, j), value in values.items():
+            if not is_whole(value):
+                refusals.append(f"the cell ({i}, {j}) in the matrix would be {value}, but subscripts and powers have to be whole")
 
         unknown = []
         for region in self.regions(set(self.ones) - set(values), cells):
@@ -217,7 +293,13 @@ class Model:
             if self.ones[min(region)] == 0:
                 fills = {0}
             elif not fills:
-                unknown.append(undetermined)
+                border = [entry for entry in entries if entries[entry] in around]
+                border += [run.start for run in self.runs if around & set(list(cells[run])[1:-1])]
+                if all(self.are_alike(border[0], entry) for entry in border):
+                    unknown += [undetermined, *(f"the cell {cell} in the matrix would be" for cell in region)]
+                else:
+                    seen["regions with unlike borders"] += 1
+                    refusals.append(undetermined)
                 continue
             else:
                 fills |= {self.value(e, self.size) for e in entries if entries[e] in around and e not in self.tips}
@@ -234,9 +316,9 @@ class Model:
 
     def note(self):
         for run in self.runs:
-            ends = [self.value(end, self.size) for end in (run.start, run.end)]
+            ends = numbers_of(self.terms(run.start, self.size) + self.terms(run.end, self.size))
             if not self.source(run) and all(end.denominator == 1 for end in ends):
-                if self.step(run, self.size).denominator != 1:
+                if any(step.denominator != 1 for step in self.step(run, self.size)):
                     return f"dots: note: the run drawn from {run.start} to {run.end}"
         return ""
 
@@ -245,13 +327,19 @@ def check_size(grid, arguments, ones, report, seen, mends_left=3):
     model = Model(grid, ones, report)
     matrix, rules, message = expand(grid, *arguments)
     about = f"{arguments} {grid}: {message!r}"
+    for run in model.runs:
+        if not model.are_alike(run.start, run.end) and not model.source(run):
+            seen["runs with unlike ends"] += 1
+            assert f"the run drawn from {run.start} to {run.end} can't step" in message, about
+            return
+
     if misfits := model.misfits(seen):
-        assert any(words in message for _, _, words in misfits), f"{about}: expected {misfits}"
+        assert any(re.search(words, message) for _, _, words in misfits), f"{about}: expected {misfits}"
 
         # Few random terms fit, so try again with the values that would.
         if mends_left:
             for (i, j), fit, _ in misfits:
-                grid[i - 1][j - 1] = str(fit)
+                grid[i - 1][j - 1] = fit
             check_size(grid, arguments, ones, report, seen, mends_left - 1)
         return
 
@@ -260,10 +348,14 @@ def check_size(grid, arguments, ones, report, seen, mends_left=3):
         assert not refusals, f"{about}: expected a refusal, {refusals}"
         wrong = [cell for cell, value in words_of(matrix).items() if values.get(cell, value) != value]
         assert not wrong, f"{about}: wrong values at {wrong}"
+        assert all(map(is_whole, sum(matrix, []))), about
+        seen["matrices"] += 1
         assert message.partition(" goes")[0] == model.note(), about
         check_rules(matrix, rules)
     else:
         assert any(words in message for words in refusals + unknown), about
+        if "whole" in message:
+            seen["cells that aren't whole"] += 1
 
 
 def check(grid, rng, seen):
@@ -280,21 +372,26 @@ def check(grid, rng, seen):
             assert not expand(grid, *arguments)[0], f"{arguments}: it's refused with a 1 for every entry"
 
 
-def main():
-    count = int(sys.argv[1]) if len(sys.argv) > 1 else 300
+def check_many(count, fill, more_kinds):
     seen = Counter()
     for seed in range(count):
         rng = random.Random(seed)
-        grid = with_values(rng.choice([blocks, blocks, random_drawing])(rng), rng)
+        grid = fill(rng.choice([blocks, blocks, random_drawing])(rng), rng)
         try:
             check(grid, rng, seen)
         except AssertionError:
-            print(f"seed {seed}:", *("".join(word.center(7) for word in row) for row in grid), sep="\n")
+            print(f"seed {seed}:", *(" ".join(word.center(7) for word in row) for row in grid), sep="\n")
             raise
     print(dict(seen))
     kinds = ["runs that stop short", "regions that they fill", "regions that they can't fill"]
-    kinds += ["terms that fit", "terms that don't fit"]
+    kinds += ["terms that fit", "terms that don't fit", "matrices", *more_kinds]
     assert all(seen[kind] >= count // 10 for kind in kinds), "a kind of case is too rare for this to show much"
+
+
+def main():
+    count = int(sys.argv[1]) if len(sys.argv) > 1 else 300
+    check_many(count, with_values, [])
+    check_many(count, with_names, ["runs with unlike ends", "cells that aren't whole"])
 
 
 if __name__ == "__main__":

@@ -11,6 +11,8 @@ import subprocess
 import sys
 from fractions import Fraction
 
+from entries import cell_value, evaluate, numbers_of, terms_of, value_of
+
 DOTS = {(0, 1): "...", (1, 0): ":", (1, 1): "\\", (1, -1): "/"}
 
 
@@ -57,12 +59,7 @@ def expand(grid, *arguments):
     assert run.returncode in (0, 1), run.stderr
     assert run.returncode == 0 or (run.stdout == "" and run.stderr.startswith("dots: "))
     matrix, _, report = run.stdout.partition("\n\n")
-    return [[Fraction(word) for word in line.split()] for line in matrix.splitlines()], report, run.stderr
-
-
-def evaluate(formula, letters):
-    code = re.sub(r"(?<=[\da-z])(?=[a-z])", "*", formula).replace("^", "**")
-    return eval(re.sub(r"(\d+)", r"F(\1)", code), {"F": Fraction}, letters)
+    return [[cell_value(word) for word in line.split()] for line in matrix.splitlines()], report, run.stderr
 
 
 def part_holding(start, left):
@@ -85,8 +82,10 @@ def check_rules(matrix, report):
     for row, column, formula, bounds in re.findall(r"a\((.*?), (.*?)\) = (.*?)(?:  +for (.*))?$", walls, re.M):
         cells = [c for c in values if evaluate(row, at[c]) == c[0] and evaluate(column, at[c]) == c[1]]
         cells = [c for c in cells if not bounds or evaluate(bounds, at[c])]
-        assert cells and all(values[c] == evaluate(formula, at[c]) for c in cells), formula
-        assert len({values[b] - values[a] for a, b in zip(cells, cells[1:])}) <= 1, "uneven steps"
+        terms = [terms_of(formula, at[c]) for c in cells]
+        assert cells and [values[c] for c in cells] == [value_of(each) for each in terms], formula
+        for numbers in zip(*map(numbers_of, terms)):
+            assert len({b - a for a, b in zip(numbers, numbers[1:])}) <= 1, "uneven steps"
         left -= set(cells)
 
     explained = set()
@@ -94,7 +93,7 @@ def check_rules(matrix, report):
         where, _, start = where.partition("in the part that holds ")
         conditions = [c for c in where.removeprefix("for ").split(", ") if c not in ("", "everywhere")]
         cells = {c for c in left if all(evaluate(condition, at[c]) for condition in conditions)}
-        right = {c for c in cells if values[c] == evaluate(formula, at[c])}
+        right = {c for c in cells if values[c] == value_of(terms_of(formula, at[c]))}
         assert right >= (part_holding(eval(start), left) if start else cells), formula
         explained |= right
     assert explained == left, "some cells have no rule"
