@@ -64,6 +64,65 @@ test "a rectangle that steps both ways" (
   expect printed(typed, Request { size: :exactly(m, n) }) == corners
 }
 
+type Slope = Int where -2 <= it <= 2
+
+// The entries are c λ_{s,t}^u x + p. Each of those five numbers is a + bi + cj, for its own a, b
+// and c.
+test "a rectangle with names, whose numbers each step both ways" (
+  slopes: [[Slope; 3]; 5],
+  taller: Growth,
+  wider: Growth,
+) {
+  (m, n) = (2 + taller, 2 + wider)
+  [c, s, t, u, p] = slopes
+  corners = [("1", "1"), ("1", "n"), ("m", "1"), ("m", "n")].map(((i, j)) => {
+    names = "λ_\{{typed_sum(s, i, j)},{typed_sum(t, i, j)}}^\{{typed_sum(u, i, j)}}x"
+    "{typed_sum(c, i, j, names)}{typed_sum(p, i, j)}"
+  })
+
+  typed = "{corners[0]} & ... & {corners[1]}\n: & & :\n{corners[2]} & ... & {corners[3]}"
+  request = Request { size: :exactly(m, n) }
+
+  // A corner whose coefficient is 0 in letters has no names, so it's unlike any that has them.
+  nameless = [
+    c[0] + c[1] + c[2] == 0,
+    c[0] + c[1] == 0 and c[2] == 0,
+    c[0] + c[2] == 0 and c[1] == 0,
+  ]
+  if nameless.has(true) and c != [0, 0, 0] {
+    expect expand(typed, request) fails Refusal(refused) and refused.reason.contains("can't step")
+    return
+  }
+
+  expect printed(typed, request) == List.filled_by(m, row => List.filled_by(n, column => {
+    numbers = slopes.map(slope => Int(slope[0]) + slope[1] * (row + 1) + slope[2] * (column + 1))
+    (amount, power, plain) = (numbers[0], numbers[3], numbers[4])
+    if amount == 0 { return "{plain}" }
+    var term = if amount == 1 { "" } else if amount == -1 { "-" } else { "{amount}" }
+    term.add("λ_\{{numbers[1]},{numbers[2]}}")
+    if power != 1 {
+      term.add(if 0 <= power <= 9 { "^{power}" } else { "^\{{power}}" })
+    }
+
+    term.add("x")
+    if plain == 0 { return term }
+    if plain < 0 {
+      "{term}{plain}"
+    } else if amount < 0 {
+      "{plain}{term}"
+    } else {
+      "{term}+{plain}"
+    }
+  }))
+}
+
+// Types a + bi + cj, times some names, with a sign before each term. i and j are 1, m or n.
+fn typed_sum(slope: [Slope; 3], i: Str, j: Str, names: Str = "") -> Text {
+  [(slope[0], "1"), (slope[1], i), (slope[2], j)]
+    .map(((amount, letter)) => "+{amount}{letter.trim_prefix("1")}{names}".replace("+-", "-"))
+    .join("")
+}
+
 type Margin = Int where 0 <= it <= 2
 
 // Books draw one row and one column of dots, and write out the rows and columns around them. Uneven
@@ -251,6 +310,11 @@ table Stray  | text: Str {
   ampersand  | "&"
   zero       | "0"
   letter     | "n"
+  name       | "λ"
+  subscript  | "_"
+  power      | "^"
+  brace      | "\{"
+  comma      | ","
   large_zero | "O"
   across     | "⋯"
   down       | ":"
@@ -263,7 +327,7 @@ test "a damaged drawing is expanded or refused, and never crashes" (
   edits: List<(u8, Stray)>,
   growth: Growth,
 ) {
-  names = ["triangle", "tridiagonal", "circulant", "companion", "counting", "cross"]
+  names = ["triangle", "tridiagonal", "circulant", "companion", "counting", "cross", "vandermonde"]
   var chars = sample(names[Int(example) % names.size]).char_list().map(char => "{char}")
   for (at, stray) in edits.first_items(3) { chars[Int(at) % chars.size] = stray.text }
   expanded = expand(chars.join(""), Request { size: :letters(1 + growth) }) catch _ { return }

@@ -29,3 +29,15 @@ done
 printf '1 ... n\n' | "$PROGRAM" -m 1000000 | tr -s ' ' '\n' | cmp - expected
 printf '1\n:\nn\n' | "$PROGRAM" -m 1000000 | tr -d ' ' | cmp - expected
 printf '1 ... 1 7 ... 7\n' | "$PROGRAM" -m 1000000 -l p=999998 | wc -w | grep -qx 1000000
+
+# The same with names.
+printf 'a_1 ... a_n\n' | "$PROGRAM" -m 1000000 | tr -s ' ' '\n' | tr -d 'a_{}' | cmp - expected
+printf 'x^0\n:\nx^{1-n}\n' | "$PROGRAM" -m 1000000 | tr -d ' x^{}-' > out
+seq 0 999999 | cmp - out
+
+printf 'a_{11} & ... & a_{1n}\n: & & :\na_{m1} & ... & a_{mn}\n' | "$PROGRAM" -m 700x900 > out
+awk '
+  NF != 900 { exit 1 }
+  { for (j = 1; j <= NF; j++) if ($j != "a_{" NR "," j "}") exit 1 }
+  END { if (NR != 700) exit 1 }
+' out
