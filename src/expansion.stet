@@ -73,7 +73,9 @@ pub fn Expansion.values(self, row: Int) -> List<Value> {
 
   // A written entry is never changed.
   claim every index, cell in @placed.layout.cells {
-    if cell.row == row { result[cell.column - 1] == @placed.value(index) }
+    if cell.row == row {
+      expression.is_value_of(result[cell.column - 1], @placed.entries[index])
+    }
   }
 
   // Each run steps evenly from end to end, or has its one value if it stops short. That goes for
@@ -82,6 +84,19 @@ pub fn Expansion.values(self, row: Int) -> List<Value> {
     every column in 1..=result.size {
       if @placed.layout.is_on(run, row, column) {
         @placed.is_run_value(index, row, column, result[column - 1])
+      }
+    }
+  }
+
+  // Dots never turn one name into another. Both ends of a run have every name that it steps
+  // through.
+  claim every index, run in @placed.drawing.runs {
+    every column in 1..=result.size {
+      if @placed.layout.is_on(run, row, column) and not @placed.stops.has(index) {
+        every term in result[column - 1].terms {
+          @placed.entries[run.start].form.has(term.names)
+            and @placed.entries[run.end].form.has(term.names)
+        }
       }
     }
   }

@@ -33,6 +33,9 @@ pub fn Expression.map<T, U>(self, change: fn(T) -> U) -> Expression<U> {
 
 // Puts the numbers back among the names, without adding up any terms.
 pub fn Expression.to_sum<T: Copy>(take self) -> Sum<T> {
+  claim every term in result.terms { (old @form).has(term.names) }
+  claim identical(result.plain, (old @numbers)[0])
+
   var terms = List<Term<T>>(), first = 1
   terms.reserve(@form.size)
   for names in @form {
@@ -59,8 +62,20 @@ pub fn Expression.roles(self) -> List<Text> {
 }
 
 pub fn value_of(take exact: Expression<Fraction>) -> Value {
+  // Adding up makes no new names, and leaves the plain part alone.
+  claim every term in result.terms { (old exact).form.has(term.names) }
+  claim result.plain == (old exact).numbers[0]
+
   Sum { terms, plain } = take exact.to_sum()
   Sum { terms: sum.added_up(terms, (a, b) => a.plus(b), number => number.is_zero()), plain }
+}
+
+// Whether a value is what some names and numbers add up to. Without names, it's just the number.
+pub spec fn is_value_of(value: Value, exact: Expression<Fraction>) -> Bool {
+  exact.numbers.size > 0
+    and value.plain == exact.numbers[0]
+    and (every term in value.terms { exact.form.has(term.names) })
+    and (exact.form.size == 0 or (value_of(exact) returns _ and value_of(exact) == value))
 }
 
 // Whether this is reached by `taken` steps from `first`, where `steps` equal ones reach `last`.

@@ -84,7 +84,7 @@ pub spec fn Pattern.is_zero(self) -> Bool {
 // Whether this is a cell's value, once the terms that the pattern gives it are added up.
 pub spec fn Pattern.gives_value(self, row: Int, column: Int, value: Value) -> Bool {
   any exact: Expression<Fraction> {
-    @gives(row, column, exact) and expression.value_of(exact) == value
+    @gives(row, column, exact) and expression.is_value_of(value, exact)
   }
 }
 
@@ -104,7 +104,13 @@ pub fn Pattern.value(self, cell: Cell) -> Value {
   claim @gives_value(cell.row, cell.column, result)
 
   // This saves making a list for each cell of a matrix without names.
-  if @form.is_empty() and @planes is [only] { return Sum { terms: [], plain: only.at(cell) } }
+  if @form.is_empty() and @planes is [only] {
+    value = Sum { terms: [], plain: only.at(cell) }
+    spec exact = Expression { form: @form, numbers: [value.plain] }
+    prove @gives(cell.row, cell.column, exact) and expression.is_value_of(value, exact)
+    return value
+  }
+
   expression.value_of(@at(cell))
 }
 

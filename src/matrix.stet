@@ -80,7 +80,7 @@ pub spec fn Matrix.gives(self, piece: Piece, row: Int, column: Int, value: Value
   opaque
 
   match piece {
-    :entry(index) => index < @entries.size and value == expression.value_of(@entries[index])
+    :entry(index) => index < @entries.size and expression.is_value_of(value, @entries[index])
     :run(index) => index < @runs.size and @runs[index].gives_value(row, column, value)
     :region(index) => index < @regions.size and @regions[index].gives_value(row, column, value)
   }
@@ -127,7 +127,7 @@ pub fn Matrix.row(self, row: Int) -> List<Value> {
     every span in @spans[row - 1] {
       if span.piece is :entry(index) and index < @entries.size {
         every column in span.first..=span.last {
-          result[column - 1] == expression.value_of(@entries[index])
+          expression.is_value_of(result[column - 1], @entries[index])
         }
       }
     }

@@ -65,7 +65,7 @@ pub fn read(text: Str, request: Request) -> Placed {
   Placed {
     layout: layout.place(drawn, inferred, request),
     stops,
-    entries: inferred.values.map(value => value.map(number => letters.evaluate(number))),
+    entries: inferred.values.map(value => letters.evaluate_each(value)),
     letters,
     drawing: drawn,
     shape: inferred,
@@ -188,7 +188,7 @@ pub spec fn Placed.is_level_run(self, index: Size, value: Value) -> Bool {
   if @entries[run.start] == @entries[run.end] { return @value(run.start) == value }
   every taken in 0..=@layout.distance(run) {
     any exact: Expression<Fraction> {
-      @is_term(run, taken, exact) and expression.value_of(exact) == value
+      @is_term(run, taken, exact) and expression.is_value_of(value, exact)
     }
   }
 }
@@ -243,7 +243,7 @@ pub spec fn Placed.is_run_term(
 // The value that belongs in one of a run's cells.
 pub spec fn Placed.is_run_value(self, index: Size, row: Int, column: Int, value: Value) -> Bool {
   any exact: Expression<Fraction> {
-    @is_run_term(index, row, column, exact) and expression.value_of(exact) == value
+    @is_run_term(index, row, column, exact) and expression.is_value_of(value, exact)
   }
 }
 

@@ -1,5 +1,6 @@
 // The size that the user asks for, and what it makes of the letters in a shape.
 import ./drawing { Drawing }
+import ./expression { Expression }
 import ./fraction { Fraction }
 import ./polynomial { Polynomial, Symbol, number }
 import ./refusal { Refusal }
@@ -41,6 +42,13 @@ pub type Letters { pub readonly values: Map<Symbol, Polynomial> }
 // The value mustn't mention i or j.
 pub fn Letters.evaluate(self, value: Polynomial) -> Fraction {
   value.substituted(@values).to_constant() else panic("every letter has a number")
+}
+
+pub fn Letters.evaluate_each(self, entry: Expression<Polynomial>) -> Expression<Fraction> {
+  claim result.is_like(entry)
+  claim every k, exact in result.numbers { exact == @evaluate(entry.numbers[k]) }
+
+  Expression { form: entry.form, numbers: entry.numbers.map(value => @evaluate(value)) }
 }
 
 pub fn Request.letters(self, drawing: Drawing, shape: Shape) -> Letters {

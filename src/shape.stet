@@ -4,7 +4,7 @@
 // Each thing that the drawing shows becomes a linear equation. The drawing itself, with one cell
 // for each group of dots, solves them all, so they never contradict each other.
 import graph { UnionFind }
-import ./drawing { Drawing }
+import ./drawing { Drawing, Run }
 import ./equations { Equations }
 import ./expression { Expression }
 import ./mark { Direction }
@@ -32,15 +32,26 @@ pub fn Shape.can_stretch(self) -> Bool { @height.mentions(:n) or @width.mentions
 // The even step of each number from a run's start to its end, or none if the ends are unlike, or if
 // any step would have a letter in its denominator.
 pub fn Shape.steps(self, drawing: Drawing, index: Size) -> List<Polynomial>? {
+  claim (result is none) == @has_uneven_step(drawing.runs[index], @lengths[index])
+
   run = drawing.runs[index]
   (first, last) = (@values[run.start], @values[run.end])
+  distance = @lengths[index].plus_int(-1)
   if not first.is_like(last) { return none }
   var steps = List<Polynomial>()
   for k, start in first.numbers {
-    steps.push(try last.numbers[k].minus(start).divided_by(@lengths[index].plus_int(-1)))
+    steps.push(try last.numbers[k].minus(start).divided_by(distance))
   }
 
   steps
+}
+
+// The third of README.md's conditions for stopping short.
+spec fn Shape.has_uneven_step(self, run: Run, length: Polynomial) -> Bool {
+  (first, last) = (@values[run.start], @values[run.end])
+  not first.is_like(last) or any k, start in first.numbers {
+    last.numbers[k].minus(start).divided_by(length.plus_int(-1)) is none
+  }
 }
 
 // An equation is solved for its last unknown, so these are numbered in the order of the fields:

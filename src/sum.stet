@@ -34,6 +34,10 @@ pub fn added_up<T: Equal + Copy + Owned>(
   add: fn(T, T) -> T,
   is_dropped: fn(T) -> Bool,
 ) -> List<Term<T>> {
+  claim every term in result {
+    any given in old terms { given.names == term.names }
+  }
+
   var added = List<Term<T>>()
   added.reserve(terms.size)
   for term in take terms {
