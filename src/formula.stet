@@ -174,6 +174,7 @@ pub proof fn stays_zero(pattern: Pattern, row: Int, column: Int, value: Value) {
   prove every number: Fraction {
     if plane.gives(row, column, number) { number.top() == 0 }
   } by {
+    // The one plane is level, and its base is 0.
     rule.stays_level(plane, row, column, plane.base, number)
   }
 }

@@ -213,14 +213,6 @@ pub proof fn step_ratio(
     start.bottom() * step.bottom(),
   )
   claim end.is_ratio(p * step.bottom() + step.top() * count * q, q * step.bottom())
-
-  change_terms(
-    end,
-    start.top() * step.bottom() + step.top() * count * start.bottom(),
-    start.bottom() * step.bottom(),
-    p * step.bottom() + step.top() * count * q,
-    q * step.bottom(),
-  )
 }
 
 pub proof fn steps_from_first(

@@ -267,7 +267,6 @@ pub proof fn pattern_gives_run_term(
     taken = max(row - start.row, column - start.column)
     (down, right, steps) = (run.direction.down, run.direction.right, placed.layout.distance(run))
 
-    prove start.row + down * taken == row and start.column + right * taken == column
     formula.steps_evenly(
       pattern,
       start,

@@ -102,8 +102,6 @@ pub fn of_entries_and_runs(
   }
 
   for index, run in drawing.runs {
-    invariant if is_sound { has_runs(rows, drawing, layout, stops, index) }
-
     var start = layout.cells[run.start], end = layout.cells[run.end]
     spared = stops.get(index)?.spared
     if spared == run.start { start = start.moved(run.direction.down, run.direction.right) }
@@ -113,7 +111,6 @@ pub fn of_entries_and_runs(
     } else {
       for row in start.row..end.row + 1 {
         invariant if is_sound { has_runs(rows, drawing, layout, stops, index) }
-        invariant if is_sound { has_no_strays(rows, drawing, layout, stops) }
         invariant if is_sound {
           every at in 0..rows.size {
             every column: Int {
