@@ -39,6 +39,7 @@ Line the cells up in columns, or put `&` between them.
 | Write | For |
 |-|-|
 | `3`, `-1/2`, `0.25`, `2n-1`, `mn`, `n^2` | an entry. m is the number of rows, and n of columns |
+| `λ`, `-c_0`, `3a/2`, `a_{n,n-1}`, `x_2^{n-1}`, `k_1+k_2` | an entry with [names](#names) |
 | `...` or `⋯`, and `:` or `⋮` | horizontal and vertical dots |
 | `\` or `⋱`, and `/` or `⋰` | diagonal dots |
 | `O`, or a `0` that stands alone | a large zero, which fills its region |
@@ -108,6 +109,55 @@ For a region, put an `O` in it, or close it in with constant runs, as these slan
     :   \   \   7
     7  ...  7   3
 
+## Names
+    $ cat examples/vandermonde.txt
+    1  x_1  ...  x_1^{n-1}
+    :   :            :
+    1  x_m  ...  x_m^{n-1}
+    $ tmp/dots -m 3x4 examples/vandermonde.txt
+    1  x_1  x_1^2  x_1^3
+    1  x_2  x_2^2  x_2^3
+    1  x_3  x_3^2  x_3^3
+
+A name is one Latin or Greek letter, other than m, n, i, j and O. It may have one or two subscripts,
+and then a power. Those are written like entries without names, in braces if they're longer than one
+character. Names follow a term's coefficient, and come before any divisor, as in `nx_1y_1/2`. A number
+such as `1e-5` is refused.
+
+A subscript of two characters, each a digit, m or n, is two subscripts, as in `a_{1n}`. It's one if
+that name has a plainly single subscript elsewhere in the drawing, as in `a_2 ... a_{2n}`.
+
+Terms that differ only in their coefficients are added up, both when they're read and when they're
+printed, and any that comes to 0 is dropped. So `nw-w` is one term.
+
+### Expanding them
+Entries are **alike** if their named terms have the same names, with as many subscripts, in the same
+order. An entry's **numbers** are its coefficients, subscripts, powers (1 if unwritten) and plain part
+(0 if unwritten).
+
+- Between alike ends, each number steps evenly on its own. So `x ... nx^n` begins `x 2x^2 3x^3`.
+- A run with unlike ends is refused, unless it stops short. The third condition for that holds if the
+  ends are unlike, or if it holds for any of their numbers.
+- An entry beside a run is checked only if it's like the run's ends, and some number's step changes
+  with the size. All of its numbers then have to carry on.
+- A region that follows its border needs that border to be all alike, and each number to fit. Large
+  zeros and runs that stop short fill regions as they do without names.
+- Values agree when they print the same.
+- If any cell would have a subscript or a power that isn't whole, the drawing is refused. Zero and
+  negative ones are fine.
+
+### Printing them
+Cells hold no spaces, and their terms keep their order. The plain part comes last, or first if that
+avoids a leading minus, as in `1-λ`. Coefficients and powers of 1 aren't printed, but `x^0` is, and two
+subscripts always get a comma. Rules use the same notation, as in `a(i, j) = x_i^{j-1}`. Lengths to
+choose skip any letter that the drawing uses as a name, so with p and q in it the first is r.
+
+### Their limits
+- n still counts columns, so write `a_0 ... a_{n-1}`, and not `a_0 ... a_n`.
+- Diagonal dots tie rows to columns, so leave them out of an m by n drawing.
+- `1` isn't like `x`, so begin such a run with `x^0`.
+- `a_{10}` may be read as two subscripts.
+
 ## Sizes
 A size is the value of n, or rows and columns. If that doesn't settle the length of every run, the
 command says which to give:
@@ -122,18 +172,23 @@ command says which to give:
     0  0  2  2  2
     0  0  2  2  2
 
-A size that's too small, a term that doesn't carry on its run, runs that disagree where they meet, and
-a region with no determined value are refused with an explanation, and the exit code is 1. It's 2 for
-a wrong command line or a file that can't be read, and 3 if the output can't be written.
+A size that's too small, a run with unlike ends, a term that doesn't carry on its run, runs that
+disagree where they meet, a region with no determined value, and a subscript or a power that isn't
+whole are refused with an explanation, and the exit code is 1. It's 2 for a wrong command line or a
+file that can't be read, and 3 if the output can't be written.
 
 A side or a length is at most 1,000,000. Beyond that, the exit code is 2 for a number on the command
 line, and 1 for a side or a length that's worked out. A million cells take from 0.2 to 2 seconds. Each
-column takes about 200 bytes of memory. Each row takes about 50, and 40 more for each run or region
-that crosses it, so a million rows with fifty runs down them would need about 2 GB.
+column takes about 240 bytes of memory. Each row takes about 50, and 40 more for each run or region
+that crosses it, so a million rows with fifty runs down them would need about 2 GB. Each
+name in a cell adds about a second to a million cells, and about 350 bytes to a column, so a million
+columns with five or six names in each would need about 2 GB too.
 
 ## What's proved
 The proofs start from the entries and runs that were read from the drawing, and end at the exact
-values in each row, just before they're written as text. Whenever there's a matrix:
+values in each row, just before they're written as text. With names, what follows holds of each number
+before a cell's terms are added up. It's proved that adding up keeps the plain part and makes no new
+names, but that it gives each term the right total is only tested. Whenever there's a matrix:
 
 - **Cells.** Each row has exactly one value for each column. Every row is accepted before the first
   is printed.
@@ -144,15 +199,17 @@ values in each row, just before they're written as text. Whenever there's a matr
 - **Runs.** Each run steps evenly through all of its cells, from the entry at one end to the entry at
   the other. If it stops short, it has its one value in every cell but the slanting run's end. So runs
   that meet agree, and no run gives a value to a cell that isn't its own.
+- **Names.** A run that doesn't stop short has alike ends, and every term in its cells has names that
+  both ends have. Every subscript and power in the matrix is whole.
 - **Stopping short.** A run stops short just when the three conditions above hold, whatever the size.
   The algebra that compares entries in letters, and finds a letter in a denominator, is only tested.
 - **Terms.** A term beside a run carries on its step, with just the exceptions above. When one is
   refused, the value that's offered in its place does fit. Deciding whether a step is the same at
   every size is only tested.
-- **Regions.** A region with no large zero doesn't reach the edge. Its values fit every entry on its
-  border and both ends of every run there, or else they're the value of a run that stops short, which
-  the rest of the border shares, leaving aside slanting runs and their ends. Finding each region's
-  cells and border is only tested, and so is that no other values would fit.
+- **Regions.** A region with no large zero doesn't reach the edge. It's like every entry on its border
+  and both ends of every run there, and its numbers fit them. Or else it has the value of a run that
+  stops short, which the rest of the border shares, leaving aside slanting runs and their ends.
+  Finding each region's cells and border is only tested, and so is that no other values would fit.
 - **Large zeros.** A region that a large zero fills is all zeros. It shares some of its border with a
   region that has a zero in the drawing, unless neither has a border, and the two don't lie wholly on
   opposite sides of a run that borders both. That the zero does fill its region, and which region
@@ -164,12 +221,12 @@ both of its ends, that no cell is left uncovered, and that reducing a fraction l
 
 A program that refused every drawing would meet most of those claims, so it's the tests that show
 that a good drawing is accepted. These are only tested too: reading the drawing, working out lengths
-and positions, refusing a size that's too small, keeping fractions in lowest terms, the printing, and
-that the printed rules give the printed matrix.
+and positions, refusing a size that's too small, keeping fractions in lowest terms, the printing, that
+values are equal just when they print the same, and that the printed rules give the printed matrix.
 
-The tests compare whole matrices with plain models. On random drawings, they compare both rules for
-textbook drawings with a slow model, check the printed rules against the matrix, and check that each
-large zero fills just its own region, at sizes where the regions keep their borders. Where regions
-split, merge or vanish, there are only examples, in src/zeros.tests. Generated drawings also check that
-a large zero that moves is read as if it were typed where it went, that a 0 that stands alone is read
-as an `O`, and that every other 0 keeps its place.
+The tests compare whole matrices with plain models. On random drawings, with names and without, they
+compare the rules for runs and terms with a slow model, and check the printed rules against the
+matrix. They check that each large zero fills just its own region, at sizes where the regions keep
+their borders. Where regions split, merge or vanish, there are only examples, in src/zeros.tests.
+Generated drawings also check that a large zero that moves is read as if it were typed where it went,
+that a 0 that stands alone is read as an `O`, and that every other 0 keeps its place.
