@@ -1,11 +1,14 @@
 # Notes
 
 ## Open questions about the spec
-- **Does a term that comes to 0 need whole subscripts?** Here, it doesn't, since it's dropped and the
-  cell no longer has them. So `-a_1 ... a_2` at size 3 is `-a_1 0 a_2`. The alternative is to refuse it.
-- **Is `3e+2f` a sum, or a number such as `1e-5` and then a name?** Here, it's refused, so that
-  `1e-5x` is never misread. `2f+3e` is read, and so is `3e + 2f` between `&`s. The alternative is to
-  refuse only an exponent that no letter follows.
+- **May filler let a large zero spread across the dots?** Here, it may not. Read as blanks, the dots of
+  a triangular matrix would let its `O` wipe out the triangle. That breaks rule 5, and the old case of
+  a triangle at 4x5, so it's refused. The alternative is to print it, with the note.
+- **Are dots filler when there's a large zero on both sides?** Here, they are, since only their own
+  cells turn to zeros. So examples/identity.txt at 3x4 has two ones, in its corners, and the note. The
+  alternative is to refuse whenever a large zero would take the dots' cells.
+- **Is a `0` that only filler leads to still an entry?** Here, it is, by rule 11. Rubbing the dots out by
+  hand may leave it standing alone, as a large zero, and the alternative is to read it so.
 
 ## Rules that must always hold
 1. Every cell of the result has exactly one value.
@@ -14,7 +17,7 @@
    at the other, unless it stops short. A run that stops short does so at every size, and puts only its
    one value between its ends.
 4. Runs that meet agree there, or else I get no matrix. Values agree when they print the same.
-5. A large zero fills its own region, and no other.
+5. A large zero fills its own region, and no other, even if the dots between them are taken as filler.
 6. Nothing is made up: a size that's too small, or a region with no determined value, is refused with
    an explanation, and no part of a matrix is printed.
 7. The printed rules give the printed matrix, with names too.
@@ -25,6 +28,9 @@
     changes whether another 0 stands alone. Then rule 11 wins.
 11. A 0 that doesn't stand alone is never moved or dropped.
 12. Dots never turn one name into another, or give a subscript or power that isn't whole.
+13. Diagonal dots are filler only if I give rows and columns, and the dots don't allow that shape. So a
+    drawing and a size that give a matrix with the dots as runs give that one, and no note about filler.
+14. When I give rows and columns, the matrix has just that many of each.
 
 ## Other rules
 ### Reading a drawing
@@ -44,11 +50,13 @@
 - A name is a capital or small letter of the Latin or Greek script, so `ϕ` and `â` are names, and a raised `ⁿ` isn't.
 - Names aren't reordered or multiplied out: `xy` and `yx` are different terms, `xx` isn't `x^2`, and `a+b` doesn't agree with `b+a`.
 - Terms that are added up stand where the first of them stood.
+- A term that comes to 0 needn't have whole subscripts, so `-a_1 ... a_2` at size 3 is `-a_1 0 a_2`.
+- `3e+2f` is refused, as `1e-5x` is. `2f+3e` is read, and so is `3e + 2f` between `&`s.
 - Where the drawing fixes m or n, or ties m to n, terms are added up with that put in. So in a square drawing, `a_m+a_n` is the one term `2a_n`.
 - The size plays no part in whether entries are alike, so `nx-4x` is like `x` even at size 4.
 - A name that's typed counts for reading `a_{12}` and for naming lengths, even if its term comes to 0.
 - Lengths to choose are p to w, without the drawing's names, and then p9, p10 and so on.
-- A run with unlike ends is refused before the size or the lengths are looked at.
+- A run with unlike ends is refused before the size or the lengths are looked at, unless diagonal dots are taken as filler. Then that goes for what's left.
 - A rule has spaces between its terms, and none in its braces. Its coefficients are multiplied out, as in `jx - x`, unless they have a letter in the denominator, as in `(j - 1)x/(n - 1)`.
 
 ### Stretching
@@ -60,6 +68,12 @@
 - A run's two ends can't share a cell, so size 1 is too small for `1 ... n`.
 - n is the number of rows if the drawing fixes the number of columns and not of rows.
 - One number as the size sets both m and n. For a drawing that can't stretch, it has to be the longer side.
+
+### Filler
+- The shape that dots allow is the one on the `Size:` line, such as n by n. A size of that shape that's too small, or gives a run a length that isn't whole, is refused with the dots as runs.
+- The shape alone decides. So dots are filler even if, as runs, they'd be refused for unlike ends, for their lengths or for an entry that nothing places.
+- Columns and lone `0`s are settled with the dots in place. A row or a column that held only filler stays, as blanks.
+- A large zero may take the cell of filler dots only if, on each side of that cell, the drawing has parallel dots, or has blanks that are all in regions with large zeros. The size plays no part.
 
 ### Terms beside a run
 - An entry that touches a slanting run's end at a corner is checked at just those sizes where it still touches it.
