@@ -11,7 +11,7 @@ pub data Entry { cell: Cell, value: Expression<Polynomial> }
 // `start` and `end` are indexes of entries. A run includes both.
 pub data Run { start: Size, end: Size, direction: Direction }
 
-// Entries and runs are in reading order.
+// Entries, runs and dots are in reading order.
 pub type Drawing {
   pub readonly height: Int,
   pub readonly width: Int,
@@ -20,8 +20,9 @@ pub type Drawing {
   pub readonly entries: List<Entry> = [],
   pub readonly runs: List<Run> = [],
   pub readonly large_zeros: List<Cell> = [],
+  pub readonly dots: Map<Cell, Direction> = Map(),
+  pub readonly filler: Cell? = none,  // The first of the slanting dots that were read as blanks.
   entry_indexes: Map<Cell, Size> = Map(),
-  dotted: Set<Cell> = Set(),
 }
   claim every index, entry in @entries { @entry_indexes.get(entry.cell) == index }
   claim every cell, index in @entry_indexes {
@@ -54,7 +55,7 @@ pub fn read(text: Str) -> Drawing {
   }
 
   for (cell, direction) in dots {
-    drawing.dotted.add(cell)
+    drawing.dots[cell] = direction
     before = cell.moved(-direction.down, -direction.right)
     if mark_at(marks, before) == :dots(direction) { continue }
     var after = cell
@@ -73,6 +74,18 @@ pub fn read(text: Str) -> Drawing {
   drawing
 }
 
+// Reads the slanting dots as blank cells, or returns none if there are none. Their ends stay
+// entries, even a 0 that now stands alone.
+pub fn Drawing.without_slanting_dots(self) -> Drawing? {
+  slanting =
+    @dots.filter_map((cell, direction) => if direction.is_slanting() { cell } else { none })
+  var left = copy self
+  left.filler = try slanting.first()
+  left.runs.retain(run => not run.direction.is_slanting())
+  left.dots.retain((_, direction) => not direction.is_slanting())
+  left
+}
+
 pub fn Drawing.entry_at(self, cell: Cell) -> Size? {
   claim if result is some(index) { index < @entries.size and @entries[index].cell == cell }
   claim every index, entry in @entries {
@@ -84,7 +97,7 @@ pub fn Drawing.entry_at(self, cell: Cell) -> Size? {
 
 // Whether a cell has no entry and no dots. It may have a large zero.
 pub fn Drawing.is_blank(self, cell: Cell) -> Bool {
-  not @entry_indexes.has(cell) and not @dotted.has(cell)
+  not @entry_indexes.has(cell) and not @dots.has(cell)
 }
 
 pub spec fn Drawing.ends_slanting_run(self, entry: Int) -> Bool {
