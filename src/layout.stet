@@ -5,7 +5,7 @@ import ./fraction { whole }
 import ./mark { Direction }
 import ./polynomial { Polynomial }
 import ./refusal { Refusal }
-import ./request { Count, Letters, Request, max_count }
+import ./request { Count, Dimensions, Letters, Request, max_count }
 import ./shape { Shape }
 
 // `cells` has the place of each of the drawing's entries.
@@ -46,9 +46,14 @@ pub fn place(drawing: Drawing, shape: Shape, request: Request) -> Layout {
       ""
     }
 
-    verdict = if misfit.is_too_small { "is too small for" } else { "doesn't suit" }
-    fail Refusal("size {request.size} {verdict} the drawing: {misfit.reason}{hint}")
+    fail Refusal("{misfit.describe(request.size)}{hint}")
   }
+}
+
+// Says why a shape never has these sides, whatever lengths are chosen. Returns none if it may.
+pub fn why_unsuited(shape: Shape, size: Dimensions) -> Text? {
+  check_sides(shape, size, size.side_letters(shape)) catch misfit { return misfit.describe(size) }
+  none
 }
 
 // Every entry is inside the matrix, and no two share a cell.
@@ -101,6 +106,11 @@ data Misfit { is_too_small: Bool, reason: Text }
 fn too_small(take reason: Text) -> Misfit { Misfit { is_too_small: true, reason } }
 fn unsuited(take reason: Text) -> Misfit { Misfit { is_too_small: false, reason } }
 
+fn Misfit.describe(self, size: Dimensions) -> Text {
+  verdict = if @is_too_small { "is too small for" } else { "doesn't suit" }
+  "size {size} {verdict} the drawing: {@reason}"
+}
+
 fn lay_out(drawing: Drawing, shape: Shape, request: Request, letters: Letters) -> Layout {
   claim if succeeds {
     has_room_for_each(result) and result.cells.size == shape.positions.size
@@ -112,7 +122,7 @@ fn lay_out(drawing: Drawing, shape: Shape, request: Request, letters: Letters) -
 
   claim if succeeds { result.height <= max_count and result.width <= max_count }
 
-  check_sides(shape, request, letters)
+  check_sides(shape, request.size, letters)
   var lengths = List<Int>()
   for run, length in shape.lengths {
     lengths.push(count(length, letters, 2, "the length of {drawing.describe_run(run)}"))
@@ -159,10 +169,10 @@ fn check_runs(drawing: Drawing, layout: Layout, lengths: [Int]) {
   }
 }
 
-fn check_sides(shape: Shape, request: Request, letters: Letters) {
+fn check_sides(shape: Shape, size: Dimensions, letters: Letters) {
   height = letters.evaluate(shape.height)
   width = letters.evaluate(shape.width)
-  is_met = match request.size {
+  is_met = match size {
     :exactly(rows, columns) => height == whole(rows) and width == whole(columns)
 
     // One number for a drawing that can't stretch has to be its longer side.

@@ -53,6 +53,14 @@ test "the sides keep the relation that the drawing gives them" {
     == "size 3 doesn't suit the drawing: its rows and columns are always 2 by 2"
 }
 
+test "the sides can be checked before lengths are chosen, or every entry is placed" {
+  two_runs = "1\n  ⋱\n    1\n      ⋱\n        1"
+  loose = "1\n  ⋱   5\n    ⋱\n      ⋱\n        1"
+  solved = shape.solve(drawing.read(each(two_runs, loose)))
+  expect why_unsuited(solved, :exactly(each(3, 6), 4))?.ends_with("are always n by n") == true
+  expect why_unsuited(solved, each(Dimensions.exactly(1, 1), :exactly(9, 9))) is none
+}
+
 test "a run that can't stretch is pointed out" {
   expect placed("1 2 3\n4 ⋯ 6", :exactly(2, 5))
     == "size 2x5 doesn't suit the drawing: its rows and columns are always 2 by 3, since entries that are drawn side by side keep a run from stretching"

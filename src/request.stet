@@ -51,8 +51,9 @@ pub fn Letters.evaluate_each(self, entry: Expression<Polynomial>) -> Expression<
   Expression { form: entry.form, numbers: entry.numbers.map(value => @evaluate(value)) }
 }
 
-pub fn Request.letters(self, drawing: Drawing, shape: Shape) -> Letters {
-  (m, n) = match @size {
+// Just m and n, which are all that a shape's sides are written in.
+pub fn Dimensions.side_letters(self, shape: Shape) -> Letters {
+  (m, n) = match self {
     :letters(n) => (n, n)
     :exactly(rows, columns) => (rows, if shape.width.mentions(:n) { columns } else { rows })
   }
@@ -60,6 +61,11 @@ pub fn Request.letters(self, drawing: Drawing, shape: Shape) -> Letters {
   var values = Map<Symbol, Polynomial>()
   if shape.height.mentions(:m) { values[:m] = number(m) }
   if shape.can_stretch() { values[:n] = number(n) }
+  Letters { values }
+}
+
+pub fn Request.letters(self, drawing: Drawing, shape: Shape) -> Letters {
+  var values = @size.side_letters(shape).values
   choices = shape.chosen_runs.keys()
   for (name, length) in @lengths {
     choice = choices.first_where(symbol => symbol.text() == name)

@@ -69,6 +69,19 @@ pub fn infer(drawing: Drawing) -> Shape {
     result.positions.size == drawing.entries.size and result.values.size == drawing.entries.size
   }
 
+  solved = solve(drawing)
+  if solved.positions.find_where(at => has_unknown(at.row) or has_unknown(at.column))
+      is some(index) {
+    fail Refusal(
+      "nothing says where the entry at {drawing.entries[index].cell} in the drawing belongs. Join it to another entry, or line it up with one"
+    )
+  }
+
+  solved
+}
+
+// The sides and the lengths are always settled, but a position may be left with unknowns in it.
+pub fn solve(drawing: Drawing) -> Shape {
   var solver = Solver(drawing)
   solver.pin_to_edges(drawing)
   solver.join_runs(drawing)
@@ -82,12 +95,6 @@ pub fn infer(drawing: Drawing) -> Shape {
     row: equations.reduce(at.row),
     column: equations.reduce(at.column),
   })
-
-  if positions.find_where(at => has_unknown(at.row) or has_unknown(at.column)) is some(index) {
-    fail Refusal(
-      "nothing says where the entry at {drawing.entries[index].cell} in the drawing belongs. Join it to another entry, or line it up with one"
-    )
-  }
 
   height = equations.reduce(solver.height)
   width = equations.reduce(solver.width)
