@@ -1,10 +1,14 @@
 // The whole job, from typed text to a matrix that's known to have a value in every cell.
+import ./drawing { Drawing }
 import ./expression
+import ./filler
 import ./filling { Filling }
+import ./layout
 import ./matrix { Clash, Matrix, NotWhole }
 import ./placed { Placed }
 import ./refusal { Refusal }
 import ./request { Request }
+import ./shape
 import ./span { Piece }
 import ./sum { Value }
 import ./terms { Mismatch }
@@ -18,8 +22,26 @@ pub type Expansion {
   claim @matrix.has_entries_and_runs(@placed) and @matrix.has_regions(@fillings)
   claim every filling in @fillings { filling.is_justified(@placed) }
 
-// Every row is worked out here, so that a refusal comes before anything is printed.
+// Diagonal dots are runs, unless they don't allow the rows and columns that are asked for.
 pub fn expand(text: Str, request: Request) -> Expansion {
+  drawn = drawing.read(text)
+  expand_drawing(drawn, request) catch refused {
+    if request.size is :letters(_) { fail refused }
+    left = drawn.without_slanting_dots() else fail refused
+    unsuited = layout.why_unsuited(shape.solve(drawn), request.size) else fail refused
+    expand_what_is_left(drawn, left, request) catch again {
+      fail Refusal("{unsuited}. Taking its diagonal dots as filler doesn't help: {again.reason}")
+    }
+  }
+}
+
+fn expand_what_is_left(drawn: Drawing, left: Drawing, request: Request) -> Expansion {
+  filler.check_zeros(drawn, left)
+  expand_drawing(left, request)
+}
+
+// Every row is worked out here, so that a refusal comes before anything is printed.
+fn expand_drawing(drawn: Drawing, request: Request) -> Expansion {
   // There's no matrix unless the terms beside each run carry on its step.
   claim if succeeds {
     every index, run in result.placed.drawing.runs {
@@ -31,7 +53,7 @@ pub fn expand(text: Str, request: Request) -> Expansion {
 
   // The claims on these two steps hold of the result.
   claim if succeeds {
-    placed.read(text, request) returns given and identical(result.placed, given)
+    placed.of_drawing(drawn, request) returns given and identical(result.placed, given)
   }
 
   claim if succeeds {
@@ -43,7 +65,7 @@ pub fn expand(text: Str, request: Request) -> Expansion {
     every row in 1..=result.matrix.spans.size { result.matrix.row(row) returns _ }
   }
 
-  at_size = placed.read(text, request)
+  at_size = placed.of_drawing(drawn, request)
   if terms.first_mismatch(at_size) is some(mismatch) { fail explain_mismatch(mismatch, at_size) }
   fillings = filling.of_regions(at_size)
   full = matrix.assemble(at_size, fillings)

@@ -1,9 +1,12 @@
+import ./drawing
 import ./request { Count, Request }
 import ./samples { sample }
 
 // Returns each region's rule, or the reason for refusing, without its advice.
 fn rules(text: Str, n: Count) -> Text {
-  fillings = of_regions(placed.read(text, Request { size: :letters(n) })) catch refused {
+  fillings = of_regions(placed.of_drawing(drawing.read(text), Request {
+    size: :letters(n),
+  })) catch refused {
     return refused.reason.cut('.').0
   }
 
@@ -53,7 +56,7 @@ test "a region takes the value of a run that stops short" {
 }
 
 test "a run that stops short borders a region that's only beside its end" {
-  at_size = placed.read("1 ⋯ 0 0 ⋯ 0\n⋮ ⋱       ⋮\n0 ⋯ 1 0 ⋯ 0", Request {
+  at_size = placed.of_drawing(drawing.read("1 ⋯ 0 0 ⋯ 0\n⋮ ⋱       ⋮\n0 ⋯ 1 0 ⋯ 0"), Request {
     size: :exactly(3, each(5, 9)),
     lengths: [("p", 3)],
   })
@@ -115,7 +118,8 @@ test "a run that stops short doesn't border a region that lies beyond its end" {
       ⋱  O   ⋮   ⋮
     O    -1  0 ⋯ 2
     """
-  at_size = placed.read(box, Request { size: :exactly(7, 8), lengths: [("p", 3)] })
+  at_size =
+    placed.of_drawing(drawing.read(box), Request { size: :exactly(7, 8), lengths: [("p", 3)] })
   expect at_size.stops.size == 1
   expect of_regions(at_size)
       .filter(filling => not filling.is_large_zero)
@@ -149,13 +153,13 @@ test "a region has to fit both ends of the runs around it, at every size" (
     size: :exactly(max(3, height - 1 + growths[0]), max(3, width - 1 + growths[1])),
   }
 
-  level = placed.read(words.map(row => row.join("&")).join("\n"), request)
+  level = placed.of_drawing(drawing.read(words.map(row => row.join("&")).join("\n")), request)
   expect of_regions(level).map(filling => filling.rule.text()) == ["1"]
 
   ends = level.drawing.runs.flat_map(run => List.filled(1, run.start) + [run.end])
   cell = level.drawing.entries[ends[Int(spoiled) % ends.size]].cell
   words[cell.row - 1][cell.column - 1] = "2"
-  uneven = placed.read(words.map(row => row.join("&")).join("\n"), request)
+  uneven = placed.of_drawing(drawing.read(words.map(row => row.join("&")).join("\n")), request)
   expect of_regions(uneven) fails Refusal(refused)
     and refused.reason.contains("no evenly stepping rule fits")
 }
@@ -187,7 +191,7 @@ test "a run that stops short borders a region that's drawn along it, at the smal
     ⋮ ⋮ ⋱ ⋮
     0 0 ⋯ 5
     """
-  at_size = placed.read(above, Request { size: :exactly(7, each(3, 4, 5)) })
+  at_size = placed.of_drawing(drawing.read(above), Request { size: :exactly(7, each(3, 4, 5)) })
   expect of_regions(at_size)[0].rule == formula.zero()
 }
 

@@ -50,6 +50,6 @@ fn main() -> u8 {
     return stop(output_lost, "the output is incomplete: {e}")
   }
 
-  if report.warning(expanded.placed) is some(warning) { io.print_error("dots: note: {warning}") }
+  for note in report.notes(expanded.placed) { io.print_error("dots: note: {note}") }
   0
 }

@@ -10,6 +10,16 @@ fn refusal(reason: Str) -> CommandResult {
   CommandResult { exit_code: 1, stderr: "dots: {reason}\n" }
 }
 
+fn no_help(size: Str, sides: Str, reason: Str) -> CommandResult {
+  refusal(
+    "size {size} doesn't suit the drawing: its rows and columns are always {sides}. Taking its diagonal dots as filler doesn't help: {reason}"
+  )
+}
+
+fn zero_crosses(cell: Str) -> Text {
+  "a large zero would spread beyond its own region, across the dots at {cell} in the drawing"
+}
+
 test "the matrix is printed with its columns aligned" with scenarios {
   with_tool(() => {
     expect run_command("-m 3 in") == CommandResult { stdout: "1  2  3\n" }
@@ -271,7 +281,7 @@ test "a large zero that's typed between two columns doesn't push them apart" wit
                     1
       """
     expect run_command("-m 4x5", input: triangle)
-      == refusal("size 4x5 doesn't suit the drawing: its rows and columns are always n by n")
+      == no_help("4x5", "n by n", zero_crosses("(4, 4)"))
   })
 }
 
@@ -333,7 +343,7 @@ test "a 0 that stands alone between two columns doesn't push them apart" with sc
         {zero}         1
       """
     expect run_command("-m 4x5", input: triangle)
-      == refusal("size 4x5 doesn't suit the drawing: its rows and columns are always n by n")
+      == no_help("4x5", "n by n", zero_crosses("(3, 3)"))
   })
 }
 
@@ -530,5 +540,178 @@ test "lengths to choose skip the drawing's names" with scenarios {
     expect run_command("-m 5", input: drawing).stderr.contains("Give --length r=N")
     expect run_command("-m 5 --length p=2", input: drawing)
       == refusal("the drawing has no length named p to choose")
+  })
+}
+
+fn filler_note(cell: Str) -> Text {
+  "dots: note: the diagonal dots don't allow this shape, so they're taken as filler. The first are at {cell} in the drawing\n"
+}
+
+const m_by_n = """
+  a_\{11}  a_\{12}  ...  a_\{1n}
+  a_\{21}  a_\{22}  ...  a_\{2n}
+    :       :      \\     :
+  a_\{m1}  a_\{m2}  ...  a_\{mn}
+  """
+
+fn vandermonde_to(last: Str) -> Text {
+  """
+    1  x_1  x_1^2  ...  x_1^\{n-1}
+    1  x_2  x_2^2  ...  x_2^\{n-1}
+    :   :     :     \\       :
+    1  x_{last}  x_{last}^2  ...  x_{last}^\{n-1}
+    """
+}
+
+test "diagonal dots that don't allow the rows and columns are filler" with scenarios {
+  with_tool(() => {
+    expect run_command("-m 3x4", input: m_by_n) == CommandResult {
+      stdout: """
+        a_\{1,1}  a_\{1,2}  a_\{1,3}  a_\{1,4}
+        a_\{2,1}  a_\{2,2}  a_\{2,3}  a_\{2,4}
+        a_\{3,1}  a_\{3,2}  a_\{3,3}  a_\{3,4}
+
+        """,
+      stderr: filler_note("(3, 3)"),
+    }
+
+    expect run_command("-m 4x4", input: vandermonde_to("n")) == CommandResult {
+      stdout: """
+        1  x_1  x_1^2  x_1^3
+        1  x_2  x_2^2  x_2^3
+        1  x_3  x_3^2  x_3^3
+        1  x_4  x_4^2  x_4^3
+
+        """,
+      stderr: filler_note("(3, 4)"),
+    }
+
+    expect run_command("-m 2x5", input: "1  ...  1\n:   \\   :\n1  ...  1\n")
+      == CommandResult { stdout: "1  1  1  1  1\n1  1  1  1  1\n", stderr: filler_note("(2, 2)") }
+  })
+}
+
+test "with filler, the rules and the lengths to choose are those of what's left" with scenarios {
+  with_tool(() => {
+    expect run_command("4x3", input: "1  ...    n\n:   /     :\nm  ...  m+n-1\n") == CommandResult {
+      stdout: """
+        1  2  3
+        2  3  4
+        3  4  5
+        4  5  6
+
+        Size: m by n, where m = 4, n = 3
+
+        Lengths of the runs:
+          A = D = n = 3
+          B = C = m = 4
+
+        Runs:
+          A  a(1, j) = j          for 1 <= j <= n
+          B  a(i, 1) = i          for 1 <= i <= m
+          C  a(i, n) = n + i - 1  for 1 <= i <= m
+          D  a(m, j) = m + j - 1  for 1 <= j <= n
+
+        Regions, in the cells that are left:
+          a(i, j) = i + j - 1  for 1 < i < m, 1 < j < n  (from its border)
+
+        """,
+      stderr: filler_note("(2, 2)"),
+    }
+
+    // As runs, these dots leave no length to choose.
+    fewer = "1 ⋯ 1 2 ⋯ 2\n⋮ ⋱ ⋮ ⋮ ⋰ ⋮\n1 ⋯ 1 2 ⋯ 2"
+    expect run_command("-m 2x5 -l p=2", input: fewer)
+      == CommandResult { stdout: "1  1  2  2  2\n".repeat(2), stderr: filler_note("(2, 2)") }
+    expect run_command("-m 2x5", input: fewer) == no_help(
+      "2x5",
+      "n/2 by n",
+      "the size doesn't settle the length of every run. Give --length p=N for the run drawn from (1, 1) to (1, 3)",
+    )
+  })
+}
+
+test "a size that's one number, or a shape that the dots allow, keeps them as runs" with scenarios {
+  with_tool(() => {
+    corners = "a_\{11}  ...  a_\{1n}\n  :      \\     :\na_\{m1}  ...  a_\{mn}\n"
+    expect run_command("3x3", input: corners) == CommandResult {
+      stdout: """
+        a_\{1,1}  a_\{1,2}  a_\{1,3}
+        a_\{2,1}  a_\{2,2}  a_\{2,3}
+        a_\{3,1}  a_\{3,2}  a_\{3,3}
+
+        Size: n by n, where n = 3
+
+        Lengths of the runs:
+          A = B = C = D = E = n = 3
+
+        Runs:
+          A  a(1, j) = a_\{1,j}  for 1 <= j <= n
+          B  a(i, 1) = a_\{i,1}  for 1 <= i <= n
+          C  a(i, i) = a_\{i,i}  for 1 <= i <= n
+          D  a(i, n) = a_\{i,n}  for 1 <= i <= n
+          E  a(n, j) = a_\{n,j}  for 1 <= j <= n
+
+        """,
+    }
+
+    expect run_command("-m 4", input: vandermonde_to("m")) == CommandResult {
+      stdout: "1  x_1  x_1^2  x_1^3\n1  x_2  x_2^2  x_2^3\n1  x_3  x_3^2  x_3^3\n",
+    }
+
+    // That goes even for drawings that are then refused.
+    for (size, drawing, reason) in [
+      ("3", vandermonde_to("m"), "size 3 is too small"),
+      ("4x4", "1 ⋯ 1 O O\nO ⋱ O ⋱ O\nO O 1 ⋯ 1", "size 4x4 is too small"),
+      ("5x5", "x O O\nO ⋱ O\nO O y", "can't step from x to y"),
+      ("5x5", "1 O O 2\nO ⋱ ⋰ O\nO ⋰ ⋱ O\n2 O O 1", "disagrees with itself"),
+    ] {
+      answer = run_command(size, input: drawing)
+      expect answer.exit_code == 1 and answer.stderr.contains(reason)
+      expect not answer.stderr.contains("filler")
+    }
+  })
+}
+
+test "if filler doesn't help, the refusal says why after the shape" with scenarios {
+  with_tool(() => {
+    expect run_command("2x4", input: m_by_n) == no_help(
+      "2x4",
+      "n by n",
+      "size 2x4 is too small for the drawing: the length of the run drawn from (2, 1) to (4, 1) is m - 1, which comes to 1, and it has to be at least 2",
+    )
+    expect run_command("3x4", input: "1  ...  n\n:   \\   :\nm  ...  mn\n") == no_help(
+      "3x4",
+      "n by n",
+      "the region that starts at (2, 2) in the matrix has no determined value: no evenly stepping rule fits all of its border. Put a large zero (O) in it, or surround it with runs that agree",
+    )
+    expect run_command("3x4", input: sample("triangle"))
+      == no_help("3x4", "n by n", zero_crosses("(2, 2)"))
+  })
+}
+
+test "filler needs an entry at each end, but they needn't be alike" with scenarios {
+  with_tool(() => {
+    expect run_command("2x3", input: "1 ⋯ 1\n⋮ ⋱\n1")
+      == refusal("the diagonal dots at (2, 2) in the drawing need a written entry at each end")
+    expect run_command("-m 2x3", input: "x O O\nO ⋱ O\nO O y")
+      == CommandResult { stdout: "x  0  0\n0  0  y\n", stderr: filler_note("(2, 2)") }
+  })
+}
+
+test "a 0 that only filler leads to fills no region" with scenarios {
+  with_tool(() => {
+    expect run_command("3x4", input: "1\n  ⋱\n    0").stderr
+      .contains("filler doesn't help: the region that starts at (1, 2) in the matrix has no")
+  })
+}
+
+test "the note about filler comes before the one about fractions" with scenarios {
+  with_tool(() => {
+    expect run_command("-m 2x3", input: "1 ⋯ 0\n⋮ ⋱ ⋮\n1 ⋯ 0") == CommandResult {
+      stdout: "1  1/2  0\n1  1/2  0\n",
+      stderr: filler_note("(2, 2)")
+        + "dots: note: the run drawn from (1, 1) to (1, 3) goes from 1 to 0 in steps of -1/2. For a constant run, write the same entry at both ends\n",
+    }
   })
 }

@@ -1,8 +1,9 @@
+import ./drawing
 import ./request { Count, Request }
 import ./samples { sample }
 
 fn expanded(text: Str, n: Count) -> Text {
-  at_size = placed.read(text, Request { size: :letters(n) })
+  at_size = placed.of_drawing(drawing.read(text), Request { size: :letters(n) })
   matrix = assemble(at_size, filling.of_regions(at_size))
   List
     .filled_by(matrix.spans.size, index => index + 1)

@@ -37,7 +37,7 @@ pub type Placed {
     @stops.has(index) or @entries[run.start].is_like(@entries[run.end])
   }
 
-pub fn read(text: Str, request: Request) -> Placed {
+pub fn of_drawing(drawn: Drawing, request: Request) -> Placed {
   claim if succeeds {
     every index, entry in result.entries {
       entry.is_like(result.shape.values[index]) and every k, number in entry.numbers {
@@ -49,7 +49,6 @@ pub fn read(text: Str, request: Request) -> Placed {
   // The size plays no part in which runs stop short.
   claim if succeeds { result.stops == stop.find(result.drawing, result.shape) }
 
-  drawn = drawing.read(text)
   inferred = shape.infer(drawn)
   stops = stop.find(drawn, inferred)
   for index, run in drawn.runs {

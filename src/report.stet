@@ -25,8 +25,21 @@ pub fn text(expanded: Expansion) -> Text {
     .join("\n")
 }
 
+// What to say on standard error, along with the matrix.
+pub fn notes(placed: Placed) -> List<Text> {
+  var notes = List<Text>()
+  if placed.drawing.filler is some(first) {
+    notes.push(
+      "the diagonal dots don't allow this shape, so they're taken as filler. The first are at {first} in the drawing"
+    )
+  }
+
+  if warning(placed) is some(note) { notes.push(note) }
+  notes
+}
+
 // People often write 1 ... 0 to mean a one and then zeros, so say when that has been read as steps.
-pub fn warning(placed: Placed) -> Text? {
+fn warning(placed: Placed) -> Text? {
   if placed.drawing.has_decimals { return none }
   for index, run in placed.drawing.runs {
     if placed.stops.has(index) { continue }
