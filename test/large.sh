@@ -41,3 +41,12 @@ awk '
   { for (j = 1; j <= NF; j++) if ($j != "a_{" NR "," j "}") exit 1 }
   END { if (NR != 700) exit 1 }
 ' out
+
+# The longest side again, with diagonal dots as filler.
+printf '1 & ... & n\n: & / & :\nmn-n+1 & ... & mn\n' > filler
+seq 1 2000000 > expected
+for size in 1000000x2 2x1000000; do
+  "$PROGRAM" -m "$size" filler > out 2> err
+  tr -s ' ' '\n' < out | grep . | cmp - expected
+  grep -q filler err
+done

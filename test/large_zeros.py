@@ -86,7 +86,7 @@ def check(grid, rng, seen):
         arguments = [f"{height + growth}x{width + growth}"]
         arguments += [f"-l{name}={length + rng.choice([0, growth])}" for name, length in lengths.items()]
         ones, report, message = expand(grid, *arguments)
-        if not ones:
+        if not ones or "filler" in message:  # filler.py checks the large zeros beside filler.
             assert growth or "nothing says where" in message, f"it's refused at its own size: {message!r}"
             continue
 

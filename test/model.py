@@ -2,8 +2,9 @@
 """Compares the built program, $PROGRAM, with a slow model of what runs mean, on random drawings.
 
 The model follows the words of README.md, a cell at a time. It doesn't know how a drawing stretches,
-so it takes the places of the entries from the same drawing with a 1 for every entry. It has no
-algebra, and finds out what's true in letters by putting in huge numbers.
+so it takes the places of the entries from the same drawing with a 1 for every entry, and also
+whether its diagonal dots are filler, which filler.py checks. It has no algebra, and finds out what's
+true in letters by putting in huge numbers.
 """
 import random
 import re
@@ -33,6 +34,10 @@ def is_entry(word):
 
 def is_slanting(run):
     return 0 not in run.way
+
+
+def rubbed_out(grid):
+    return [["" if word in ("\\", "/") else word for word in row] for row in grid]
 
 
 def runs_of(words):
@@ -323,10 +328,11 @@ class Model:
         return ""
 
 
-def check_size(grid, arguments, ones, report, seen, mends_left=3):
-    model = Model(grid, ones, report)
+def check_size(grid, arguments, ones, report, is_filler, seen, mends_left=3):
+    model = Model(rubbed_out(grid) if is_filler else grid, ones, report)
     matrix, rules, message = expand(grid, *arguments)
     about = f"{arguments} {grid}: {message!r}"
+    assert ("filler" in message) == is_filler, about
     for run in model.runs:
         if not model.are_alike(run.start, run.end) and not model.source(run):
             seen["runs with unlike ends"] += 1
@@ -340,7 +346,7 @@ def check_size(grid, arguments, ones, report, seen, mends_left=3):
         if mends_left:
             for (i, j), fit, _ in misfits:
                 grid[i - 1][j - 1] = fit
-            check_size(grid, arguments, ones, report, seen, mends_left - 1)
+            check_size(grid, arguments, ones, report, is_filler, seen, mends_left - 1)
         return
 
     values, refusals, unknown = model.expected(seen)
@@ -349,7 +355,9 @@ def check_size(grid, arguments, ones, report, seen, mends_left=3):
         wrong = [cell for cell, value in words_of(matrix).items() if values.get(cell, value) != value]
         assert not wrong, f"{about}: wrong values at {wrong}"
         assert all(map(is_whole, sum(matrix, []))), about
-        seen["matrices"] += 1
+        seen["matrices with filler" if is_filler else "matrices"] += 1
+        if is_filler:
+            message = message.partition("\n")[2]
         assert message.partition(" goes")[0] == model.note(), about
         check_rules(matrix, rules)
     else:
@@ -360,14 +368,14 @@ def check_size(grid, arguments, ones, report, seen, mends_left=3):
 
 def check(grid, rng, seen):
     plain = [["1" if is_entry(word) else word for word in row] for row in grid]
-    for growth in [-1, 0, 1, 2, 4]:
-        arguments = [f"{len(grid) + growth}x{len(grid[0]) + growth}"]
+    for growth, wider in [(-1, 0), (0, 0), (1, 0), (2, 0), (4, 0), (0, 1), (2, -2), (1, 2)]:
+        arguments = [f"{len(grid) + growth}x{len(grid[0]) + growth + wider}"]
         ones, report, message = expand(plain, *arguments)
         if choices := re.findall(r"--length (\w+)=N", message):
             arguments += [f"-l{name}={rng.randint(2, 3 + max(growth, 0))}" for name in choices]
-            ones, report, _ = expand(plain, *arguments)
+            ones, report, message = expand(plain, *arguments)
         if ones:
-            check_size([row[:] for row in grid], arguments, ones, report, seen)
+            check_size([row[:] for row in grid], arguments, ones, report, "filler" in message, seen)
         else:
             assert not expand(grid, *arguments)[0], f"{arguments}: it's refused with a 1 for every entry"
 
@@ -384,7 +392,7 @@ def check_many(count, fill, more_kinds):
             raise
     print(dict(seen))
     kinds = ["runs that stop short", "regions that they fill", "regions that they can't fill"]
-    kinds += ["terms that fit", "terms that don't fit", "matrices", *more_kinds]
+    kinds += ["terms that fit", "terms that don't fit", "matrices", "matrices with filler", *more_kinds]
     assert all(seen[kind] >= count // 10 for kind in kinds), "a kind of case is too rare for this to show much"
 
 
