@@ -28,8 +28,11 @@ pub type Drawing {
   claim every cell, index in @entry_indexes {
     index < @entries.size and @entries[index].cell == cell
   }
+  claim every run in @runs { run.start < @entries.size and run.end < @entries.size }
 
 pub fn read(text: Str) -> Drawing {
+  claim if succeeds { result.filler is none }
+
   marks = grid.read(text)
   has_decimals = any at in 1..text.size { text[at - 1] == '.' and text[at].is_digit() }
   names = Set.of(text.chars.filter(letter => mark.is_name(letter)).map(letter => "{letter}"))
@@ -74,9 +77,24 @@ pub fn read(text: Str) -> Drawing {
   drawing
 }
 
+// Whether this has the same entries and large zeros, and just the runs that don't slant.
+pub spec fn Drawing.is_what_is_left_of(self, drawn: Drawing) -> Bool {
+  @filler is not none
+    and @entries == drawn.entries
+    and @large_zeros == drawn.large_zeros
+    and (every run in @runs {
+      run.direction is :horizontal | :vertical and drawn.runs.has(run)
+    })
+    and every run in drawn.runs {
+      if run.direction is :horizontal | :vertical { @runs.has(run) }
+    }
+}
+
 // Reads the slanting dots as blank cells, or returns none if there are none. Their ends stay
 // entries, even a 0 that now stands alone.
 pub fn Drawing.without_slanting_dots(self) -> Drawing? {
+  claim if result is some(left) { left.is_what_is_left_of(self) }
+
   slanting =
     @dots.filter_map((cell, direction) => if direction.is_slanting() { cell } else { none })
   var left = copy self

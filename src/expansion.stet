@@ -24,6 +24,26 @@ pub type Expansion {
 
 // Diagonal dots are runs, unless they don't allow the rows and columns that are asked for.
 pub fn expand(text: Str, request: Request) -> Expansion {
+  // The matrix is that of the drawing as it's typed, or else of what's left without its filler.
+  claim if succeeds {
+    drawing.read(text) returns typed
+      and (identical(result.placed.drawing, typed)
+        or (request.size is :exactly(_, _) and result.placed.drawing.is_what_is_left_of(typed)))
+  }
+
+  claim if succeeds {
+    expand_drawing(result.placed.drawing, request) returns given and identical(result, given)
+  }
+
+  // Filler never takes the place of a matrix that the dots give as runs.
+  claim if drawing.read(text) returns typed and expand_drawing(typed, request) returns given {
+    succeeds and identical(result, given) and result.placed.drawing.filler is none
+  }
+
+  claim if succeeds and request.size is :exactly(rows, columns) {
+    result.matrix.spans.size == rows and result.matrix.width == columns
+  }
+
   drawn = drawing.read(text)
   expand_drawing(drawn, request) catch refused {
     if request.size is :letters(_) { fail refused }

@@ -37,6 +37,7 @@ pub fn place(drawing: Drawing, shape: Shape, request: Request) -> Layout {
   }
 
   claim if succeeds { result.height <= max_count and result.width <= max_count }
+  claim if succeeds { result.has_size(request.size) }
 
   letters = request.letters(drawing, shape)
   lay_out(drawing, shape, request, letters) catch misfit {
@@ -54,6 +55,11 @@ pub fn place(drawing: Drawing, shape: Shape, request: Request) -> Layout {
 pub fn why_unsuited(shape: Shape, size: Dimensions) -> Text? {
   check_sides(shape, size, size.side_letters(shape)) catch misfit { return misfit.describe(size) }
   none
+}
+
+// If rows and columns are asked for, there are just that many of each.
+pub spec fn Layout.has_size(self, size: Dimensions) -> Bool {
+  if size is :exactly(rows, columns) { @height == rows and @width == columns } else { true }
 }
 
 // Every entry is inside the matrix, and no two share a cell.
@@ -121,6 +127,7 @@ fn lay_out(drawing: Drawing, shape: Shape, request: Request, letters: Letters) -
   }
 
   claim if succeeds { result.height <= max_count and result.width <= max_count }
+  claim if succeeds { result.has_size(request.size) }
 
   check_sides(shape, request.size, letters)
   var lengths = List<Int>()

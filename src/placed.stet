@@ -48,6 +48,9 @@ pub fn of_drawing(drawn: Drawing, request: Request) -> Placed {
 
   // The size plays no part in which runs stop short.
   claim if succeeds { result.stops == stop.find(result.drawing, result.shape) }
+  claim if succeeds {
+    identical(result.drawing, drawn) and result.layout.has_size(request.size)
+  }
 
   inferred = shape.infer(drawn)
   stops = stop.find(drawn, inferred)
