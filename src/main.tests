@@ -699,6 +699,15 @@ test "filler needs an entry at each end, but they needn't be alike" with scenari
   })
 }
 
+test "the shape is judged even if an entry has no place" with scenarios {
+  with_tool(() => {
+    loose = "1\n  ⋱   5\n    ⋱\n      ⋱\n        1"
+    reason = "nothing says where the entry at (2, 4) in the drawing belongs. Join it to another entry, or line it up with one"
+    expect run_command("5x5", input: loose) == refusal(reason)
+    expect run_command("5x6", input: loose) == no_help("5x6", "n by n", reason)
+  })
+}
+
 test "a 0 that only filler leads to fills no region" with scenarios {
   with_tool(() => {
     expect run_command("3x4", input: "1\n  ⋱\n    0").stderr
