@@ -64,7 +64,7 @@ That last one holds with `&` as well, and so do these:
 - Entries that touch at a corner stay together, and corners that pull against each other can get a
   drawing refused.
 
-The next two rules make allowance for the way that books draw matrices.
+The next three rules make allowance for the way that books draw matrices.
 
 ### Runs that stop short
     1  0  ...  0
@@ -94,6 +94,26 @@ is exempt if it ends another run in that line, or is no longer next to the run i
 
 So `1 2 ... 9` is accepted at size 9 alone, and `1 4 9 ... n^2` is refused. `n 2n ... n^2` carries on
 at every size. `n 1 ... n-1` and `1 0 ... 0` aren't checked, since their steps never change.
+
+### Diagonal dots that only fill space
+    a_{11}  a_{12}  ...  a_{1n}
+    a_{21}  a_{22}  ...  a_{2n}
+      :       :      \     :
+    a_{m1}  a_{m2}  ...  a_{mn}
+
+As a run, these diagonal dots make the matrix square. If you give the size as rows and columns, such
+as 3x4, and the diagonal dots don't allow that shape, they're taken as filler. All of them, of either
+slant, are read as blank cells, and the rules and the lengths to choose are those of what's left. A
+note on standard error says so, ahead of any other. If there's still no matrix, the refusal says that
+the size doesn't suit the drawing, and then why filler didn't help.
+
+- A size that's one number, or a shape that the dots allow, keeps them as runs, even if it's then
+  refused.
+- Filler still needs an entry at each end, and a `0` there stays an entry.
+- A large zero still fills just its own region. So if filler is all that keeps one from a region with
+  no large zero, as in examples/triangle.txt at 3x4, the drawing is refused.
+- Filler carries no values. With a large zero on both sides its cells are zeros, so
+  examples/identity.txt at 3x4 has ones in just two corners.
 
 ### What the rules can't guess
 - `n-1 ... 0` still counts down from a diagonal, since its step is -1, and `1 ... n` still counts up.
@@ -154,7 +174,6 @@ choose skip any letter that the drawing uses as a name, so with p and q in it th
 
 ### Their limits
 - n still counts columns, so write `a_0 ... a_{n-1}`, and not `a_0 ... a_n`.
-- Diagonal dots tie rows to columns, so leave them out of an m by n drawing.
 - `1` isn't like `x`, so begin such a run with `x^0`.
 - `a_{10}` may be read as two subscripts.
 
@@ -192,8 +211,12 @@ names, but that it gives each term the right total is only tested. Whenever ther
 
 - **Cells.** Each row has exactly one value for each column. Every row is accepted before the first
   is printed.
-- **Size.** No side and no run is longer than 1,000,000 cells. That a side of 1,000,000 works is only
-  tested.
+- **Size.** If you give rows and columns, there are just that many of each. No side and no run is
+  longer than 1,000,000 cells. That a side of 1,000,000 works is only tested.
+- **Filler.** If the drawing gives a matrix with its diagonal dots as runs, that's the one you get, and
+  they aren't marked as filler. They're only left out if you give rows and columns. Every entry, large
+  zero and other run is then kept, and the rest of this list holds of what's left. That it takes a shape
+  that the dots don't allow, that no large zero spreads across them, and the note, are only tested.
 - **Entries.** Each written entry has a cell of its own inside the matrix, and that cell has the
   entry's value. Working that value out from m and n is only tested.
 - **Runs.** Each run steps evenly through all of its cells, from the entry at one end to the entry at
@@ -229,4 +252,5 @@ compare the rules for runs and terms with a slow model, and check the printed ru
 matrix. They check that each large zero fills just its own region, at sizes where the regions keep
 their borders. Where regions split, merge or vanish, there are only examples, in src/zeros.tests.
 Generated drawings also check that a large zero that moves is read as if it were typed where it went,
-that a 0 that stands alone is read as an `O`, and that every other 0 keeps its place.
+that a 0 that stands alone is read as an `O`, that every other 0 keeps its place, and that filler gives
+what rubbing the dots out by hand would.
