@@ -205,47 +205,54 @@ columns with five or six names in each would need about 2 GB too.
 
 ## What's proved
 The proofs start from the entries and runs that were read from the drawing, and end at the exact
-values in each row, just before they're written as text. With names, what follows holds of each number
-before a cell's terms are added up. It's proved that adding up keeps the plain part and makes no new
-names, but that it gives each term the right total is only tested. Whenever there's a matrix:
+values in each row, just before they're written as text. If diagonal dots are taken as filler, the
+proofs are about the drawing with those dots rubbed out. Whenever there's a matrix:
 
 - **Cells.** Each row has exactly one value for each column. Every row is accepted before the first
   is printed.
 - **Size.** If you give rows and columns, there are just that many of each. No side and no run is
-  longer than 1,000,000 cells. That a side of 1,000,000 works is only tested.
-- **Filler.** If the drawing gives a matrix with its diagonal dots as runs, that's the one you get, and
-  they aren't marked as filler. They're only left out if you give rows and columns. Every entry, large
-  zero and other run is then kept, and the rest of this list holds of what's left. That it takes a shape
-  that the dots don't allow, that no large zero spreads across them, and the note, are only tested.
+  longer than 1,000,000 cells.
+- **Filler.** If the drawing gives a matrix with its diagonal dots as runs, that's the one you get.
+  The dots are only rubbed out if you give rows and columns, and nothing else is rubbed out with them.
+  Which shapes make them filler, and the note, are only tested.
 - **Entries.** Each written entry has a cell of its own inside the matrix, and that cell has the
-  entry's value. Working that value out from m and n is only tested.
+  entry's value. Choosing the cell, and working the value out from m and n, are only tested.
 - **Runs.** Each run steps evenly through all of its cells, from the entry at one end to the entry at
   the other. If it stops short, it has its one value in every cell but the slanting run's end. So runs
   that meet agree, and no run gives a value to a cell that isn't its own.
 - **Names.** A run that doesn't stop short has alike ends, and every term in its cells has names that
   both ends have. Every subscript and power in the matrix is whole.
-- **Stopping short.** A run stops short just when the three conditions above hold, whatever the size.
-  The algebra that compares entries in letters, and finds a letter in a denominator, is only tested.
-- **Terms.** A term beside a run carries on its step, with just the exceptions above. When one is
-  refused, the value that's offered in its place does fit. Deciding whether a step is the same at
-  every size is only tested.
-- **Regions.** A region with no large zero doesn't reach the edge. It's like every entry on its border
-  and both ends of every run there, and its numbers fit them. Or else it has the value of a run that
-  stops short, which the rest of the border shares, leaving aside slanting runs and their ends.
-  Finding each region's cells and border is only tested, and so is that no other values would fit.
-- **Large zeros.** A region that a large zero fills is all zeros. It shares some of its border with a
-  region that has a zero in the drawing, unless neither has a border, and the two don't lie wholly on
-  opposite sides of a run that borders both. That the zero does fill its region, and which region
-  that is among those that are left, are only tested.
+- **Stopping short.** A run stops short just when [the three conditions](#runs-that-stop-short) hold.
+  They don't depend on the size, but they need a slanting run, so with filler no run stops short.
+- **Terms.** A term beside a run carries on its step, with just [the exceptions
+  above](#terms-beside-a-run). When one is refused, the value that's offered in its place does fit.
+- **Regions.** A region that isn't filled by a large zero doesn't reach the edge, and its rule fits
+  every entry on its border and both ends of every run there. Beside a run that stops short, it has
+  that run's value instead, and so does the rest of its border, apart from slanting runs and their
+  ends. Finding each region's cells and border is only tested, and so is that no other rule would fit.
+- **Large zeros.** A region that a large zero fills is all zeros. It shares some border with the region
+  that the zero is drawn in, unless neither has a border, and the two aren't wholly on opposite sides
+  of a run that borders both.
 
-These rest on four things that aren't proved, but are checked on every call, so that a slip would
-stop the program and not print a wrong value: that a run's dots lead to its end, that its rule fits
-both of its ends, that no cell is left uncovered, and that reducing a fraction leaves no remainder.
+**It isn't proved that a large zero fills its own region, and no other.** That's only tested, and with
+filler it's known to fail: a zero can cross the dots and wipe out a triangle. See [REVIEWS.md](REVIEWS.md).
 
-A program that refused every drawing would meet most of those claims, so it's the tests that show
-that a good drawing is accepted. These are only tested too: reading the drawing, working out lengths
-and positions, refusing a size that's too small, keeping fractions in lowest terms, the printing, that
-values are equal just when they print the same, and that the printed rules give the printed matrix.
+With names, what the list says of values is proved of each coefficient, subscript and power before a
+cell's terms are added up. Adding them up is proved to keep the plain part and make no new names, but
+each term's total is only tested.
+
+The proofs rest on four things that are checked on every call, so that a slip would stop the program
+and not print a wrong value: that a run's dots lead to its end, that its rule fits both of its ends,
+that no cell is left uncovered, and that reducing a fraction leaves no remainder.
+
+These are only tested too:
+- That a good drawing is accepted, up to a side of 1,000,000. A program that refused every drawing
+  would meet most of the claims.
+- Reading the drawing, working out lengths and positions, and refusing a size that's too small.
+- The algebra in letters that the rules for stopping short and for terms rely on: whether two entries
+  are equal, whether a step has a letter in its denominator, and whether it's the same at every size.
+- Keeping fractions in lowest terms, the printing, that values are equal just when they print the
+  same, and that the printed rules give the printed matrix.
 
 The tests compare whole matrices with plain models. On random drawings, with names and without, they
 compare the rules for runs and terms with a slow model, and check the printed rules against the
