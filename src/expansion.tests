@@ -199,6 +199,38 @@ test "a large zero may be typed anywhere in its region's part of a line" (
     == model(n, n, (i, j) => band.get(j - i + below.size) else 0)
 }
 
+// The outermost diagonal on each side is written at both ends, but has no dots.
+test "a band matrix comes out whole, or else is refused" (
+  above: Diagonals,
+  below: Diagonals,
+  margin: Margin,
+  is_mirrored: Bool,
+  growth: Growth,
+) {
+  band = below.reversed() + [1] + above
+  reach = max(above.size, below.size)
+  drawn = reach + 2 * margin + 4
+  undotted = [-below.size, above.size].filter(offset => offset != 0)
+  typed = draw(drawn, drawn, (i, column) => {
+    j = if is_mirrored { drawn + 1 - column } else { column }
+    value = band.get(j - i + below.size)
+      else return if (i - j).abs() == drawn - 1 { "O" } else { "" }
+    if min(i, j) <= margin + 1 or max(i, j) >= drawn - margin { return "{value}" }
+    if undotted.has(j - i) { "" } else if is_mirrored { "/" } else { "\\" }
+  })
+
+  n = drawn - 2 + growth
+  request = Request { size: :letters(n) }
+  if undotted.any(offset => band[offset + below.size] != 0 and n - offset.abs() > 2 * margin + 2) {
+    expect expand(typed, request) fails Refusal(refused) and refused.reason.contains("draw dots")
+  } else {
+    expect printed(typed, request) == model(n, n, (i, column) => {
+      j = if is_mirrored { n + 1 - column } else { column }
+      band.get(j - i + below.size) else 0
+    })
+  }
+}
+
 // The terms are a + bk + ck^2. The first two or three are written out, and so is the last, in n.
 test "a sequence comes out as it was meant, or is refused if it doesn't step evenly" (
   coefficients: [Small; 3],

@@ -12,16 +12,9 @@ from collections import Counter
 from entries import evaluate
 from large_zeros import tangle
 from model import Model, blocks, is_entry, is_slanting, rubbed_out, words_of
-from random_drawings import expand, random_drawing
+from random_drawings import expand, own_lengths, random_drawing
 
 CROSSING = "a large zero would spread beyond its own region"
-
-
-def own_lengths(grid, growth=0):
-    """Returns the options that give each length to choose as it's drawn, plus the growth."""
-    message = expand(grid, "1")[2]
-    choices = re.findall(r"--length (\w+)=N for the run drawn from \((\d+), (\d+)\) to \((\d+), (\d+)\)", message)
-    return [f"-l{name}={1 + growth + max(int(c) - int(a), int(d) - int(b))}" for name, a, b, c, d in choices]
 
 
 def with_ones(grid, blank=""):

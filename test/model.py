@@ -162,7 +162,7 @@ class Model:
         for run, (row, column, first, last) in zip(self.runs, ranges):
             self.places[run.start], self.places[run.end] = (row, column, first), (row, column, last)
         others = [cell for cell, word in self.words.items() if is_entry(word) and cell not in self.places]
-        for cell, (row, column) in zip(others, re.findall(r"a\((.*?), (.*?)\) = 1$", report, re.M)):
+        for cell, (row, column) in zip(others, re.findall(r"a\((.*?), (.*?)\) = [01]$", report, re.M)):
             self.places[cell] = (row, column, "0")
 
     def place(self, entry, letters):

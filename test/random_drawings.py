@@ -62,6 +62,13 @@ def expand(grid, *arguments):
     return [[cell_value(word) for word in line.split()] for line in matrix.splitlines()], report, run.stderr
 
 
+def own_lengths(grid, growth=0):
+    """Returns the options that give each length to choose as it's drawn, plus the growth."""
+    message = expand(grid, "1")[2]
+    choices = re.findall(r"--length (\w+)=N for the run drawn from \((\d+), (\d+)\) to \((\d+), (\d+)\)", message)
+    return [f"-l{name}={1 + growth + max(int(c) - int(a), int(d) - int(b))}" for name, a, b, c, d in choices]
+
+
 def part_holding(start, left):
     part, pending = set(), [start]
     while pending:
