@@ -80,6 +80,11 @@
 - The first entry that doesn't fit is named, ahead of any region with no determined value, runs that disagree or a subscript or power that isn't whole. If the run's own next cell has such a subscript or power, the message says that too.
 - "The next size that fits" is only about room for the entries, so a term may still be refused at that size.
 
+### Bands with no dots
+- An entry is 0 for this rule if it's 0 in letters, so `n-6` makes a band even at size 6.
+- If several pairs have the same first entry, the message takes the second in reading order too.
+- It's refused after a term that doesn't carry on or a region with no determined value, and ahead of runs that disagree or a subscript or power that isn't whole.
+
 ### Regions and output
 - A run borders a region that's beside one of its inner cells, or beside an end where the drawing has a blank that goes on along the dots. A run that stops short also borders any region beside the end that gives it its value. Lying beyond a run in its line doesn't count.
 - Once entries and runs have moved past each other, a large zero's region is the one whose border is most like that of the region it's drawn in, and never one across a run from it. A region that's like none in the drawing gets no zero, so it follows its border or is refused.

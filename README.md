@@ -64,7 +64,7 @@ That last one holds with `&` as well, and so do these:
 - Entries that touch at a corner stay together, and corners that pull against each other can get a
   drawing refused.
 
-The next three rules make allowance for the way that books draw matrices.
+The next four rules make allowance for the way that books draw matrices.
 
 ### Runs that stop short
     1  0  ...  0
@@ -94,6 +94,22 @@ is exempt if it ends another run in that line, or is no longer next to the run i
 
 So `1 2 ... 9` is accepted at size 9 alone, and `1 4 9 ... n^2` is refused. `n 2n ... n^2` carries on
 at every size. `n 1 ... n-1` and `1 0 ... 0` aren't checked, since their steps never change.
+
+### Bands with no dots
+     2  -1   O
+    -1   \  -1
+     O  -1   2
+
+Dots carry on just their own diagonal, so at size 6 the large zeros would take the rest of the `-1`s.
+A drawing is refused when all three of these hold:
+- Each end of a slanting run has an entry directly above, below, left or right of it, and those two
+  entries are on one parallel diagonal.
+- Neither of the two is 0 or ends any run.
+- At the size that you ask for, a large zero would fill a cell of that diagonal between them.
+
+The message names the first such pair in reading order. Draw dots along that diagonal, as
+examples/tridiagonal.txt does. **A band that's written at only one end isn't noticed,** and nor is one
+that doesn't touch a slanting run's ends.
 
 ### Diagonal dots that only fill space
     a_{11}  a_{12}  ...  a_{1n}
@@ -191,10 +207,10 @@ command says which to give:
     0  0  2  2  2
     0  0  2  2  2
 
-A size that's too small, a run with unlike ends, a term that doesn't carry on its run, runs that
-disagree where they meet, a region with no determined value, and a subscript or a power that isn't
-whole are refused with an explanation, and the exit code is 1. It's 2 for a wrong command line or a
-file that can't be read, and 3 if the output can't be written.
+A size that's too small, a run with unlike ends, a term that doesn't carry on its run, a band with no
+dots, runs that disagree where they meet, a region with no determined value, and a subscript or a
+power that isn't whole are refused with an explanation, and the exit code is 1. It's 2 for a wrong
+command line or a file that can't be read, and 3 if the output can't be written.
 
 A side or a length is at most 1,000,000. Beyond that, the exit code is 2 for a number on the command
 line, and 1 for a side or a length that's worked out. A million cells take from 0.2 to 2 seconds. Each
@@ -249,13 +265,14 @@ These are only tested too:
 - That a good drawing is accepted, up to a side of 1,000,000. A program that refused every drawing
   would meet most of the claims.
 - Reading the drawing, working out lengths and positions, and refusing a size that's too small.
+- Refusing a band with no dots.
 - The algebra in letters that the rules for stopping short and for terms rely on: whether two entries
   are equal, whether a step has a letter in its denominator, and whether it's the same at every size.
 - Keeping fractions in lowest terms, the printing, that values are equal just when they print the
   same, and that the printed rules give the printed matrix.
 
 The tests compare whole matrices with plain models. On random drawings, with names and without, they
-compare the rules for runs and terms with a slow model, and check the printed rules against the
+compare the rules for runs, terms and bands with slow models, and check the printed rules against the
 matrix. They check that each large zero fills just its own region, at sizes where the regions keep
 their borders. Where regions split, merge or vanish, there are only examples, in src/zeros.tests.
 Generated drawings also check that a large zero that moves is read as if it were typed where it went,

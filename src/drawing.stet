@@ -118,6 +118,13 @@ pub fn Drawing.is_blank(self, cell: Cell) -> Bool {
   not @entry_indexes.has(cell) and not @dots.has(cell)
 }
 
+// The entries at which any run starts or ends.
+pub fn Drawing.run_ends(self) -> Set<Size> {
+  var ends = Set<Size>()
+  for run in @runs { ends.extend([run.start, run.end]) }
+  ends
+}
+
 pub spec fn Drawing.ends_slanting_run(self, entry: Int) -> Bool {
   any run in @runs {
     run.direction is :diagonal | :antidiagonal and (run.start == entry or run.end == entry)

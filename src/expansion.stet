@@ -1,4 +1,5 @@
 // The whole job, from typed text to a matrix that's known to have a value in every cell.
+import ./band
 import ./drawing { Drawing }
 import ./expression
 import ./filler
@@ -88,6 +89,7 @@ fn expand_drawing(drawn: Drawing, request: Request) -> Expansion {
   at_size = placed.of_drawing(drawn, request)
   if terms.first_mismatch(at_size) is some(mismatch) { fail explain_mismatch(mismatch, at_size) }
   fillings = filling.of_regions(at_size)
+  band.check(at_size, fillings)
   full = matrix.assemble(at_size, fillings)
   var column_widths = List<Size>.filled(full.width, 0)
   for row in 1..=full.spans.size {

@@ -103,8 +103,8 @@ fn run_row(placed: Placed, index: Size) -> List<Text> {
 }
 
 fn entry_rows(placed: Placed) -> List<List<Text>> {
-  var ends = Set<Size>(), rows = List<List<Text>>()
-  for run in placed.drawing.runs { ends.extend([run.start, run.end]) }
+  ends = placed.drawing.run_ends()
+  var rows = List<List<Text>>()
   for entry, at in placed.shape.positions {
     if not ends.has(entry) {
       rows.push(["a{at} = {expression.text(placed.shape.values[entry])}"])
