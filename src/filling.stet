@@ -80,6 +80,7 @@ pub fn of_regions(placed: Placed) -> List<Filling> {
         any drawn in region.find(placed.drawing, layout.as_drawn(placed.drawing)) {
           zeros.may_reach(
             placed.drawing,
+            placed.drawing.large_zeros,
             layout.as_drawn(placed.drawing),
             drawn,
             placed.layout,

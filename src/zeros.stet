@@ -1,5 +1,6 @@
 // Says which regions the large zeros fill. Each zero is in a region of the drawing, which has to be
 // recognized at the size that's asked for. By then it may have split, merged or vanished.
+import ./cell { Cell }
 import ./drawing { Drawing, Run }
 import ./layout { Layout }
 import ./mark { Direction }
@@ -12,16 +13,17 @@ data Outline { border: Set<Contact>, sides: Set<Contact> }
 // Greater is more alike.
 type Likeness = (Int, Int, Int)
 
-// A zero that's drawn in `drawn` may reach `found` only if they share some of their border, and
-// no run that borders both has one of them on each side.
+// A mark that's drawn in `drawn`, such as a zero, may reach `found` only if they share some of
+// their border, and no run that borders both has one of them on each side.
 pub spec fn may_reach(
   drawing: Drawing,
+  marks: [Cell],
   as_drawn: Layout,
   drawn: Region,
   at_size: Layout,
   found: Region,
 ) -> Bool {
-  (any cell in drawing.large_zeros {
+  (any cell in marks {
     any gap in drawn.gaps { gap.row == cell.row and gap.first <= cell.column <= gap.last }
   })
     and ((any contact in drawn.border { found.border.has(contact) })
@@ -73,7 +75,14 @@ pub fn fill(drawing: Drawing, at_size: Layout, found: [Region]) -> List<Bool> {
   claim every index, is_zero in result {
     if is_zero {
       any drawn in region.find(drawing, layout.as_drawn(drawing)) {
-        may_reach(drawing, layout.as_drawn(drawing), drawn, at_size, found[index])
+        may_reach(
+          drawing,
+          drawing.large_zeros,
+          layout.as_drawn(drawing),
+          drawn,
+          at_size,
+          found[index],
+        )
       }
     }
   }
@@ -81,23 +90,55 @@ pub fn fill(drawing: Drawing, at_size: Layout, found: [Region]) -> List<Bool> {
   var is_filled = List.filled(found.size, false)
   if drawing.large_zeros.is_empty() { return is_filled }
 
+  drawn = region.find(drawing, layout.as_drawn(drawing))
+  for link in follow(drawing, drawing.large_zeros, drawn, at_size, found) {
+    is_filled[link.found] = true
+  }
+
+  is_filled
+}
+
+// A region of the drawing, and one in a layout that comes from it, as indexes.
+pub data Link { drawn: Size, found: Size }
+
+// Finds what has become of each drawn region that holds one of the marked cells.
+pub fn follow(
+  drawing: Drawing,
+  marks: [Cell],
+  drawn: [Region],
+  at_size: Layout,
+  found: [Region],
+) -> List<Link> {
+  claim every link in result {
+    link.drawn < drawn.size
+      and link.found < found.size
+      and may_reach(
+        drawing,
+        marks,
+        layout.as_drawn(drawing),
+        drawn[link.drawn],
+        at_size,
+        found[link.found],
+      )
+  }
+
+  var links = List<Link>()
   as_drawn = layout.as_drawn(drawing)
-  drawn = region.find(drawing, as_drawn)
   before = drawn.map(each_one => outline(drawing, as_drawn, each_one))
   after = found.map(each_one => outline(drawing, at_size, each_one))
   closest_before = after.map(later => before.filter_map(earlier => likeness(earlier, later)).max())
   for origin, earlier in before {
-    if not drawing.large_zeros.any(cell => drawn[origin].has(cell)) { continue }
+    if not marks.any(cell => drawn[origin].has(cell)) { continue }
     closest_after = after.filter_map(later => likeness(earlier, later)).max()
     for index, later in after {
       alike = likeness(earlier, later) else continue
       if is_same_region(earlier, later, alike == closest_before[index], alike == closest_after) {
-        is_filled[index] = true
+        links.push(Link { drawn: origin, found: index })
       }
     }
   }
 
-  is_filled
+  links
 }
 
 // `is_origin` says that no drawn region is more like the later one, and `is_heir` that no later
