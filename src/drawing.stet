@@ -21,7 +21,7 @@ pub type Drawing {
   pub readonly runs: List<Run> = [],
   pub readonly large_zeros: List<Cell> = [],
   pub readonly dots: Map<Cell, Direction> = Map(),
-  pub readonly filler: Cell? = none,  // The first of the slanting dots that were read as blanks.
+  pub readonly filler: List<Run> = [],  // The slanting runs whose dots were read as blanks.
   entry_indexes: Map<Cell, Size> = Map(),
 }
   claim every index, entry in @entries { @entry_indexes.get(entry.cell) == index }
@@ -31,7 +31,7 @@ pub type Drawing {
   claim every run in @runs { run.start < @entries.size and run.end < @entries.size }
 
 pub fn read(text: Str) -> Drawing {
-  claim if succeeds { result.filler is none }
+  claim if succeeds { result.filler.is_empty() }
 
   marks = grid.read(text)
   has_decimals = any at in 1..text.size { text[at - 1] == '.' and text[at].is_digit() }
@@ -77,16 +77,17 @@ pub fn read(text: Str) -> Drawing {
   drawing
 }
 
-// Whether this has the same entries and large zeros, and just the runs that don't slant.
+// Whether this has the same entries and large zeros, with the slanting runs as filler and just the
+// others as runs.
 pub spec fn Drawing.is_what_is_left_of(self, drawn: Drawing) -> Bool {
-  @filler is not none
+  @filler.size > 0
     and @entries == drawn.entries
     and @large_zeros == drawn.large_zeros
     and (every run in @runs {
       run.direction is :horizontal | :vertical and drawn.runs.has(run)
     })
     and every run in drawn.runs {
-      if run.direction is :horizontal | :vertical { @runs.has(run) }
+      if run.direction is :horizontal | :vertical { @runs.has(run) } else { @filler.has(run) }
     }
 }
 
@@ -95,13 +96,24 @@ pub spec fn Drawing.is_what_is_left_of(self, drawn: Drawing) -> Bool {
 pub fn Drawing.without_slanting_dots(self) -> Drawing? {
   claim if result is some(left) { left.is_what_is_left_of(self) }
 
-  slanting =
-    @dots.filter_map((cell, direction) => if direction.is_slanting() { cell } else { none })
+  slanting = @runs.filter(run => run.direction.is_slanting())
+  if slanting.is_empty() { return none }
   var left = copy self
-  left.filler = try slanting.first()
+  left.filler = slanting
   left.runs.retain(run => not run.direction.is_slanting())
   left.dots.retain((_, direction) => not direction.is_slanting())
   left
+}
+
+// The cells in which a slanting run's dots were typed.
+pub fn Drawing.dots_of(self, run: Run) -> List<Cell> {
+  (start, end) = (@entries[run.start].cell, @entries[run.end].cell)
+  List.filled_by(end.row - start.row - 1, k => start.moved(k + 1, (k + 1) * run.direction.right))
+}
+
+// The cells whose dots were read as blanks, in reading order.
+pub fn Drawing.filler_cells(self) -> List<Cell> {
+  @filler.flat_map(run => @dots_of(run)).sorted_by(cell => (cell.row, cell.column))
 }
 
 pub fn Drawing.entry_at(self, cell: Cell) -> Size? {

@@ -33,11 +33,11 @@ test "dots on just one side don't fence a 0 off from the entry at its corner" {
   expect read(each("1 & ⋯ & 1\n & 0 &", "1 &\n⋮ & 0\n1 &")).large_zeros == []
 }
 
-test "slanting dots can be read as blanks, and the first in reading order is remembered" {
+test "slanting dots can be read as blanks, and are remembered in reading order" {
   // The run that starts first has its dots second.
   left = read("& & 1 & 2 &\n& & ⋰ & ⋱ &\n& 3 & ⋯ & ⋯ & 4").without_slanting_dots()
     else panic("there are slanting dots")
-  expect left.filler == Cell { row: 2, column: 3 }
+  expect left.filler_cells() == [Cell { row: 2, column: 3 }, Cell { row: 2, column: 4 }]
   expect left.runs == [Run { start: 2, end: 3, direction: :horizontal }]
   expect left.is_blank(Cell { row: 2, column: each(3, 4) })
   expect not left.is_blank(Cell { row: 3, column: 3 })

@@ -38,7 +38,7 @@ pub fn expand(text: Str, request: Request) -> Expansion {
 
   // Filler never takes the place of a matrix that the dots give as runs.
   claim if drawing.read(text) returns typed and expand_drawing(typed, request) returns given {
-    succeeds and identical(result, given) and result.placed.drawing.filler is none
+    succeeds and identical(result, given) and result.placed.drawing.filler.is_empty()
   }
 
   claim if succeeds and request.size is :exactly(rows, columns) {

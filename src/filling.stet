@@ -1,4 +1,5 @@
 // Decides what fills each region: a large zero, or else the rule that its border determines.
+import ./drawing { Run }
 import ./expression
 import ./formula { Formula, Pattern }
 import ./fraction { whole }
@@ -11,7 +12,13 @@ import ./sum { Value }
 import ./zeros
 
 // `rule` is in letters, for printing, and `pattern` gives the values at this size.
-pub data Filling { region: Region, rule: Formula, pattern: Pattern, is_large_zero: Bool }
+pub data Filling {
+  region: Region,
+  rule: Formula,
+  pattern: Pattern,
+  is_large_zero: Bool,
+  filler: List<Run>,  // The filler whose place it takes.
+}
 
 // Nothing is made up: a region is filled by a large zero, or else it's closed in and its border
 // fits.
@@ -93,6 +100,7 @@ pub fn of_regions(placed: Placed) -> List<Filling> {
 
   regions = region.find(placed.drawing, placed.layout)
   has_zero = zeros.fill(placed.drawing, placed.layout, regions)
+  replaced = filler_in_each(placed, regions)
   var fillings = List<Filling>()
   for index, touching in take regions {
     is_large_zero = has_zero[index]
@@ -104,10 +112,34 @@ pub fn of_regions(placed: Placed) -> List<Filling> {
       rule_from_border(placed, found)
     }
 
-    fillings.push(Filling { region: found, rule: fill, pattern, is_large_zero })
+    fillings.push(Filling {
+      region: found,
+      rule: fill,
+      pattern,
+      is_large_zero,
+      filler: replaced[index],
+    })
   }
 
   fillings
+}
+
+// Filler's place is taken by the regions that a large zero would fill if it were typed there.
+fn filler_in_each(placed: Placed, found: [Region]) -> List<List<Run>> {
+  drawing = placed.drawing
+  var replaced = List.filled(found.size, List<Run>())
+  if drawing.filler.is_empty() { return replaced }
+
+  drawn = region.find(drawing, layout.as_drawn(drawing))
+  for link in zeros.follow(drawing, drawing.filler_cells(), drawn, placed.layout, found) {
+    for run in drawing.filler {
+      if drawing.dots_of(run).any(cell => drawn[link.drawn].has(cell)) {
+        replaced[link.found].push(run)
+      }
+    }
+  }
+
+  replaced
 }
 
 // Every run on the border has to fit from end to end, and not only where the region touches it.

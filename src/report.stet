@@ -28,7 +28,7 @@ pub fn text(expanded: Expansion) -> Text {
 // What to say on standard error, along with the matrix.
 pub fn notes(placed: Placed) -> List<Text> {
   var notes = List<Text>()
-  if placed.drawing.filler is some(first) {
+  if placed.drawing.filler_cells().first() is some(first) {
     notes.push(
       "the diagonal dots don't allow this shape, so they're taken as filler. The first are at {first} in the drawing"
     )
