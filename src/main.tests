@@ -771,3 +771,48 @@ test "entries that end runs are no band" with scenarios {
     }
   })
 }
+
+fn zero_replaces(cell: Str) -> Text {
+  "a large zero would take the place of the dots at {cell} in the drawing"
+}
+
+test "a large zero never takes the place of filler" with scenarios {
+  with_tool(() => {
+    expect run_command("-m 4x5", input: "1  ...  1\n0   \\   :\nO   0   1\n")
+      == no_help("4x5", "n by n", zero_replaces("(2, 2)"))
+    expect run_command("-m 4x6", input: sample(each("tridiagonal", "identity")))
+      == no_help("4x6", "n by n", zero_replaces("(2, 2)"))
+  })
+}
+
+test "a region only takes the place of filler if its rule gives both ends" with scenarios {
+  with_tool(() => {
+    identity = """
+      1   0  ...  0
+      0   \\   \\   :
+      :   \\   \\   0
+      0  ...  0   1
+      """
+    expect run_command("-m 4x6", input: identity) == no_help(
+      "4x6",
+      "n by n",
+      "the run drawn from (1, 1) to (4, 4) ends in 1 at (1, 1) in the matrix, but the rule of the region that would take its place gives 0 there",
+    )
+
+    general = """
+      a_\{11}  a_\{12}  ...  a_\{1n}
+      a_\{21}    \\            :
+        :              \\     :
+      a_\{m1}   ...    ...  a_\{mn}
+      """
+    expect run_command("-m 3x5", input: general) == CommandResult {
+      stdout: """
+        a_\{1,1}  a_\{1,2}  a_\{1,3}  a_\{1,4}  a_\{1,5}
+        a_\{2,1}  a_\{2,2}  a_\{2,3}  a_\{2,4}  a_\{2,5}
+        a_\{3,1}  a_\{3,2}  a_\{3,3}  a_\{3,4}  a_\{3,5}
+
+        """,
+      stderr: filler_note("(2, 2)"),
+    }
+  })
+}
