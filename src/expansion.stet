@@ -72,6 +72,11 @@ fn expand_drawing(drawn: Drawing, request: Request) -> Expansion {
     }
   }
 
+  // Filler never wipes out the values that its dots stand for.
+  claim if succeeds {
+    every filling in result.fillings { filling.keeps_filler_values(result.placed) }
+  }
+
   // The claims on these two steps hold of the result.
   claim if succeeds {
     placed.of_drawing(drawn, request) returns given and identical(result.placed, given)

@@ -19,6 +19,12 @@ fn draw(height: Int, width: Int, cell: fn(Int, Int) -> Text) -> Text {
     .join("\n")
 }
 
+fn draw_with_ampersands(height: Int, width: Int, cell: fn(Int, Int) -> Text) -> Text {
+  List
+    .filled_by(height, row => List.filled_by(width, column => cell(row + 1, column + 1)).join("&"))
+    .join("\n")
+}
+
 fn printed(typed: Str, request: Request) -> List<List<Text>> {
   expanded = expand(typed, request)
   List.filled_by(
@@ -62,6 +68,48 @@ test "a rectangle that steps both ways" (
   corners = model(m, n, (i, j) => base + down * i + right * j)
   typed = "{corners[0][0]} & ... & {corners[0][n - 1]}\n: & & :\n{corners[m - 1][0]} & ... & {corners[m - 1][n - 1]}"
   expect printed(typed, Request { size: :exactly(m, n) }) == corners
+}
+
+type Offset = Int where -1 <= it <= 1
+
+// The frame is a + bi + cj, but the two corners that the dots join may be off by one. Then they're
+// the ends of a diagonal with values of its own, which a matrix that isn't square has no place for.
+test "filler gives the matrix that the dots belong to, or else is refused" (
+  slopes: [Small; 3],
+  offsets: [Offset; 2],
+  has_zero: Bool,
+  is_mirrored: Bool,
+  taller: Growth,
+  wider: Growth,
+) {
+  [base, down, right] = slopes
+  typed = draw_with_ampersands(4, 4, (i, column) => {
+    j = if is_mirrored { 5 - column } else { column }
+    if (i, j) is (2, 2) | (3, 3) {
+      return if is_mirrored { "/" } else { "\\" }
+    }
+
+    if (i, j) is (2, 3) | (3, 2) {
+      return if has_zero and i == 2 { "O" } else { "" }
+    }
+
+    if (i, j) is (1, 3) | (4, 2) { return "..." }
+    if (i, j) is (3, 1) | (2, 4) { return ":" }
+
+    // The last two rows and columns count from m and n.
+    (ms, ns) = ((i - 1) / 2, (column - 1) / 2)
+    offset = if i == j { offsets[ms] } else { 0 }
+    plain = base + down * (i - 4 * ms) + right * (column - 4 * ns) + offset
+    "{down * ms}m+{right * ns}n+{plain}".replace("+-", "-")
+  })
+
+  (m, n) = (3 + taller, if wider < taller { 3 + wider } else { 4 + wider })
+  request = Request { size: :exactly(m, n) }
+  if has_zero or offsets != [0, 0] {
+    expect expand(typed, request) fails Refusal(refused) and refused.reason.contains("place")
+  } else {
+    expect printed(typed, request) == model(m, n, (i, j) => base + down * i + right * j)
+  }
 }
 
 type Slope = Int where -2 <= it <= 2

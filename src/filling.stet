@@ -28,6 +28,23 @@ pub spec fn Filling.is_justified(self, placed: Placed) -> Bool {
   @region.is_closed_in(placed.layout) and is_determined(placed, @region, @pattern)
 }
 
+// It's no large zero if it takes the place of filler, and it gives the entries at both ends.
+pub spec fn Filling.keeps_filler_values(self, placed: Placed) -> Bool {
+  every run in @filler {
+    not @is_large_zero and @gives_entry(placed, run.start) and @gives_entry(placed, run.end)
+  }
+}
+
+// Whether the region's rule, carried on as far as an entry's cell, gives that entry's value.
+pub spec fn Filling.gives_entry(self, placed: Placed, entry: Size) -> Bool {
+  entry < placed.entries.size
+    and @pattern.gives_value(
+      placed.layout.cells[entry].row,
+      placed.layout.cells[entry].column,
+      placed.value(entry),
+    )
+}
+
 spec fn is_determined(placed: Placed, found: Region, pattern: Pattern) -> Bool {
   if every index, short in placed.stops { not is_bordered_by(placed, found, index, short) } {
     return fits_border(placed, found, pattern)

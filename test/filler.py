@@ -9,12 +9,28 @@ import re
 import sys
 from collections import Counter
 
-from entries import evaluate
-from large_zeros import tangle
-from model import Model, blocks, is_entry, is_slanting, rubbed_out, words_of
-from random_drawings import expand, own_lengths, random_drawing
+from entries import evaluate, terms_of, value_of
+from large_zeros import regions_of, tangle
+from model import Model, blocks, is_entry, is_slanting, moved, rubbed_out, runs_of, words_of
+from random_drawings import expand, own_lengths, part_holding, random_drawing
 
-CROSSING = "a large zero would spread beyond its own region"
+REPLACED = "a large zero would take the place of the dots at {} in the drawing\n"
+
+
+def framed(rng):
+    """Returns a square with dots from corner to corner, which may have entries or large zeros beside them."""
+    size = rng.randint(4, 5)
+    last = size - 1
+    words = {(i, j): rng.choice([""] * 12 + ["1", "O"]) for i in range(size) for j in range(size)}
+    for side, near in [(0, 1), (last, last - 1)]:
+        written = [0, last, near] if rng.random() < 0.7 else [0, last]
+        for k in range(size):
+            words[side, k], words[k, side] = ("1", "1") if k in written else ("...", ":")
+    words.update({(k, k): "\\" if 0 < k < last else rng.choice(["1", "1", "2"]) for k in range(size)})
+    grid = [[words[i, j] for j in range(size)] for i in range(size)]
+    if rng.random() < 0.6:
+        grid.append(["1"] + ["O"] * last)
+    return grid if rng.random() < 0.5 else [[word.replace("\\", "/") for word in reversed(row)] for row in grid]
 
 
 def with_ones(grid, blank=""):
@@ -26,8 +42,53 @@ def allows(sides, rows, columns):
     return [evaluate(side, letters) for side in sides] == [rows, columns]
 
 
+def zeros_of(matrix):
+    return {cell for cell, value in words_of(matrix).items() if value == 0}
+
+
+def dots_among_zeros(grid):
+    """Returns the diagonal dots that would be in a large zero's region if they were rubbed out."""
+    words = words_of(rubbed_out(grid))
+    blanks = {cell for cell, word in words.items() if word in ("", "O")}
+    dots = [cell for cell, word in words_of(grid).items() if word != words[cell]]
+    return [cell for cell in dots if any(words[other] == "O" for other in part_holding(cell, blanks))]
+
+
+def wiped_out(grid, arguments, matrix, rules):
+    """Returns a refusal for each region in the dots' place that's a large zero's, or doesn't give an end.
+
+    `matrix` and `rules` are those of the drawing with the dots rubbed out. The regions in their place
+    are found by typing large zeros there. One that has a zero already goes by the entries on its border.
+    """
+    left = with_ones(rubbed_out(grid))
+    ones, report, _ = expand(left, *arguments)
+    model = Model(left, ones, report)
+    places = {entry: model.place(entry, model.size) for entry in model.places}
+    drawn = regions_of(model, {entry: entry for entry in places}, len(grid), len(grid[0]))
+    regions = regions_of(model, places, len(ones), len(ones[0]))
+    formulas = re.findall(r"a\(i, j\) = (.*?)  ", rules.partition("Regions")[2])
+
+    refusals = []
+    for run in filter(is_slanting, runs_of(words_of(grid))):
+        dots = [moved(run.start, run.way, k) for k in range(1, run.end[0] - run.start[0])]
+        marked = [["O" if (i + 1, j + 1) in dots else word for j, word in enumerate(row)] for i, row in enumerate(left)]
+        taken = zeros_of(expand(marked, *arguments)[0]) - zeros_of(ones)
+        around = {contact for region, border in drawn if region & set(dots) for contact in border if contact[0] in places}
+        for (region, border), formula in zip(regions, formulas, strict=True):
+            if region <= zeros_of(ones) and border & around:
+                refusals.append(REPLACED.format(dots[0]))
+            for i, j in [places[run.start], places[run.end]] if region <= taken else []:
+                value, given = words_of(matrix)[i, j], value_of(terms_of(formula, {**model.size, "i": i, "j": j}))
+                if given != value:
+                    refusals.append(
+                        f"the run drawn from {run.start} to {run.end} ends in {value} at ({i}, {j}) in the matrix, "
+                        f"but the rule of the region that would take its place gives {given} there\n"
+                    )
+    return refusals
+
+
 def check_zeros(grid, seen):
-    """Where the entries stay put, rubbing the dots out turns no cells to 0 but the dots' own."""
+    """Where the entries stay put, rubbing the dots out turns no cells to 0."""
     dotted = with_ones(grid)
     left = rubbed_out(dotted)
     for growth in [0, 2, 6]:
@@ -39,10 +100,8 @@ def check_zeros(grid, seen):
         models = Model(dotted, before, report), Model(left, after, left_report)
         places = [{entry: model.place(entry, model.size) for entry in model.places} for model in models]
         if places[0] == places[1]:
-            dots = {cell for run in models[0].runs if is_slanting(run) for cell in models[0].cells(run)}
-            zeros = [{cell for cell, value in words_of(matrix).items() if value == 0} for matrix in (before, after)]
-            assert zeros[1] <= zeros[0] | dots, f"a large zero spreads at {size}"
-            seen["large zeros that keep to their regions"] += bool(zeros[1])
+            assert zeros_of(after) <= zeros_of(before), f"a large zero spreads at {size}"
+            seen["large zeros that keep to their regions"] += bool(zeros_of(after))
 
 
 def check(grid, rng, seen):
@@ -64,10 +123,17 @@ def check(grid, rng, seen):
             seen["allowed shapes"] += 1
             continue
 
-        matrix, rules, message = expand(grid, size, *own_lengths(left))
-        expected = expand(left, size, *own_lengths(left))
+        arguments = [size, *own_lengths(left)]
+        matrix, rules, message = expand(grid, *arguments)
+        expected = expand(left, *arguments)
         about = f"{size}: {message!r}, but without the dots {expected}"
-        if matrix:
+        if crossed := dots_among_zeros(grid):
+            kind, reasons = "large zeros in the dots' place", [REPLACED.format(crossed[0])]
+        elif not expected[0]:
+            kind, reasons = "other refusals", [expected[2].removeprefix("dots: ")]
+        elif reasons := wiped_out(grid, arguments, *expected[:2]):
+            kind = "rules that don't give the dots' ends"
+        else:
             note, _, others = message.partition("\n")
             assert "filler" in note and str(first) in note and (matrix, rules, others) == expected, about
             assert (len(matrix), {len(row) for row in matrix}) == (rows, {columns}), about
@@ -77,12 +143,8 @@ def check(grid, rng, seen):
 
         shape, _, reason = message.partition(". Taking its diagonal dots as filler doesn't help: ")
         assert shape.startswith(f"dots: size {size} doesn't suit the drawing: its rows and columns are always {sides[0]} by {sides[1]}"), about
-        if reason.startswith(CROSSING):
-            assert "O" in sum(grid, []), about
-            seen["large zeros that would cross"] += 1
-        else:
-            assert f"dots: {reason}" == expected[2] and not expected[0], about
-            seen["other refusals"] += 1
+        assert reason in reasons and not matrix, f"{about}: expected {reasons}"
+        seen[kind] += 1
 
     if takes_filler:
         check_zeros(grid, seen)
@@ -91,9 +153,9 @@ def check(grid, rng, seen):
 def main():
     count = int(sys.argv[1]) if len(sys.argv) > 1 else 600
     seen = Counter()
-    for seed in range(count):
+    for seed in range(count + count // 2):
         rng = random.Random(seed)
-        grid = rng.choice([blocks, random_drawing, tangle])(rng)
+        grid = (rng.choice([blocks, random_drawing, tangle]) if seed < count else framed)(rng)
 
         # Rubbing dots out by hand can leave a 0 standing alone, so no entry is 0.
         share = rng.choice([0, 0.3, 0.6, 0.9, 1])
@@ -105,7 +167,7 @@ def main():
             raise
     print(dict(seen))
     kinds = ["allowed shapes", "matrices", "other refusals"]
-    kinds += ["large zeros that would cross", "large zeros that keep to their regions"]
+    kinds += ["rules that don't give the dots' ends", "large zeros in the dots' place", "large zeros that keep to their regions"]
     assert all(seen[kind] >= count // 20 for kind in kinds), "a kind of case is too rare for this to show much"
 
 

@@ -79,10 +79,10 @@ FAMILIES = [
 ]
 
 
-def with_names(grid, rng):
+def with_names(grid, rng, is_uniform=False):
     """Takes most entries from one family. Some slanting runs' ends come from another."""
     usual, other = rng.sample(FAMILIES + [PLAIN], 2)
-    grid = with_values(grid, rng, usual + ["0"] * rng.choice([0, 2]), rng.choice([usual, other]))
+    grid = with_values(grid, rng, is_uniform, usual + ["0"] * rng.choice([0, 2]), rng.choice([usual, other]))
 
     def index(at, lines):
         """Counts from the start as far as the first dots, and otherwise from the end."""
@@ -125,8 +125,10 @@ def is_whole(value):
     return not re.search(r"\{[^}]*/", str(value))
 
 
-def with_values(grid, rng, pool=PLAIN, tip_pool=PLAIN):
-    """Gives most entries one value, except at the ends of slanting runs."""
+def with_values(grid, rng, is_uniform=False, pool=PLAIN, tip_pool=PLAIN):
+    """Gives most entries one value, except at the ends of slanting runs. If it's uniform, they all get it."""
+    if is_uniform:
+        pool = tip_pool = [rng.choice(pool)]
     words = words_of(grid)
     runs = runs_of(words)
     ends = {end for run in runs for end in (run.start, run.end)}
@@ -382,9 +384,11 @@ def check(grid, rng, seen):
 
 def check_many(count, fill, more_kinds):
     seen = Counter()
-    for seed in range(count):
+
+    # Diagonal dots with values of their own can't be filler, so the last drawings have none.
+    for seed in range(count + count // 6):
         rng = random.Random(seed)
-        grid = fill(rng.choice([blocks, blocks, random_drawing])(rng), rng)
+        grid = fill(rng.choice([blocks, blocks, random_drawing])(rng), rng, is_uniform=seed >= count)
         try:
             check(grid, rng, seen)
         except AssertionError:
