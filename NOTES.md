@@ -1,14 +1,7 @@
 # Notes
 
 ## Open questions about the spec
-- **May filler let a large zero spread across the dots?** Here, it may not. Read as blanks, the dots of
-  a triangular matrix would let its `O` wipe out the triangle. That breaks rule 5, and the old case of
-  a triangle at 4x5, so it's refused. The alternative is to print it, with the note.
-- **Are dots filler when there's a large zero on both sides?** Here, they are, since only their own
-  cells turn to zeros. So examples/identity.txt at 3x4 has two ones, in its corners, and the note. The
-  alternative is to refuse whenever a large zero would take the dots' cells.
-- **Is a `0` that only filler leads to still an entry?** Here, it is, by rule 11. Rubbing the dots out by
-  hand may leave it standing alone, as a large zero, and the alternative is to read it so.
+None.
 
 ## Rules that must always hold
 1. Every cell of the result has exactly one value.
@@ -17,7 +10,7 @@
    at the other, unless it stops short. A run that stops short does so at every size, and puts only its
    one value between its ends.
 4. Runs that meet agree there, or else I get no matrix. Values agree when they print the same.
-5. A large zero fills its own region, and no other, even if the dots between them are taken as filler.
+5. A large zero fills its own region, and no other. It never takes the place of filler, even from both sides.
 6. Nothing is made up: a size that's too small, or a region with no determined value, is refused with
    an explanation, and no part of a matrix is printed.
 7. The printed rules give the printed matrix, with names too.
@@ -26,11 +19,12 @@
 9. A large zero that moves into a column gives the same answer as if I'd typed it there.
 10. Typing `O` for a 0 that stands alone never changes the matrix, the rules or a refusal, unless that
     changes whether another 0 stands alone. Then rule 11 wins.
-11. A 0 that doesn't stand alone is never moved or dropped.
+11. A 0 that doesn't stand alone is never moved or dropped, even if only filler leads to it.
 12. Dots never turn one name into another, or give a subscript or power that isn't whole.
 13. Diagonal dots are filler only if I give rows and columns, and the dots don't allow that shape. So a
     drawing and a size that give a matrix with the dots as runs give that one, and no note about filler.
 14. When I give rows and columns, the matrix has just that many of each.
+15. Filler never wipes out values that my diagonal dots stand for.
 
 ## Other rules
 ### Reading a drawing
@@ -73,7 +67,9 @@
 - The shape that dots allow is the one on the `Size:` line, such as n by n. A size of that shape that's too small, or gives a run a length that isn't whole, is refused with the dots as runs.
 - The shape alone decides. So dots are filler even if, as runs, they'd be refused for unlike ends, for their lengths or for an entry that nothing places.
 - Columns and lone `0`s are settled with the dots in place. A row or a column that held only filler stays, as blanks.
-- A large zero may take the cell of filler dots only if, on each side of that cell, the drawing has parallel dots, or has blanks that are all in regions with large zeros. The size plays no part.
+- The regions that take the place of filler are those that a large zero would fill if it were typed in the dots' cells.
+- Dots that would be in a large zero's region of the drawing are refused at every size, even one where that region has no cells. That reason comes ahead of any that what's left would get.
+- A region's rule gives an entry if it prints the same in that entry's cell, at the size that was asked for. A rule that doesn't is the last reason to be looked at.
 
 ### Terms beside a run
 - An entry that touches a slanting run's end at a corner is checked at just those sizes where it still touches it.

@@ -126,10 +126,10 @@ the size doesn't suit the drawing, and then why filler didn't help.
 - A size that's one number, or a shape that the dots allow, keeps them as runs, even if it's then
   refused.
 - Filler still needs an entry at each end, and a `0` there stays an entry.
-- A large zero still fills just its own region. So if filler is all that keeps one from a region with
-  no large zero, as in examples/triangle.txt at 3x4, the drawing is refused.
-- Filler carries no values. With a large zero on both sides its cells are zeros, so
-  examples/identity.txt at 3x4 has ones in just two corners.
+- A large zero never takes the place of filler, even from both sides. So examples/triangle.txt and
+  examples/identity.txt are refused at 3x4.
+- The rule of each region that does take its place has to give the entries at both ends of the dots
+  too, or else the drawing is refused. A region with no large zero that shrinks to nothing isn't checked.
 
 ### What the rules can't guess
 - `n-1 ... 0` still counts down from a diagonal, since its step is -1, and `1 ... n` still counts up.
@@ -230,7 +230,8 @@ proofs are about the drawing with those dots rubbed out. Whenever there's a matr
   longer than 1,000,000 cells.
 - **Filler.** If the drawing gives a matrix with its diagonal dots as runs, that's the one you get.
   The dots are only rubbed out if you give rows and columns, and nothing else is rubbed out with them.
-  Which shapes make them filler, and the note, are only tested.
+  A region that's found to take their place isn't a large zero's, and its rule gives the entries at both
+  of their ends. Finding those regions, which shapes make dots filler, and the note are only tested.
 - **Entries.** Each written entry has a cell of its own inside the matrix, and that cell has the
   entry's value. Choosing the cell, and working the value out from m and n, are only tested.
 - **Runs.** Each run steps evenly through all of its cells, from the entry at one end to the entry at
@@ -250,8 +251,7 @@ proofs are about the drawing with those dots rubbed out. Whenever there's a matr
   that the zero is drawn in, unless neither has a border, and the two aren't wholly on opposite sides
   of a run that borders both.
 
-**It isn't proved that a large zero fills its own region, and no other.** That's only tested, and with
-filler it's known to fail: a zero can cross the dots and wipe out a triangle. See [REVIEWS.md](REVIEWS.md).
+**It isn't proved that a large zero fills its own region, and no other.** That's only tested.
 
 With names, what the list says of values is proved of each coefficient, subscript and power before a
 cell's terms are added up. Adding them up is proved to keep the plain part and make no new names, but
@@ -277,4 +277,4 @@ matrix. They check that each large zero fills just its own region, at sizes wher
 their borders. Where regions split, merge or vanish, there are only examples, in src/zeros.tests.
 Generated drawings also check that a large zero that moves is read as if it were typed where it went,
 that a 0 that stands alone is read as an `O`, that every other 0 keeps its place, and that filler gives
-what rubbing the dots out by hand would.
+what rubbing the dots out by hand would, or is refused just when its rules say.

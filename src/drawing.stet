@@ -156,7 +156,8 @@ pub fn Drawing.slanting_ends(self) -> Set<Size> {
 }
 
 // Names a run for a message.
-pub fn Drawing.describe_run(self, index: Size) -> Text {
-  run = @runs[index]
+pub fn Drawing.describe_run(self, index: Size) -> Text { @describe(@runs[index]) }
+
+pub fn Drawing.describe(self, run: Run) -> Text {
   "the run drawn from {@entries[run.start].cell} to {@entries[run.end].cell}"
 }

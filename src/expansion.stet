@@ -50,14 +50,14 @@ pub fn expand(text: Str, request: Request) -> Expansion {
     if request.size is :letters(_) { fail refused }
     left = drawn.without_slanting_dots() else fail refused
     unsuited = layout.why_unsuited(shape.solve(drawn), request.size) else fail refused
-    expand_what_is_left(drawn, left, request) catch again {
+    expand_what_is_left(left, request) catch again {
       fail Refusal("{unsuited}. Taking its diagonal dots as filler doesn't help: {again.reason}")
     }
   }
 }
 
-fn expand_what_is_left(drawn: Drawing, left: Drawing, request: Request) -> Expansion {
-  filler.check_zeros(drawn, left)
+fn expand_what_is_left(left: Drawing, request: Request) -> Expansion {
+  filler.check_zeros(left)
   expand_drawing(left, request)
 }
 
@@ -110,6 +110,7 @@ fn expand_drawing(drawn: Drawing, request: Request) -> Expansion {
     }
   }
 
+  filler.check_regions(at_size, fillings)
   Expansion { placed: at_size, fillings, matrix: full, column_widths }
 }
 

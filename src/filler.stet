@@ -1,43 +1,52 @@
-// Diagonal dots that only fill space. Books draw them in an m by n matrix to mean "and so on".
+// Diagonal dots that only fill space. Books draw them in an m by n matrix to mean "and so on", but
+// they aren't filler if they stand for values that would be lost without them.
 import ./cell { Cell }
-import ./drawing { Drawing }
+import ./drawing { Drawing, Run }
+import ./filling { Filling }
 import ./layout
-import ./mark { Direction }
+import ./placed { Placed }
 import ./refusal { Refusal }
-import ./region { Region }
+import ./region
+import ./sum
 
-// Reading dots as blanks joins the regions on their two sides, but a large zero has to keep to its
-// own. `left` is what's left of `drawn` without its slanting dots.
-pub fn check_zeros(drawn: Drawing, left: Drawing) {
-  own = zero_regions(drawn)
-  joined = zero_regions(left)
-  for cell, direction in drawn.dots {
-    if not joined.any(area => area.has(cell)) { continue }
-    if [-1, 1].any(down => has_other_region(drawn, own, cell, direction, down)) {
-      fail Refusal(
-        "a large zero would spread beyond its own region, across the dots at {cell} in the drawing"
-      )
+// A large zero never takes the place of filler, even at a size where its region has no cells.
+pub fn check_zeros(left: Drawing) {
+  zeros = region.find(left, layout.as_drawn(left))
+    .filter(area => left.large_zeros.any(cell => area.has(cell)))
+  for cell in left.filler_cells() {
+    if zeros.any(area => area.has(cell)) { fail replaced_by_zero(cell) }
+  }
+}
+
+// The rule of a region that takes the place of filler has to give the entries at both of its ends.
+pub fn check_regions(placed: Placed, fillings: [Filling]) {
+  claim if succeeds {
+    every filling in fillings { filling.keeps_filler_values(placed) }
+  }
+
+  for filling in fillings {
+    for run in filling.filler {
+      // Its region may have merged with a large zero's as the drawing stretched.
+      if filling.is_large_zero { fail replaced_by_zero(placed.drawing.dots_of(run)[0]) }
+      check_end(placed, filling, run, run.start)
+      check_end(placed, filling, run, run.end)
     }
   }
 }
 
-fn zero_regions(drawn: Drawing) -> List<Region> {
-  region.find(drawn, layout.as_drawn(drawn))
-    .filter(area => drawn.large_zeros.any(cell => area.has(cell)))
+fn check_end(placed: Placed, filling: Filling, run: Run, end: Size) {
+  claim if succeeds { filling.gives_entry(placed, end) }
+
+  cell = placed.layout.cells[end]
+  (entry, given) = (placed.value(end), filling.pattern.value(cell))
+  if given != entry {
+    in_decimals = placed.drawing.has_decimals
+    fail Refusal(
+      "{placed.drawing.describe(run)} ends in {sum.cell_text(entry, in_decimals)} at {cell} in the matrix, but the rule of the region that would take its place gives {sum.cell_text(given, in_decimals)} there"
+    )
+  }
 }
 
-// Whether a region with no large zero lies above or below a cell of slanting dots. It may have no
-// cells until the drawing stretches, as in the corner of a triangle. Parallel dots leave it no
-// room.
-fn has_other_region(
-  drawn: Drawing,
-  zeros: [Region],
-  cell: Cell,
-  direction: Direction,
-  down: Int,
-) -> Bool {
-  beside = [cell.moved(down, 0), cell.moved(0, -down * direction.right)]
-  if beside.any(next => drawn.dots.get(next) == direction) { return false }
-  blanks = beside.filter(next => drawn.is_blank(next))
-  blanks.is_empty() or blanks.any(next => not zeros.any(area => area.has(next)))
+fn replaced_by_zero(dots: Cell) -> Refusal {
+  Refusal("a large zero would take the place of the dots at {dots} in the drawing")
 }

@@ -16,8 +16,8 @@ fn no_help(size: Str, sides: Str, reason: Str) -> CommandResult {
   )
 }
 
-fn zero_crosses(cell: Str) -> Text {
-  "a large zero would spread beyond its own region, across the dots at {cell} in the drawing"
+fn zero_replaces(cell: Str) -> Text {
+  "a large zero would take the place of the dots at {cell} in the drawing"
 }
 
 test "the matrix is printed with its columns aligned" with scenarios {
@@ -281,7 +281,7 @@ test "a large zero that's typed between two columns doesn't push them apart" wit
                     1
       """
     expect run_command("-m 4x5", input: triangle)
-      == no_help("4x5", "n by n", zero_crosses("(4, 4)"))
+      == no_help("4x5", "n by n", zero_replaces("(4, 4)"))
   })
 }
 
@@ -343,7 +343,7 @@ test "a 0 that stands alone between two columns doesn't push them apart" with sc
         {zero}         1
       """
     expect run_command("-m 4x5", input: triangle)
-      == no_help("4x5", "n by n", zero_crosses("(3, 3)"))
+      == no_help("4x5", "n by n", zero_replaces("(3, 3)"))
   })
 }
 
@@ -686,7 +686,7 @@ test "if filler doesn't help, the refusal says why after the shape" with scenari
       "the region that starts at (2, 2) in the matrix has no determined value: no evenly stepping rule fits all of its border. Put a large zero (O) in it, or surround it with runs that agree",
     )
     expect run_command("3x4", input: sample("triangle"))
-      == no_help("3x4", "n by n", zero_crosses("(2, 2)"))
+      == no_help("3x4", "n by n", zero_replaces("(2, 2)"))
   })
 }
 
@@ -694,8 +694,10 @@ test "filler needs an entry at each end, but they needn't be alike" with scenari
   with_tool(() => {
     expect run_command("2x3", input: "1 ⋯ 1\n⋮ ⋱\n1")
       == refusal("the diagonal dots at (2, 2) in the drawing need a written entry at each end")
+    expect run_command("-m 2x3", input: "x ⋯ x\n  ⋱\ny ⋯ y")
+      == CommandResult { stdout: "x  x  x\ny  y  y\n", stderr: filler_note("(2, 2)") }
     expect run_command("-m 2x3", input: "x O O\nO ⋱ O\nO O y")
-      == CommandResult { stdout: "x  0  0\n0  0  y\n", stderr: filler_note("(2, 2)") }
+      == no_help("2x3", "n by n", zero_replaces("(2, 2)"))
   })
 }
 
@@ -770,10 +772,6 @@ test "entries that end runs are no band" with scenarios {
         """,
     }
   })
-}
-
-fn zero_replaces(cell: Str) -> Text {
-  "a large zero would take the place of the dots at {cell} in the drawing"
 }
 
 test "a large zero never takes the place of filler" with scenarios {
