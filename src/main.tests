@@ -814,3 +814,13 @@ test "a region only takes the place of filler if its rule gives both ends" with 
     }
   })
 }
+
+test "diagonal dots aren't filler if a run stops short at them" with scenarios {
+  with_tool(() => {
+    expect run_command("-m 2x4", input: "3  ...  0\n:   \\   :\n0  ...  3\n") == no_help(
+      "2x4",
+      "n by n",
+      "the run drawn from (1, 1) to (1, 3) stops short, and it wouldn't without them",
+    )
+  })
+}
