@@ -11,6 +11,7 @@ import ./refusal { Refusal }
 import ./request { Request }
 import ./shape
 import ./span { Piece }
+import ./stop
 import ./sum { Value }
 import ./terms { Mismatch }
 
@@ -41,6 +42,13 @@ pub fn expand(text: Str, request: Request) -> Expansion {
     succeeds and identical(result, given) and result.placed.drawing.filler.is_empty()
   }
 
+  // A run that stops short, as it's typed, does so at every size that gives a matrix.
+  claim if succeeds and drawing.read(text) returns typed {
+    stop.find(typed, shape.solve(typed)).is_empty()
+      or (identical(result.placed.drawing, typed)
+        and identical(result.placed.stops, stop.find(typed, shape.solve(typed))))
+  }
+
   claim if succeeds and request.size is :exactly(rows, columns) {
     result.matrix.spans.size == rows and result.matrix.width == columns
   }
@@ -57,6 +65,10 @@ pub fn expand(text: Str, request: Request) -> Expansion {
 }
 
 fn expand_what_is_left(left: Drawing, request: Request) -> Expansion {
+  claim if succeeds {
+    expand_drawing(left, request) returns given and identical(result, given)
+  }
+
   filler.check_zeros(left)
   expand_drawing(left, request)
 }
@@ -75,6 +87,12 @@ fn expand_drawing(drawn: Drawing, request: Request) -> Expansion {
   // Filler never wipes out the values that its dots stand for.
   claim if succeeds {
     every filling in result.fillings { filling.keeps_filler_values(result.placed) }
+  }
+
+  claim if succeeds {
+    identical(result.placed.drawing, drawn)
+      and identical(result.placed.stops, stop.find(drawn, shape.solve(drawn)))
+      and result.placed.layout.has_size(request.size)
   }
 
   // The claims on these two steps hold of the result.

@@ -47,7 +47,11 @@ pub fn of_drawing(drawn: Drawing, request: Request) -> Placed {
   }
 
   // The size plays no part in which runs stop short.
-  claim if succeeds { result.stops == stop.find(result.drawing, result.shape) }
+  claim if succeeds {
+    identical(result.stops, stop.find(result.drawing, result.shape))
+  }
+
+  claim if succeeds { identical(result.shape, shape.solve(drawn)) }
   claim if succeeds {
     identical(result.drawing, drawn) and result.layout.has_size(request.size)
   }

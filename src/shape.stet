@@ -82,6 +82,8 @@ pub fn infer(drawing: Drawing) -> Shape {
 
 // The sides and the lengths are always settled, but a position may be left with unknowns in it.
 pub fn solve(drawing: Drawing) -> Shape {
+  claim result.values.size == drawing.entries.size
+
   var solver = Solver(drawing)
   solver.pin_to_edges(drawing)
   solver.join_runs(drawing)

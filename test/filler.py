@@ -11,7 +11,7 @@ from collections import Counter
 
 from entries import evaluate, terms_of, value_of
 from large_zeros import regions_of, tangle
-from model import Model, blocks, is_entry, is_slanting, moved, rubbed_out, runs_of, words_of
+from model import Model, blocks, is_slanting, moved, objection_to_filler, rubbed_out, runs_of, with_ones, words_of
 from random_drawings import expand, own_lengths, part_holding, random_drawing
 
 REPLACED = "a large zero would take the place of the dots at {} in the drawing\n"
@@ -31,10 +31,6 @@ def framed(rng):
     if rng.random() < 0.6:
         grid.append(["1"] + ["O"] * last)
     return grid if rng.random() < 0.5 else [[word.replace("\\", "/") for word in reversed(row)] for row in grid]
-
-
-def with_ones(grid, blank=""):
-    return [["1" if is_entry(word) else word or blank for word in row] for row in grid]
 
 
 def allows(sides, rows, columns):
@@ -114,6 +110,7 @@ def check(grid, rng, seen):
     first = min((cell for cell, word in words_of(grid).items() if word in ("\\", "/")), default=None)
     assert "filler" not in expand(grid, str(width + 1), *own_lengths(grid))[2]
 
+    objection = objection_to_filler(grid)
     takes_filler = False
     for taller, wider in [(0, 0), (2, 2), (0, 1), (2, 0), (1, 3), (rng.randint(-2, 4), rng.randint(-2, 4))]:
         rows, columns = height + taller, width + wider
@@ -127,7 +124,9 @@ def check(grid, rng, seen):
         matrix, rules, message = expand(grid, *arguments)
         expected = expand(left, *arguments)
         about = f"{size}: {message!r}, but without the dots {expected}"
-        if crossed := dots_among_zeros(grid):
+        if objection:
+            kind, reasons = "runs that stop short", [objection]
+        elif crossed := dots_among_zeros(grid):
             kind, reasons = "large zeros in the dots' place", [REPLACED.format(crossed[0])]
         elif not expected[0]:
             kind, reasons = "other refusals", [expected[2].removeprefix("dots: ")]

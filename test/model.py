@@ -14,7 +14,7 @@ from fractions import Fraction
 from functools import cache
 
 from entries import Name, added_up, evaluate, numbers_of, terms_of, value_of, written
-from random_drawings import DOTS, check_rules, expand, random_drawing
+from random_drawings import DOTS, check_rules, expand, own_lengths, random_drawing
 
 SIDES = [(0, 1), (1, 0), (0, -1), (-1, 0)]
 Run = namedtuple("Run", "start end way")
@@ -38,6 +38,10 @@ def is_slanting(run):
 
 def rubbed_out(grid):
     return [["" if word in ("\\", "/") else word for word in row] for row in grid]
+
+
+def with_ones(grid, blank=""):
+    return [["1" if is_entry(word) else word or blank for word in row] for row in grid]
 
 
 def runs_of(words):
@@ -330,11 +334,25 @@ class Model:
         return ""
 
 
+def objection_to_filler(grid):
+    """Returns why the diagonal dots can't be filler, if a run stops short while they're runs."""
+    plain = with_ones(grid, "O")
+    ones, report, _ = expand(plain, f"{len(grid)}x{len(grid[0])}", *own_lengths(plain))
+    model = Model(grid, ones, report)
+    for run in filter(model.source, model.runs):
+        return f"the run drawn from {run.start} to {run.end} stops short, and it wouldn't without them\n"
+
+
 def check_size(grid, arguments, ones, report, is_filler, seen, mends_left=3):
     model = Model(rubbed_out(grid) if is_filler else grid, ones, report)
     matrix, rules, message = expand(grid, *arguments)
     about = f"{arguments} {grid}: {message!r}"
     assert ("filler" in message) == is_filler, about
+    if is_filler and (objection := objection_to_filler(grid)):
+        seen["filler beside runs that stop short"] += 1
+        assert message.endswith(objection) and not matrix, about
+        return
+
     for run in model.runs:
         if not model.are_alike(run.start, run.end) and not model.source(run):
             seen["runs with unlike ends"] += 1
@@ -369,7 +387,7 @@ def check_size(grid, arguments, ones, report, is_filler, seen, mends_left=3):
 
 
 def check(grid, rng, seen):
-    plain = [["1" if is_entry(word) else word for word in row] for row in grid]
+    plain = with_ones(grid)
     for growth, wider in [(-1, 0), (0, 0), (1, 0), (2, 0), (4, 0), (0, 1), (2, -2), (1, 2)]:
         arguments = [f"{len(grid) + growth}x{len(grid[0]) + growth + wider}"]
         ones, report, message = expand(plain, *arguments)
@@ -396,7 +414,8 @@ def check_many(count, fill, more_kinds):
             raise
     print(dict(seen))
     kinds = ["runs that stop short", "regions that they fill", "regions that they can't fill"]
-    kinds += ["terms that fit", "terms that don't fit", "matrices", "matrices with filler", *more_kinds]
+    kinds += ["terms that fit", "terms that don't fit", "matrices", "matrices with filler"]
+    kinds += ["filler beside runs that stop short", *more_kinds]
     assert all(seen[kind] >= count // 10 for kind in kinds), "a kind of case is too rare for this to show much"
 
 
