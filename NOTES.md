@@ -7,8 +7,8 @@ None.
 1. Every cell of the result has exactly one value.
 2. What I wrote is never changed: each entry is in the result, in a cell of its own.
 3. Each run is constant or steps evenly in each of its numbers, from the entry at one end to the entry
-   at the other, unless it stops short. A run that stops short does so at every size, and puts only its
-   one value between its ends.
+   at the other, unless it stops short. A run that stops short does so at every size that gives a matrix,
+   and puts only its one value between its ends.
 4. Runs that meet agree there, or else I get no matrix. Values agree when they print the same.
 5. A large zero fills its own region, and no other. It never takes the place of filler, even from both sides.
 6. Nothing is made up: a size that's too small, or a region with no determined value, is refused with
@@ -68,7 +68,7 @@ None.
 - The shape alone decides. So dots are filler even if, as runs, they'd be refused for unlike ends, for their lengths or for an entry that nothing places.
 - Columns and lone `0`s are settled with the dots in place. A row or a column that held only filler stays, as blanks.
 - The regions that take the place of filler are those that a large zero would fill if it were typed in the dots' cells.
-- Dots that would be in a large zero's region of the drawing are refused at every size, even one where that region has no cells. That reason comes ahead of any that what's left would get.
+- Dots that would be in a large zero's region of the drawing are refused at every size, even one where that region has no cells. That reason comes after a run that stops short, and ahead of any that what's left would get.
 - A region's rule gives an entry if it prints the same in that entry's cell, at the size that was asked for. A rule that doesn't is the last reason to be looked at.
 
 ### Terms beside a run

@@ -126,6 +126,7 @@ the size doesn't suit the drawing, and then why filler didn't help.
 - A size that's one number, or a shape that the dots allow, keeps them as runs, even if it's then
   refused.
 - Filler still needs an entry at each end, and a `0` there stays an entry.
+- If any run [stops short](#runs-that-stop-short) with the dots as runs, they can't be filler.
 - A large zero never takes the place of filler, even from both sides. So examples/triangle.txt and
   examples/identity.txt are refused at 3x4.
 - The rule of each region that does take its place has to give the entries at both ends of the dots
@@ -240,7 +241,7 @@ proofs are about the drawing with those dots rubbed out. Whenever there's a matr
 - **Names.** A run that doesn't stop short has alike ends, and every term in its cells has names that
   both ends have. Every subscript and power in the matrix is whole.
 - **Stopping short.** A run stops short just when [the three conditions](#runs-that-stop-short) hold.
-  They don't depend on the size, but they need a slanting run, so with filler no run stops short.
+  If a run stops short as it's typed, it does so at every size that gives a matrix, so there's no filler.
 - **Terms.** A term beside a run carries on its step, with just [the exceptions
   above](#terms-beside-a-run). When one is refused, the value that's offered in its place does fit.
 - **Regions.** A region that isn't filled by a large zero doesn't reach the edge, and its rule fits

@@ -58,17 +58,20 @@ pub fn expand(text: Str, request: Request) -> Expansion {
     if request.size is :letters(_) { fail refused }
     left = drawn.without_slanting_dots() else fail refused
     unsuited = layout.why_unsuited(shape.solve(drawn), request.size) else fail refused
-    expand_what_is_left(left, request) catch again {
+    expand_what_is_left(drawn, left, request) catch again {
       fail Refusal("{unsuited}. Taking its diagonal dots as filler doesn't help: {again.reason}")
     }
   }
 }
 
-fn expand_what_is_left(left: Drawing, request: Request) -> Expansion {
+fn expand_what_is_left(drawn: Drawing, left: Drawing, request: Request) -> Expansion {
   claim if succeeds {
     expand_drawing(left, request) returns given and identical(result, given)
   }
 
+  claim if succeeds { stop.find(drawn, shape.solve(drawn)).is_empty() }
+
+  filler.check_stops(drawn)
   filler.check_zeros(left)
   expand_drawing(left, request)
 }

@@ -7,7 +7,18 @@ import ./layout
 import ./placed { Placed }
 import ./refusal { Refusal }
 import ./region
+import ./shape
+import ./stop
 import ./sum
+
+// A run only stops short at a slanting run, so without those dots it would step evenly.
+pub fn check_stops(drawn: Drawing) {
+  claim if succeeds { stop.find(drawn, shape.solve(drawn)).is_empty() }
+
+  if stop.find(drawn, shape.solve(drawn)).keys().first() is some(index) {
+    fail Refusal("{drawn.describe_run(index)} stops short, and it wouldn't without them")
+  }
+}
 
 // A large zero never takes the place of filler, even at a size where its region has no cells.
 pub fn check_zeros(left: Drawing) {

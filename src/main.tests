@@ -719,10 +719,10 @@ test "a 0 that only filler leads to fills no region" with scenarios {
 
 test "the note about filler comes before the one about fractions" with scenarios {
   with_tool(() => {
-    expect run_command("-m 2x3", input: "1 ⋯ 0\n⋮ ⋱ ⋮\n1 ⋯ 0") == CommandResult {
-      stdout: "1  1/2  0\n1  1/2  0\n",
+    expect run_command("-m 2x3", input: "1 ⋯ 2\n⋮ ⋱ ⋮\n3 ⋯ 4") == CommandResult {
+      stdout: "1  3/2  2\n3  7/2  4\n",
       stderr: filler_note("(2, 2)")
-        + "dots: note: the run drawn from (1, 1) to (1, 3) goes from 1 to 0 in steps of -1/2. For a constant run, write the same entry at both ends\n",
+        + "dots: note: the run drawn from (1, 1) to (1, 3) goes from 1 to 2 in steps of 1/2. For a constant run, write the same entry at both ends\n",
     }
   })
 }
