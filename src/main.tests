@@ -824,3 +824,31 @@ test "diagonal dots aren't filler if a run stops short at them" with scenarios {
     )
   })
 }
+
+test "a large zero doesn't get through where one diagonal starts at another's corner"
+    with scenarios {
+  with_tool(() => {
+    stepped = """
+      1  ...  ...  ...  ...  1
+          \\                  :
+               1             :
+          1                  :
+               \\             :
+      O             1   ...  1
+      """
+    expect run_command("-m 6 --length p=3", input: stepped) == CommandResult {
+      stdout: """
+        1  1  1  1  1  1
+        0  1  1  1  1  1
+        0  0  1  1  1  1
+        0  1  1  1  1  1
+        0  0  1  1  1  1
+        0  0  0  1  1  1
+
+        """,
+    }
+
+    expect run_command("-m 4 --length p=2", input: stepped)
+      == CommandResult { stdout: "1  1  1  1\n0  1  1  1\n1  1  1  1\n0  1  1  1\n" }
+  })
+}
