@@ -382,6 +382,62 @@ test "a large zero fills its region and no other" (
   })
 }
 
+type Jog = Int where -1 <= it <= 1
+type Jogs = List<Jog> where it.size <= 3
+
+// Ones close in the top right of the matrix. Below them is a staircase of diagonals, each of which
+// starts at a corner of the last one's end: to its left, in its line or to its right.
+test "a large zero stays below a staircase of diagonals" (
+  jogs: Jogs,
+  is_mirrored: Bool,
+  growth: Growth,
+) {
+  drawn = staircase(jogs, 3)
+  (height, foot) = drawn[drawn.size - 1]
+  width = foot + 2
+  typed = draw(height, width, (i, column) => {
+    j = if is_mirrored { width + 1 - column } else { column }
+    if drawn.find((i, j)) is some(at) {
+      return if at % 3 != 1 { "1" } else if is_mirrored { "/" } else { "\\" }
+    }
+
+    if j == width {
+      return if i == 1 or i == height { "1" } else { ":" }
+    }
+
+    if i == 1 or (i == height and j > foot) { return "..." }
+    if (i, j) == (height, 1) { "O" } else { "" }
+  })
+
+  length: Count = 3 + growth
+  stairs = staircase(jogs, length)
+  (m, last) = stairs[stairs.size - 1]
+  n = last + 2
+  lengths = List<(Text, Count)>.filled_by(jogs.size, index => ("pqr"[index..index + 1], length))
+  expect printed(typed, Request { size: :exactly(m, n), lengths }) == model(m, n, (i, column) => {
+    j = if is_mirrored { n + 1 - column } else { column }
+
+    // A line from here at right angles to the stairs crosses them at these cells, or just after.
+    across = stairs.filter(
+      ((row, at)) => row + at == i + j or (row + at + 1 == i + j and stairs.has((row + 1, at + 1)))
+    )
+    is_below = not across.is_empty() and across.all(((row, at)) => j - i < at - row)
+    if is_below { 0 } else { 1 }
+  })
+}
+
+// The rows and columns of a staircase's cells, from its top.
+fn staircase(jogs: Jogs, length: Int) -> List<(Int, Int)> {
+  var cells = List.filled_by(length, k => (k + 1, k + 1))
+  for jog in jogs {
+    (row, column) = cells[cells.size - 1]
+    (down, right) = if jog == 0 { (1, 1) } else { (-jog, jog) }
+    cells.append(List.filled_by(length, k => (row + down + k, column + right + k)))
+  }
+
+  cells
+}
+
 table Stray  | text: Str {
   nothing    | ""
   space      | " "

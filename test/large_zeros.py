@@ -13,16 +13,20 @@ from collections import Counter
 from model import SIDES, Model, moved
 from random_drawings import DOTS, check_rules, expand
 
+CORNERS = [(1, 1), (1, -1), (-1, 1), (-1, -1)]
 
-def tangle(rng):
-    """Returns rows of words. Most of the runs slant, so that they can cross."""
+
+def tangle(rng, at_corners=False):
+    """Returns rows of words. Most of the runs slant, so that they can cross. Some start beside an entry, or at its corner."""
     height = rng.randint(5, 10)
     width = height if rng.random() < 0.7 else rng.randint(5, 10)
     words = {(i, j): "O" for i in range(height) for j in range(width)}
     for _ in range(rng.randint(3, 20)):
         entries = [cell for cell, word in words.items() if word == "1"]
         start = tuple(rng.choice([0, side - 1, rng.randrange(side)]) for side in (height, width))
-        if entries and rng.random() < 0.5:
+        if entries and at_corners:
+            start = moved(rng.choice(entries), rng.choice(CORNERS))
+        elif entries and rng.random() < 0.5:
             start = moved(rng.choice(entries), rng.choice(SIDES), rng.choice([0, 0, 1]))
         way, sign = rng.choice([*DOTS, (1, 1), (1, -1)]), rng.choice([1, -1])
         line = [moved(start, way, k * sign) for k in range(rng.choice([3, 4, 5, 7, 10, 10, 10]))]
@@ -109,9 +113,9 @@ def check(grid, rng, seen):
 def main():
     count = int(sys.argv[1]) if len(sys.argv) > 1 else 500
     seen = Counter()
-    for seed in range(count):
+    for seed in range(count + count // 5):
         rng = random.Random(seed)
-        grid = tangle(rng)
+        grid = tangle(rng, at_corners=seed >= count)
         try:
             check(grid, rng, seen)
         except AssertionError:

@@ -12,6 +12,7 @@ import sys
 from collections import Counter, namedtuple
 from fractions import Fraction
 from functools import cache
+from itertools import combinations
 
 from entries import Name, added_up, evaluate, numbers_of, terms_of, value_of, written
 from random_drawings import DOTS, check_rules, expand, own_lengths, random_drawing
@@ -244,8 +245,15 @@ class Model:
         return found
 
     def regions(self, left, cells):
-        """Cells are joined by their sides, or by their corners in a strip between slanting runs."""
+        """Cells are joined by their sides, or by their corners in a band between runs that lie side by side."""
         on = {way: {cell for run in self.runs if run.way == way for cell in cells[run]} for way in DOTS}
+        bands = set()
+        for a, b in combinations(filter(is_slanting, self.runs), 2):
+            pairs = [(cell, moved(cell, (1, -a.way[1]), sign)) for cell in cells[a] for sign in (1, -1)]
+            facing = [frozenset(pair) for pair in pairs if pair[1] in cells[b]]
+            if a.way == b.way and len(facing) > 1:
+                bands.update(facing)
+
         left = set(left)
         while left:
             region, pending = set(), [min(left)]
@@ -257,7 +265,7 @@ class Model:
                     pending += [moved(cell, side) for side in SIDES]
                     for down, right in [(1, 1), (1, -1), (-1, 1), (-1, -1)]:
                         walls = {(i + down, j), (i, j + right)}
-                        if walls <= on[1, down * right] and not walls <= on[1, -down * right]:
+                        if walls in bands and not walls <= on[1, -down * right]:
                             pending.append((i + down, j + right))
             yield region
 
