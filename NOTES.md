@@ -83,6 +83,7 @@ None.
 
 ### Regions and output
 - A run borders a region that's beside one of its inner cells, or beside an end where the drawing has a blank that goes on along the dots. A run that stops short also borders any region beside the end that gives it its value. Lying beyond a run in its line doesn't count.
+- A line of slanting dots that goes on past an entry, as another run, doesn't stop there. So a parallel run that starts at that entry's corner opens a band, and doesn't close the border.
 - Once entries and runs have moved past each other, a large zero's region is the one whose border is most like that of the region it's drawn in, and never one across a run from it. A region that's like none in the drawing gets no zero, so it follows its border or is refused.
 - A large zero overrules its region's border. A region may shrink to nothing, and then isn't listed.
 - If a large zero's region splits or merges with another, the zero fills each result that can still be recognized by its border.

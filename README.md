@@ -46,7 +46,9 @@ Line the cells up in columns, or put `&` between them.
 
 Dots join two entries, and the run steps evenly from one to the other, in exact fractions. So
 `1 ... 1` is constant and `1 ... n` counts, but `1 ... 0` steps down through fractions. A region with
-no large zero has to be closed in by a border that steps evenly, and then it does too.
+no large zero has to be closed in by a border that steps evenly, and then it does too. Where one
+slanting run stops and a parallel one starts at its corner, the border is closed. A band between runs
+that lie side by side is one region.
 
 ### What's guessed
 Without `&`, the columns are guessed from where the words fall on the screen. A large zero needn't be

@@ -128,15 +128,20 @@ fn Walls.are_joined(self, upper: Gap, lower: Gap) -> Bool {
   }
 }
 
+// The runs through two cells lie side by side only if they go on the same way from there. If one
+// stops where the other starts, they close the border.
 fn Walls.is_strip(self, a: Cell, b: Cell, along: Direction, across: Direction) -> Bool {
-  @has_run(a, along) and @has_run(b, along) and not (@has_run(a, across) and @has_run(b, across))
+  goes_up = [a, b].all(cell => @has_run(cell, along, run => @layout.cells[run.start] != cell))
+  goes_down = [a, b].all(cell => @has_run(cell, along, run => @layout.cells[run.end] != cell))
+  (goes_up or goes_down) and not [a, b].all(cell => @has_run(cell, across, _ => true))
 }
 
-fn Walls.has_run(self, cell: Cell, direction: Direction) -> Bool {
+fn Walls.has_run(self, cell: Cell, direction: Direction, is_wanted: fn(Run) -> Bool) -> Bool {
   @rows[cell.row - 1].any(
     wall => wall.has(cell.column)
       and wall.piece is :run(index)
       and @drawing.runs[index].direction == direction
+      and is_wanted(@drawing.runs[index])
   )
 }
 

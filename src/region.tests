@@ -67,3 +67,17 @@ test "a run that joins the two sides of a strip cuts it, and one that only touch
     """
   expect map_of(touched, 5) == "##### ##a## ###a# ##### #####"
 }
+
+test "a strip goes on past entries where its sides are cut into shorter runs" {
+  cut = """
+    1 O 1 O O O O
+    O ⋱ O ⋱ O O O
+    O O ⋱ O 1 O O
+    O O O 1 O ⋱ O
+    O O O O ⋱ O 1
+    O O O O O ⋱ O
+    O O O O O O 1
+    """
+  drawn = drawing.read(cut)
+  expect find(drawn, layout.as_drawn(drawn)).size == 3
+}
