@@ -50,3 +50,12 @@ for size in 1000000x2 2x1000000; do
   tr -s ' ' '\n' < out | grep . | cmp - expected
   grep -q filler err
 done
+
+# A region takes the place of that filler, so it has to be followed and checked.
+seq 1 3000000 > expected
+"$PROGRAM" -m 1000000x3 filler 2> err | tr -s ' ' '\n' | grep . | cmp - expected
+
+# A band with no dots is refused before a million rows of a million cells are worked out.
+printf '2 -1 O\n-1 \\ -1\nO -1 2\n' > band
+if "$PROGRAM" -m 1000000 band > out 2> err; then exit 1; fi
+grep -q 'draw dots' err
