@@ -1,4 +1,5 @@
 # Reviews
+Bugs 1 and 2 below have since been fixed, and the drawings in items 1, 2 and 8 are now refused.
 
 ## 2027-01-09, of commit 24a9ab1
 One bug was found. The program wasn't changed.

@@ -1,5 +1,6 @@
 // Says which regions the large zeros fill. Each zero is in a region of the drawing, which has to be
 // recognized at the size that's asked for. By then it may have split, merged or vanished.
+// The regions that take the place of filler are recognized in the same way.
 import ./cell { Cell }
 import ./drawing { Drawing, Run }
 import ./layout { Layout }
