@@ -64,6 +64,11 @@ test "whole entries that step through fractions get a note" with scenarios {
       stderr: "dots: note: the run drawn from (1, 1) to (1, 3) goes from 1 to 0 in steps of -1/2. For a constant run, write the same entry at both ends\n",
     }
 
+    expect run_command("-m 4", input: "2 ... 0\n") == CommandResult {
+      stdout: "2  4/3  2/3  0\n",
+      stderr: "dots: note: the run drawn from (1, 1) to (1, 3) goes from 2 to 0 in steps of -2/3. For a constant run, write the same entry at both ends\n",
+    }
+
     expect run_command("-m 3", input: each("1 ... 5", "1/2 ... 1", "0.0 ... 1")).stderr == ""
   })
 }
@@ -751,6 +756,13 @@ test "a band that's written at both ends, but has no dots, is refused" with scen
   })
 }
 
+test "a band with no dots is accepted at a size that leaves no gap in it" with scenarios {
+  with_tool(() => {
+    expect run_command("-m 3", input: " 2  -1   O\n-1   \\  -1\n O  -1   2\n")
+      == CommandResult { stdout: " 2  -1   0\n-1   2  -1\n 0  -1   2\n" }
+  })
+}
+
 test "entries that end runs are no band" with scenarios {
   with_tool(() => {
     framed = """
@@ -850,5 +862,91 @@ test "a large zero doesn't get through where one diagonal starts at another's co
 
     expect run_command("-m 4 --length p=2", input: stepped)
       == CommandResult { stdout: "1  1  1  1\n0  1  1  1\n1  1  1  1\n0  1  1  1\n" }
+  })
+}
+
+test "the README's triangle is read from a file, and printed with its rules" with scenarios {
+  with_tool(() => {
+    scenarios.write_file("triangle.txt", "1  ...  n\n    \\   :\nO       1\n")
+    expect run_command("4 triangle.txt") == CommandResult {
+      stdout: """
+        1  2  3  4
+        0  1  2  3
+        0  0  1  2
+        0  0  0  1
+
+        Size: n by n, where n = 4
+
+        Lengths of the runs:
+          A = B = C = n = 4
+
+        Runs:
+          A  a(1, j) = j          for 1 <= j <= n
+          B  a(i, i) = 1          for 1 <= i <= n
+          C  a(i, n) = n - i + 1  for 1 <= i <= n
+
+        Regions, in the cells that are left:
+          a(i, j) = 0          for j < i                (large zero)
+          a(i, j) = j - i + 1  for i > 1, j < n, j > i  (from its border)
+
+        """,
+    }
+  })
+}
+
+test "with filler, a drawing with decimals is answered and refused in decimals" with scenarios {
+  with_tool(() => {
+    expect run_command("-m 3x5", input: "0.5  ...  1\n :    \\   :\n1.5  ...  2\n")
+      == CommandResult {
+        stdout: """
+          0.5  0.625  0.75  0.875    1
+            1  1.125  1.25  1.375  1.5
+          1.5  1.625  1.75  1.875    2
+
+          """,
+        stderr: filler_note("(2, 2)"),
+      }
+
+    odd_corner = "0.25 & 1 & ... & 1\n1 & \\ & & :\n: & & \\ & :\n1 & ... & ... & 1\n"
+    expect run_command("-m 4x6", input: odd_corner) == no_help(
+      "4x6",
+      "n by n",
+      "the run drawn from (1, 1) to (4, 4) ends in 0.25 at (1, 1) in the matrix, but the rule of the region that would take its place gives 1 there",
+    )
+  })
+}
+
+test "a cell that's refused is named ahead of a rule that doesn't give filler's end"
+    with scenarios {
+  with_tool(() => {
+    both = """
+      2 & 1 & ... & 1
+      1 & \\ & & :
+      : & & \\ & :
+      1 & ... & ... & 1
+      a_1 & ... & ... & a_2
+      """
+    expect run_command("-m 5x6", input: both) == no_help(
+      "5x6",
+      "n + 1 by n",
+      `the cell (5, 2) in the matrix would be a_{6/5}, but subscripts and powers have to be whole`,
+    )
+  })
+}
+
+test "runs that cross between large zeros have to agree" with scenarios {
+  with_tool(() => {
+    expect run_command("-m 7", input: "5  O  O  6\nO  \\  /  O\nO  /  \\  O\n6  O  O  5\n")
+      == refusal(
+        "the drawing disagrees with itself at (4, 4) in the matrix: the run drawn from (1, 1) to (4, 4) gives 5, but the run drawn from (1, 4) to (4, 1) gives 6"
+      )
+  })
+}
+
+test "a length that the size doesn't settle is asked for" with scenarios {
+  with_tool(() => {
+    expect run_command("-m 5", input: "1 ... 1 2 ... 2\n") == refusal(
+      "the size doesn't settle the length of every run. Give --length p=N for the run drawn from (1, 1) to (1, 3)"
+    )
   })
 }
