@@ -277,7 +277,7 @@ These are only tested too:
 The tests compare whole matrices with plain models. On random drawings, with names and without, they
 compare the rules for runs, terms and bands with slow models, and check the printed rules against the
 matrix. They check that each large zero fills just its own region, at sizes where the regions keep
-their borders. Where regions split, merge or vanish, there are only examples, in src/zeros.tests.
+their borders. Where regions split, merge or vanish, there are only examples, in src/sketch.tests.
 Generated drawings also check that a large zero that moves is read as if it were typed where it went,
 that a 0 that stands alone is read as an `O`, that every other 0 keeps its place, and that filler gives
 what rubbing the dots out by hand would, or is refused just when its rules say.

@@ -4,7 +4,7 @@ import ./request { Count, Request }
 // Returns the places of the two entries that the refusal names, or "" if there's none.
 fn lost(text: Str, n: Count) -> Text {
   at_size = placed.of_drawing(drawing.read(text), Request { size: :letters(n) })
-  fillings = filling.of_regions(at_size)
+  fillings = filling.fillings_of(at_size)
   check(at_size, fillings) catch refused {
     return refused.reason.cut('.').0
       .trim_prefix("a large zero would fill the band between the entries drawn at ")

@@ -10,6 +10,7 @@ import ./placed { Placed }
 import ./refusal { Refusal }
 import ./request { Request }
 import ./shape
+import ./sketch { Sketch }
 import ./span { Piece }
 import ./stop
 import ./sum { Value }
@@ -34,11 +35,13 @@ pub fn expand(text: Str, request: Request) -> Expansion {
   }
 
   claim if succeeds {
-    expand_drawing(result.placed.drawing, request) returns given and identical(result, given)
+    expand_drawing(Sketch(result.placed.drawing), request) returns given
+      and identical(result, given)
   }
 
   // Filler never takes the place of a matrix that the dots give as runs.
-  claim if drawing.read(text) returns typed and expand_drawing(typed, request) returns given {
+  claim if drawing.read(text) returns typed
+      and expand_drawing(Sketch(typed), request) returns given {
     succeeds and identical(result, given) and result.placed.drawing.filler.is_empty()
   }
 
@@ -53,18 +56,19 @@ pub fn expand(text: Str, request: Request) -> Expansion {
     result.matrix.spans.size == rows and result.matrix.width == columns
   }
 
-  drawn = drawing.read(text)
-  expand_drawing(drawn, request) catch refused {
+  sketch = Sketch(drawing.read(text))
+  drawn = sketch.drawing
+  expand_drawing(sketch, request) catch refused {
     if request.size is :letters(_) { fail refused }
     left = drawn.without_slanting_dots() else fail refused
     unsuited = layout.why_unsuited(shape.solve(drawn), request.size) else fail refused
-    expand_what_is_left(drawn, left, request) catch again {
+    expand_what_is_left(drawn, Sketch(left), request) catch again {
       fail Refusal("{unsuited}. Taking its diagonal dots as filler doesn't help: {again.reason}")
     }
   }
 }
 
-fn expand_what_is_left(drawn: Drawing, left: Drawing, request: Request) -> Expansion {
+fn expand_what_is_left(drawn: Drawing, left: Sketch, request: Request) -> Expansion {
   claim if succeeds {
     expand_drawing(left, request) returns given and identical(result, given)
   }
@@ -77,7 +81,9 @@ fn expand_what_is_left(drawn: Drawing, left: Drawing, request: Request) -> Expan
 }
 
 // Every row is worked out here, so that a refusal comes before anything is printed.
-fn expand_drawing(drawn: Drawing, request: Request) -> Expansion {
+fn expand_drawing(sketch: Sketch, request: Request) -> Expansion {
+  spec drawn = sketch.drawing
+
   // There's no matrix unless the terms beside each run carry on its step.
   claim if succeeds {
     every index, run in result.placed.drawing.runs {
@@ -104,7 +110,7 @@ fn expand_drawing(drawn: Drawing, request: Request) -> Expansion {
   }
 
   claim if succeeds {
-    filling.of_regions(result.placed) returns found and identical(result.fillings, found)
+    filling.of_regions(result.placed, sketch) returns found and identical(result.fillings, found)
   }
 
   // No row is left to be refused after others have been printed.
@@ -112,9 +118,9 @@ fn expand_drawing(drawn: Drawing, request: Request) -> Expansion {
     every row in 1..=result.matrix.spans.size { result.matrix.row(row) returns _ }
   }
 
-  at_size = placed.of_drawing(drawn, request)
+  at_size = placed.of_drawing(sketch.drawing, request)
   if terms.first_mismatch(at_size) is some(mismatch) { fail explain_mismatch(mismatch, at_size) }
-  fillings = filling.of_regions(at_size)
+  fillings = filling.of_regions(at_size, sketch)
   band.check(at_size, fillings)
   full = matrix.assemble(at_size, fillings)
   var column_widths = List<Size>.filled(full.width, 0)

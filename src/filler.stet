@@ -3,11 +3,10 @@
 import ./cell { Cell }
 import ./drawing { Drawing, Run }
 import ./filling { Filling }
-import ./layout
 import ./placed { Placed }
 import ./refusal { Refusal }
-import ./region
 import ./shape
+import ./sketch { Sketch }
 import ./stop
 import ./sum
 
@@ -21,10 +20,9 @@ pub fn check_stops(drawn: Drawing) {
 }
 
 // A large zero never takes the place of filler, even at a size where its region has no cells.
-pub fn check_zeros(left: Drawing) {
-  zeros = region.find(left, layout.as_drawn(left))
-    .filter(area => left.large_zeros.any(cell => area.has(cell)))
-  for cell in left.filler_cells() {
+pub fn check_zeros(left: Sketch) {
+  zeros = left.regions.filter(area => left.drawing.large_zeros.any(cell => area.has(cell)))
+  for cell in left.drawing.filler_cells() {
     if zeros.any(area => area.has(cell)) { fail replaced_by_zero(cell) }
   }
 }

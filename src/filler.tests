@@ -6,7 +6,7 @@ import ./samples { sample }
 // Returns the first dots whose place a large zero would take, or "" if there are none.
 fn crossing(text: Str) -> Text {
   left = drawing.read(text).without_slanting_dots() else panic("there are slanting dots")
-  check_zeros(left) catch refused {
+  check_zeros(Sketch(left)) catch refused {
     return refused.reason.trim_prefix("a large zero would take the place of the dots at ")
       .trim_suffix(" in the drawing")
   }

@@ -7,9 +7,9 @@ import ./layout
 import ./placed { Placed }
 import ./refusal { Refusal }
 import ./region { Region }
+import ./sketch { Origin, Sketch, zero_may_reach }
 import ./stop { Stop }
 import ./sum { Value }
-import ./zeros
 
 // `rule` is in letters, for printing, and `pattern` gives the values at this size.
 pub data Filling {
@@ -93,7 +93,8 @@ spec fn has_level_border(placed: Placed, found: Region, value: Value) -> Bool {
   }
 }
 
-pub fn of_regions(placed: Placed) -> List<Filling> {
+pub fn of_regions(placed: Placed, sketch: Sketch) -> List<Filling> {
+  proved require identical(sketch.drawing, placed.drawing)
   claim if succeeds {
     every filling in result { filling.is_justified(placed) }
   }
@@ -102,9 +103,8 @@ pub fn of_regions(placed: Placed) -> List<Filling> {
     every filling in result {
       if filling.is_large_zero {
         any drawn in region.find(placed.drawing, layout.as_drawn(placed.drawing)) {
-          zeros.may_reach(
+          zero_may_reach(
             placed.drawing,
-            placed.drawing.large_zeros,
             layout.as_drawn(placed.drawing),
             drawn,
             placed.layout,
@@ -116,47 +116,46 @@ pub fn of_regions(placed: Placed) -> List<Filling> {
   }
 
   regions = region.find(placed.drawing, placed.layout)
-  has_zero = zeros.fill(placed.drawing, placed.layout, regions)
-  replaced = filler_in_each(placed, regions)
+  origins = sketch.follow(placed.layout, regions)
   var fillings = List<Filling>()
-  for index, touching in take regions {
-    is_large_zero = has_zero[index]
-    var found = touching
-    if not is_large_zero { found.add_runs_drawn_along(placed.drawing) }
-    (fill, pattern) = if is_large_zero {
-      (formula.zero(), formula.level(expression.plain(whole(0))))
-    } else {
-      rule_from_border(placed, found)
-    }
-
-    fillings.push(Filling {
-      region: found,
-      rule: fill,
-      pattern,
-      is_large_zero,
-      filler: replaced[index],
-    })
+  for index, found in take regions {
+    fillings.push(of_region(placed, found, origins[index], sketch))
   }
 
   fillings
 }
 
-// Filler's place is taken by the regions that a large zero would fill if it were typed there.
-fn filler_in_each(placed: Placed, found: [Region]) -> List<List<Run>> {
-  drawing = placed.drawing
-  var replaced = List.filled(found.size, List<Run>())
-  if drawing.filler.is_empty() { return replaced }
-
-  drawn = region.find(drawing, layout.as_drawn(drawing))
-  for link in zeros.follow(drawing, drawing.filler_cells(), drawn, placed.layout, found) {
-    for run in drawing.filler {
-      if drawing.dots_of(run).any(cell => drawn[link.drawn].has(cell)) {
-        replaced[link.found].push(run)
-      }
-    }
+fn of_region(placed: Placed, take found: Region, origins: [Origin], sketch: Sketch) -> Filling {
+  proved require found.reaches_edge == not found.is_closed_in(placed.layout)
+  claim if succeeds { result.is_justified(placed) }
+  claim if succeeds and result.is_large_zero {
+    identical(result.region, old found) and any origin in origins { origin.has_large_zero }
   }
 
-  replaced
+  is_large_zero = origins.any(origin => origin.has_large_zero)
+  if not is_large_zero { found.add_runs_drawn_along(placed.drawing) }
+  (fill, pattern) = if is_large_zero {
+    (formula.zero(), formula.level(expression.plain(whole(0))))
+  } else {
+    rule_from_border(placed, found)
+  }
+
+  Filling {
+    region: found,
+    rule: fill,
+    pattern,
+    is_large_zero,
+    filler: replaced_by(origins, sketch),
+  }
+}
+
+// Filler's place is taken by the regions that a large zero would fill if it were typed there.
+fn replaced_by(origins: [Origin], sketch: Sketch) -> List<Run> {
+  origins.flat_map(
+    origin => sketch.drawing.filler.filter(
+      run => sketch.drawing.dots_of(run).any(cell => sketch.regions[origin.index].has(cell))
+    )
+  )
 }
 
 // Every run on the border has to fit from end to end, and not only where the region touches it.

@@ -2,9 +2,13 @@ import ./drawing
 import ./request { Count, Request }
 import ./samples { sample }
 
+pub fn fillings_of(at_size: Placed) -> List<Filling> {
+  of_regions(at_size, Sketch(at_size.drawing))
+}
+
 // Returns each region's rule, or the reason for refusing, without its advice.
 fn rules(text: Str, n: Count) -> Text {
-  fillings = of_regions(placed.of_drawing(drawing.read(text), Request {
+  fillings = fillings_of(placed.of_drawing(drawing.read(text), Request {
     size: :letters(n),
   })) catch refused {
     return refused.reason.cut('.').0
@@ -61,7 +65,7 @@ test "a run that stops short borders a region that's only beside its end" {
     lengths: [("p", 3)],
   })
 
-  expect of_regions(at_size).map(filling => filling.rule) == [formula.zero()]
+  expect fillings_of(at_size).map(filling => filling.rule) == [formula.zero()]
 }
 
 test "a large zero overrules a run that stops short" {
@@ -121,7 +125,7 @@ test "a run that stops short doesn't border a region that lies beyond its end" {
   at_size =
     placed.of_drawing(drawing.read(box), Request { size: :exactly(7, 8), lengths: [("p", 3)] })
   expect at_size.stops.size == 1
-  expect of_regions(at_size)
+  expect fillings_of(at_size)
       .filter(filling => not filling.is_large_zero)
       .map(filling => filling.rule.text())
     == ["(2p - 2n + 2j - 2)/(p - 1)"]
@@ -154,13 +158,13 @@ test "a region has to fit both ends of the runs around it, at every size" (
   }
 
   level = placed.of_drawing(drawing.read(words.map(row => row.join("&")).join("\n")), request)
-  expect of_regions(level).map(filling => filling.rule.text()) == ["1"]
+  expect fillings_of(level).map(filling => filling.rule.text()) == ["1"]
 
   ends = level.drawing.runs.flat_map(run => List.filled(1, run.start) + [run.end])
   cell = level.drawing.entries[ends[Int(spoiled) % ends.size]].cell
   words[cell.row - 1][cell.column - 1] = "2"
   uneven = placed.of_drawing(drawing.read(words.map(row => row.join("&")).join("\n")), request)
-  expect of_regions(uneven) fails Refusal(refused)
+  expect fillings_of(uneven) fails Refusal(refused)
     and refused.reason.contains("no evenly stepping rule fits")
 }
 
@@ -192,7 +196,7 @@ test "a run that stops short borders a region that's drawn along it, at the smal
     0 0 ⋯ 5
     """
   at_size = placed.of_drawing(drawing.read(above), Request { size: :exactly(7, each(3, 4, 5)) })
-  expect of_regions(at_size)[0].rule == formula.zero()
+  expect fillings_of(at_size)[0].rule == formula.zero()
 }
 
 test "a region follows a border that's all alike, if each of its numbers fits" {
@@ -226,7 +230,7 @@ test "a region knows which filler it takes the place of, even if another has shr
     else panic("there are slanting dots")
   (p, expected) = each((3, "diagonal; ; antidiagonal"), (2, "; antidiagonal"))
   at_size = placed.of_drawing(left, Request { size: :exactly(5, 9), lengths: [("p", p), ("q", 3)] })
-  expect of_regions(at_size)
+  expect fillings_of(at_size)
       .map(filling => filling.filler.map(run => run.direction.name).join(" "))
       .join("; ")
     == expected

@@ -4,7 +4,7 @@ import ./samples { sample }
 
 fn expanded(text: Str, n: Count) -> Text {
   at_size = placed.of_drawing(drawing.read(text), Request { size: :letters(n) })
-  matrix = assemble(at_size, filling.of_regions(at_size))
+  matrix = assemble(at_size, filling.fillings_of(at_size))
   List
     .filled_by(matrix.spans.size, index => index + 1)
     .map(row => matrix.row(row).map(value => sum.cell_text(value, in_decimals: false)).join(" "))

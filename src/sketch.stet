@@ -1,11 +1,28 @@
-// Says which regions the large zeros fill. Each zero is in a region of the drawing, which has to be
-// recognized at the size that's asked for. By then it may have split, merged or vanished.
-// The regions that take the place of filler are recognized in the same way.
+// Finds a drawing's regions as they're drawn, and recognizes them at the size that's asked for. By
+// then they may have split, merged or vanished.
 import ./cell { Cell }
 import ./drawing { Drawing, Run }
 import ./layout { Layout }
 import ./mark { Direction }
 import ./region { Contact, Region }
+
+// A drawing with its regions as they're drawn. Only large zeros and filler need those, so they're
+// left out if it has neither.
+pub type Sketch { pub readonly drawing: Drawing, pub readonly regions: List<Region> }
+  claim if needs_regions(@drawing) {
+    identical(@regions, region.find(@drawing, layout.as_drawn(@drawing)))
+  }
+
+fn needs_regions(drawing: Drawing) -> Bool {
+  not drawing.large_zeros.is_empty() or not drawing.filler.is_empty()
+}
+
+pub fn Sketch.new(take drawing: Drawing) -> Sketch {
+  claim identical(result.drawing, old drawing)
+
+  regions = if needs_regions(drawing) { region.find(drawing, layout.as_drawn(drawing)) } else { [] }
+  Sketch { drawing, regions }
+}
 
 // What a region is recognized by. `sides` has each run whose line the whole region is to one side
 // of.
@@ -14,20 +31,33 @@ data Outline { border: Set<Contact>, sides: Set<Contact> }
 // Greater is more alike.
 type Likeness = (Int, Int, Int)
 
-// A mark that's drawn in `drawn`, such as a zero, may reach `found` only if they share some of
-// their border, and no run that borders both has one of them on each side.
-pub spec fn may_reach(
+// A large zero may reach `found` only from a drawn region that holds one.
+pub spec fn zero_may_reach(
   drawing: Drawing,
-  marks: [Cell],
   as_drawn: Layout,
   drawn: Region,
   at_size: Layout,
   found: Region,
 ) -> Bool {
-  (any cell in marks {
-    any gap in drawn.gaps { gap.row == cell.row and gap.first <= cell.column <= gap.last }
-  })
-    and ((any contact in drawn.border { found.border.has(contact) })
+  holds_any(drawn, drawing.large_zeros) and may_become(drawing, as_drawn, drawn, at_size, found)
+}
+
+spec fn holds_any(area: Region, cells: [Cell]) -> Bool {
+  any cell in cells {
+    any gap in area.gaps { gap.row == cell.row and gap.first <= cell.column <= gap.last }
+  }
+}
+
+// `drawn` may become `found` only if they share some of their border, and no run that borders both
+// has one of them on each side.
+spec fn may_become(
+  drawing: Drawing,
+  as_drawn: Layout,
+  drawn: Region,
+  at_size: Layout,
+  found: Region,
+) -> Bool {
+  ((any contact in drawn.border { found.border.has(contact) })
       or (drawn.border.size == 0 and found.border.size == 0))
     and every contact in drawn.border {
       if contact is :run(index, side)
@@ -70,76 +100,73 @@ spec fn Outline.is_of(self, drawing: Drawing, at_size: Layout, area: Region) -> 
   }
 }
 
-// Returns whether a large zero fills each of the regions that were found in a layout.
-pub fn fill(drawing: Drawing, at_size: Layout, found: [Region]) -> List<Bool> {
-  claim result.size == found.size
-  claim every index, is_zero in result {
-    if is_zero {
-      any drawn in region.find(drawing, layout.as_drawn(drawing)) {
-        may_reach(
-          drawing,
-          drawing.large_zeros,
-          layout.as_drawn(drawing),
-          drawn,
+// A drawn region that one in the matrix comes from. `index` is its place in the sketch's regions.
+pub data Origin { index: Size, has_large_zero: Bool }
+
+// Each origin holds what it was followed for, and may become the region that it's listed under.
+pub spec fn Sketch.are_origins(
+  self,
+  lists: [List<Origin>],
+  at_size: Layout,
+  found: [Region],
+) -> Bool {
+  lists.size == found.size and every index, origins in lists {
+    every origin in origins {
+      origin.index < @regions.size
+        and holds_any(
+          @regions[origin.index],
+          if origin.has_large_zero { @drawing.large_zeros } else { @drawing.filler_cells() },
+        )
+        and may_become(
+          @drawing,
+          layout.as_drawn(@drawing),
+          @regions[origin.index],
           at_size,
           found[index],
         )
-      }
     }
   }
-
-  var is_filled = List.filled(found.size, false)
-  if drawing.large_zeros.is_empty() { return is_filled }
-
-  drawn = region.find(drawing, layout.as_drawn(drawing))
-  for link in follow(drawing, drawing.large_zeros, drawn, at_size, found) {
-    is_filled[link.found] = true
-  }
-
-  is_filled
 }
 
-// A region of the drawing, and one in a layout that comes from it, as indexes.
-pub data Link { drawn: Size, found: Size }
+// Returns the origins of each region that was found in a layout. It follows just the drawn regions
+// that hold a large zero or filler.
+pub fn Sketch.follow(self, at_size: Layout, found: [Region]) -> List<List<Origin>> {
+  claim @are_origins(result, at_size, found)
 
-// Finds what has become of each drawn region that holds one of the marked cells.
-pub fn follow(
-  drawing: Drawing,
-  marks: [Cell],
-  drawn: [Region],
-  at_size: Layout,
-  found: [Region],
-) -> List<Link> {
-  claim every link in result {
-    link.drawn < drawn.size
-      and link.found < found.size
-      and may_reach(
-        drawing,
-        marks,
-        layout.as_drawn(drawing),
-        drawn[link.drawn],
-        at_size,
-        found[link.found],
-      )
-  }
+  var origins = List.filled(found.size, List<Origin>())
+  if not needs_regions(@drawing) { return origins }
 
-  var links = List<Link>()
-  as_drawn = layout.as_drawn(drawing)
-  before = drawn.map(each_one => outline(drawing, as_drawn, each_one))
-  after = found.map(each_one => outline(drawing, at_size, each_one))
+  filler = @drawing.filler_cells()
+  as_drawn = layout.as_drawn(@drawing)
+  before = @regions.map(each_one => outline(@drawing, as_drawn, each_one))
+  after = found.map(each_one => outline(@drawing, at_size, each_one))
   closest_before = after.map(later => before.filter_map(earlier => likeness(earlier, later)).max())
-  for origin, earlier in before {
-    if not marks.any(cell => drawn[origin].has(cell)) { continue }
+  for drawn, earlier in before {
+    invariant @are_origins(origins, at_size, found)
+
+    has_large_zero = @drawing.large_zeros.any(cell => @regions[drawn].has(cell))
+    if not (has_large_zero or filler.any(cell => @regions[drawn].has(cell))) { continue }
     closest_after = after.filter_map(later => likeness(earlier, later)).max()
     for index, later in after {
+      invariant @are_origins(origins, at_size, found)
+
       alike = likeness(earlier, later) else continue
       if is_same_region(earlier, later, alike == closest_before[index], alike == closest_after) {
-        links.push(Link { drawn: origin, found: index })
+        proof alike_may_become(
+          @drawing,
+          as_drawn,
+          @regions[drawn],
+          earlier,
+          at_size,
+          found[index],
+          later,
+        )
+        origins[index].push(Origin { index: drawn, has_large_zero })
       }
     }
   }
 
-  links
+  origins
 }
 
 // `is_origin` says that no drawn region is more like the later one, and `is_heir` that no later
@@ -198,4 +225,19 @@ fn lies_to_side(area: Region, at_size: Layout, run: Run, side: Int) -> Bool {
       run.direction.down * (column - start.column) - run.direction.right * (gap.row - start.row)
     ) > 0
   }))
+}
+
+// If two regions' outlines have any likeness, the one may become the other.
+proof fn alike_may_become(
+  drawing: Drawing,
+  as_drawn: Layout,
+  drawn: Region,
+  earlier: Outline,
+  at_size: Layout,
+  found: Region,
+  later: Outline,
+) {
+  require earlier.is_of(drawing, as_drawn, drawn), later.is_of(drawing, at_size, found)
+  require likeness(earlier, later) is not none
+  claim may_become(drawing, as_drawn, drawn, at_size, found)
 }

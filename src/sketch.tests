@@ -25,7 +25,8 @@ fn filled(picture: Str, rows: Count, columns: Count, lengths: [Count] = []) -> T
     drawn = drawing.read(typed)
     at_size = layout.place(drawn, shape.infer(drawn), request)
     found = region.find(drawn, at_size)
-    for index, is_filled in fill(drawn, at_size, found) {
+    for index, origins in Sketch(drawn).follow(at_size, found) {
+      is_filled = origins.any(origin => origin.has_large_zero)
       for gap in found[index].gaps {
         for edit mark in marks[gap.row - 1][gap.first - 1..gap.last] {
           if mark == "#" { mark = "." }
