@@ -1,10 +1,7 @@
-// The whole job, from typed text to a matrix that's known to have a value in every cell.
+// Expands a drawing to a matrix that's known to have a value in every cell.
 import ./band
-import ./drawing { Drawing }
 import ./expression
-import ./filler
 import ./filling { Filling }
-import ./layout
 import ./matrix { Clash, Matrix, NotWhole }
 import ./placed { Placed }
 import ./refusal { Refusal }
@@ -25,63 +22,8 @@ pub type Expansion {
   claim @matrix.has_entries_and_runs(@placed) and @matrix.has_regions(@fillings)
   claim every filling in @fillings { filling.is_justified(@placed) }
 
-// Diagonal dots are runs, unless they don't allow the rows and columns that are asked for.
-pub fn expand(text: Str, request: Request) -> Expansion {
-  // The matrix is that of the drawing as it's typed, or else of what's left without its filler.
-  claim if succeeds {
-    drawing.read(text) returns typed
-      and (identical(result.placed.drawing, typed)
-        or (request.size is :exactly(_, _) and result.placed.drawing.is_what_is_left_of(typed)))
-  }
-
-  claim if succeeds {
-    expand_drawing(Sketch(result.placed.drawing), request) returns given
-      and identical(result, given)
-  }
-
-  // Filler never takes the place of a matrix that the dots give as runs.
-  claim if drawing.read(text) returns typed
-      and expand_drawing(Sketch(typed), request) returns given {
-    succeeds and identical(result, given) and result.placed.drawing.filler.is_empty()
-  }
-
-  // A run that stops short, as it's typed, does so at every size that gives a matrix.
-  claim if succeeds and drawing.read(text) returns typed {
-    stop.find(typed, shape.solve(typed)).is_empty()
-      or (identical(result.placed.drawing, typed)
-        and identical(result.placed.stops, stop.find(typed, shape.solve(typed))))
-  }
-
-  claim if succeeds and request.size is :exactly(rows, columns) {
-    result.matrix.spans.size == rows and result.matrix.width == columns
-  }
-
-  sketch = Sketch(drawing.read(text))
-  drawn = sketch.drawing
-  expand_drawing(sketch, request) catch refused {
-    if request.size is :letters(_) { fail refused }
-    left = drawn.without_slanting_dots() else fail refused
-    unsuited = layout.why_unsuited(shape.solve(drawn), request.size) else fail refused
-    expand_what_is_left(drawn, Sketch(left), request) catch again {
-      fail Refusal("{unsuited}. Taking its diagonal dots as filler doesn't help: {again.reason}")
-    }
-  }
-}
-
-fn expand_what_is_left(drawn: Drawing, left: Sketch, request: Request) -> Expansion {
-  claim if succeeds {
-    expand_drawing(left, request) returns given and identical(result, given)
-  }
-
-  claim if succeeds { stop.find(drawn, shape.solve(drawn)).is_empty() }
-
-  filler.check_stops(drawn)
-  filler.check_zeros(left)
-  expand_drawing(left, request)
-}
-
 // Every row is worked out here, so that a refusal comes before anything is printed.
-fn expand_drawing(sketch: Sketch, request: Request) -> Expansion {
+pub fn of_sketch(sketch: Sketch, request: Request) -> Expansion {
   spec drawn = sketch.drawing
 
   // There's no matrix unless the terms beside each run carry on its step.
@@ -91,11 +33,6 @@ fn expand_drawing(sketch: Sketch, request: Request) -> Expansion {
         or result.placed.stops.has(index)
         or terms.all_carry_on(result.placed, run)
     }
-  }
-
-  // Filler never wipes out the values that its dots stand for.
-  claim if succeeds {
-    every filling in result.fillings { filling.keeps_filler_values(result.placed) }
   }
 
   claim if succeeds {
@@ -137,7 +74,6 @@ fn expand_drawing(sketch: Sketch, request: Request) -> Expansion {
     }
   }
 
-  filler.check_regions(at_size, fillings)
   Expansion { placed: at_size, fillings, matrix: full, column_widths }
 }
 

@@ -1,6 +1,6 @@
 import ./drawing
-import ./expansion
-import ./request { Count, Request }
+import ./expander
+import ./request { Count }
 import ./samples { sample }
 
 // Returns the first dots whose place a large zero would take, or "" if there are none.
@@ -40,7 +40,7 @@ test "a large zero that's walled off from the filler doesn't matter" {
 
 // Returns why filler doesn't help, or "" if it does.
 fn objection(text: Str, rows: Count, columns: Count) -> Text {
-  expanded = expansion.expand(text, Request { size: :exactly(rows, columns) }) catch refused {
+  expanded = expander.expand(text, Request { size: :exactly(rows, columns) }) catch refused {
     return refused.reason.cut_text("doesn't help: ").1 else panic("filler was tried")
   }
 
@@ -73,4 +73,19 @@ test "a rule gives an entry if they print the same" {
   expect objection(sums, 4, 6) == ""
   expect objection(sums.replace("0 ", "0.5"), 4, 6)
     == "the run drawn from (1, 1) to (4, 4) ends in 0.5 at (1, 1) in the matrix, but the rule of the region that would take its place gives 0 there"
+}
+
+test "a region knows which filler it takes the place of, even if another has shrunk to nothing" {
+  left = drawing.read("1 ⋯ 1 ⋯ 1 ⋯ 1\n⋮ ⋱ ⋮   ⋮ ⋰ ⋮\n1 ⋯ 1 ⋯ 1 ⋯ 1").without_slanting_dots()
+    else panic("there are slanting dots")
+  (p, expected) = each((3, "diagonal; ; antidiagonal"), (2, "; antidiagonal"))
+  sketch = Sketch(left)
+  expanded =
+    expansion.of_sketch(sketch, Request { size: :exactly(5, 9), lengths: [("p", p), ("q", 3)] })
+  replaced = expanded.fillings.map(
+    filling => filling.origins.flat_map(
+      origin => left.filler.filter(run => was_drawn_in(sketch, run, origin))
+    )
+  )
+  expect replaced.map(runs => runs.map(run => run.direction.name).join(" ")).join("; ") == expected
 }

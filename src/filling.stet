@@ -1,5 +1,4 @@
 // Decides what fills each region: a large zero, or else the rule that its border determines.
-import ./drawing { Run }
 import ./expression
 import ./formula { Formula, Pattern }
 import ./fraction { whole }
@@ -17,7 +16,7 @@ pub data Filling {
   rule: Formula,
   pattern: Pattern,
   is_large_zero: Bool,
-  filler: List<Run>,  // The filler whose place it takes.
+  origins: List<Origin>,  // The drawn regions that it comes from, of those that were followed.
 }
 
 // Nothing is made up: a region is filled by a large zero, or else it's closed in and its border
@@ -26,23 +25,6 @@ pub spec fn Filling.is_justified(self, placed: Placed) -> Bool {
   if @is_large_zero { return @pattern.is_zero() }
 
   @region.is_closed_in(placed.layout) and is_determined(placed, @region, @pattern)
-}
-
-// It's no large zero if it takes the place of filler, and it gives the entries at both ends.
-pub spec fn Filling.keeps_filler_values(self, placed: Placed) -> Bool {
-  every run in @filler {
-    not @is_large_zero and @gives_entry(placed, run.start) and @gives_entry(placed, run.end)
-  }
-}
-
-// Whether the region's rule, carried on as far as an entry's cell, gives that entry's value.
-pub spec fn Filling.gives_entry(self, placed: Placed, entry: Size) -> Bool {
-  entry < placed.entries.size
-    and @pattern.gives_value(
-      placed.layout.cells[entry].row,
-      placed.layout.cells[entry].column,
-      placed.value(entry),
-    )
 }
 
 spec fn is_determined(placed: Placed, found: Region, pattern: Pattern) -> Bool {
@@ -118,14 +100,12 @@ pub fn of_regions(placed: Placed, sketch: Sketch) -> List<Filling> {
   regions = region.find(placed.drawing, placed.layout)
   origins = sketch.follow(placed.layout, regions)
   var fillings = List<Filling>()
-  for index, found in take regions {
-    fillings.push(of_region(placed, found, origins[index], sketch))
-  }
+  for index, found in take regions { fillings.push(of_region(placed, found, origins[index])) }
 
   fillings
 }
 
-fn of_region(placed: Placed, take found: Region, origins: [Origin], sketch: Sketch) -> Filling {
+fn of_region(placed: Placed, take found: Region, origins: [Origin]) -> Filling {
   proved require found.reaches_edge == not found.is_closed_in(placed.layout)
   claim if succeeds { result.is_justified(placed) }
   claim if succeeds and result.is_large_zero {
@@ -140,22 +120,7 @@ fn of_region(placed: Placed, take found: Region, origins: [Origin], sketch: Sket
     rule_from_border(placed, found)
   }
 
-  Filling {
-    region: found,
-    rule: fill,
-    pattern,
-    is_large_zero,
-    filler: replaced_by(origins, sketch),
-  }
-}
-
-// Filler's place is taken by the regions that a large zero would fill if it were typed there.
-fn replaced_by(origins: [Origin], sketch: Sketch) -> List<Run> {
-  origins.flat_map(
-    origin => sketch.drawing.filler.filter(
-      run => sketch.drawing.dots_of(run).any(cell => sketch.regions[origin.index].has(cell))
-    )
-  )
+  Filling { region: found, rule: fill, pattern, is_large_zero, origins }
 }
 
 // Every run on the border has to fit from end to end, and not only where the region touches it.

@@ -224,14 +224,3 @@ test "beside a run that stops short, the border's values have to print the same 
   ends_cancel = drawn.replace("TOP", `a_1-a_{n-4}+a_5-a_n`).replace("END", `a_1-a_5+a_n-a_{n-4}`)
   expect rules(ends_cancel, 5).ends_with("the rest of its border has other values")
 }
-
-test "a region knows which filler it takes the place of, even if another has shrunk to nothing" {
-  left = drawing.read("1 ⋯ 1 ⋯ 1 ⋯ 1\n⋮ ⋱ ⋮   ⋮ ⋰ ⋮\n1 ⋯ 1 ⋯ 1 ⋯ 1").without_slanting_dots()
-    else panic("there are slanting dots")
-  (p, expected) = each((3, "diagonal; ; antidiagonal"), (2, "; antidiagonal"))
-  at_size = placed.of_drawing(left, Request { size: :exactly(5, 9), lengths: [("p", p), ("q", 3)] })
-  expect fillings_of(at_size)
-      .map(filling => filling.filler.map(run => run.direction.name).join(" "))
-      .join("; ")
-    == expected
-}

@@ -3,6 +3,7 @@
 import cli
 import io
 import system
+import ./expander
 import ./expansion { Expansion }
 import ./report
 import ./request { Count, Dimensions, Request }
@@ -45,7 +46,7 @@ fn main() -> u8 {
 
   text = input.utf8() else return stop(unreadable, "the drawing isn't UTF-8 text")
   request = Request { size: options.size, lengths: options.lengths }
-  expanded = expansion.expand(text, request) catch refusal { return stop(refused, refusal.reason) }
+  expanded = expander.expand(text, request) catch refusal { return stop(refused, refusal.reason) }
   print(expanded, options.matrix_only) catch e {
     return stop(output_lost, "the output is incomplete: {e}")
   }

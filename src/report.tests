@@ -1,8 +1,9 @@
+import ./expander
 import ./request { Request }
 import ./samples { sample }
 
 fn report_on(drawing: Str, size: request.Dimensions) -> Text {
-  text(expansion.expand(drawing, Request { size }))
+  text(expander.expand(drawing, Request { size }))
 }
 
 test "the report has the size, the lengths, and a rule for each run, entry and region" {

@@ -1,10 +1,9 @@
 // Compares whole matrices with plain models, which are written from what each drawing means.
 import ./mark { Direction }
+import ./refusal { Refusal }
 import ./report
 import ./request { Count }
 import ./samples { sample }
-import ./shape
-import ./drawing
 
 type Small = Int where -9 <= it <= 9
 type Growth = Int where 0 <= it <= 9
