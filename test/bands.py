@@ -8,9 +8,10 @@ import random
 import sys
 from collections import Counter
 
-from large_zeros import tangle
-from model import SIDES, Model, is_entry, is_slanting, moved, runs_of, words_of
-from random_drawings import expand, own_lengths
+from helpers.generators import tangle
+from helpers.grids import SIDES, is_entry, is_slanting, moved, runs_of, words_of
+from helpers.program import expand, own_lengths
+from helpers.slow_model import Model
 
 
 def lost_bands(model, zeros):

@@ -9,28 +9,13 @@ import re
 import sys
 from collections import Counter
 
-from entries import evaluate, terms_of, value_of
-from large_zeros import regions_of, tangle
-from model import Model, blocks, is_slanting, moved, objection_to_filler, rubbed_out, runs_of, with_ones, words_of
-from random_drawings import expand, own_lengths, part_holding, random_drawing
+from helpers.entries import evaluate, terms_of, value_of
+from helpers.generators import blocks, framed, random_drawing, tangle
+from helpers.grids import is_slanting, moved, part_holding, rubbed_out, runs_of, with_ones, words_of
+from helpers.program import expand, own_lengths
+from helpers.slow_model import Model, objection_to_filler, regions_of
 
 REPLACED = "a large zero would take the place of the dots at {} in the drawing\n"
-
-
-def framed(rng):
-    """Returns a square with dots from corner to corner, which may have entries or large zeros beside them."""
-    size = rng.randint(4, 5)
-    last = size - 1
-    words = {(i, j): rng.choice([""] * 12 + ["1", "O"]) for i in range(size) for j in range(size)}
-    for side, near in [(0, 1), (last, last - 1)]:
-        written = [0, last, near] if rng.random() < 0.7 else [0, last]
-        for k in range(size):
-            words[side, k], words[k, side] = ("1", "1") if k in written else ("...", ":")
-    words.update({(k, k): "\\" if 0 < k < last else rng.choice(["1", "1", "2"]) for k in range(size)})
-    grid = [[words[i, j] for j in range(size)] for i in range(size)]
-    if rng.random() < 0.6:
-        grid.append(["1"] + ["O"] * last)
-    return grid if rng.random() < 0.5 else [[word.replace("\\", "/") for word in reversed(row)] for row in grid]
 
 
 def allows(sides, rows, columns):

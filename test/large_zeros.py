@@ -6,56 +6,13 @@ They're expanded at their own size, and at any other where each region still has
 since there's no doubt then about which region is which. The regions are found a cell at a time.
 """
 import random
-import re
 import sys
 from collections import Counter
 
-from model import SIDES, Model, moved
-from random_drawings import DOTS, check_rules, expand
-
-CORNERS = [(1, 1), (1, -1), (-1, 1), (-1, -1)]
-
-
-def tangle(rng, at_corners=False):
-    """Returns rows of words. Most of the runs slant, so that they can cross. Some start beside an entry, or at its corner."""
-    height = rng.randint(5, 10)
-    width = height if rng.random() < 0.7 else rng.randint(5, 10)
-    words = {(i, j): "O" for i in range(height) for j in range(width)}
-    for _ in range(rng.randint(3, 20)):
-        entries = [cell for cell, word in words.items() if word == "1"]
-        start = tuple(rng.choice([0, side - 1, rng.randrange(side)]) for side in (height, width))
-        if entries and at_corners:
-            start = moved(rng.choice(entries), rng.choice(CORNERS))
-        elif entries and rng.random() < 0.5:
-            start = moved(rng.choice(entries), rng.choice(SIDES), rng.choice([0, 0, 1]))
-        way, sign = rng.choice([*DOTS, (1, 1), (1, -1)]), rng.choice([1, -1])
-        line = [moved(start, way, k * sign) for k in range(rng.choice([3, 4, 5, 7, 10, 10, 10]))]
-        line = [cell for cell in line if cell in words]
-        if len(line) < 3 or any(words[cell] != "O" for cell in line[1:-1]):
-            continue
-        if {words[line[0]], words[line[-1]]} <= {"O", "1"}:
-            words.update({**dict.fromkeys(line, DOTS[way]), line[0]: "1", line[-1]: "1"})
-    return [[words[i, j] for j in range(width)] for i in range(height)]
-
-
-def regions_of(model, places, height, width):
-    """Returns each region's cells and border, in reading order."""
-    cells = {}
-    for run in model.runs:
-        cells[run] = [places[run.start]]
-        while cells[run][-1] != places[run.end]:
-            cells[run].append(moved(cells[run][-1], run.way))
-    left = {(i + 1, j + 1) for i in range(height) for j in range(width)}
-    left = left.difference(places.values(), *cells.values())
-
-    found = []
-    for region in model.regions(left, cells):
-        border = {(entry, side) for entry in places for side in SIDES if moved(places[entry], side) in region}
-        for run in model.runs:
-            beside = {side for cell in cells[run][1:-1] for side in SIDES if moved(cell, side) in region}
-            border |= {(run, run.way[0] * right - run.way[1] * down) for down, right in beside}
-        found.append((region, frozenset(border)))
-    return found
+from helpers.generators import tangle
+from helpers.printed_rules import check_rules
+from helpers.program import expand, lengths_asked_for
+from helpers.slow_model import Model, regions_of
 
 
 def check_zeros(grid, arguments, drawn, found, zeros, seen):
@@ -83,9 +40,7 @@ def check_zeros(grid, arguments, drawn, found, zeros, seen):
 
 def check(grid, rng, seen):
     height, width = len(grid), len(grid[0])
-    message = expand(grid, f"{height}x{width}")[2]
-    choices = re.findall(r"--length (\w+)=N for the run drawn from \((\d+), (\d+)\) to \((\d+), (\d+)\)", message)
-    lengths = {name: 1 + max(int(c) - int(a), int(d) - int(b)) for name, a, b, c, d in choices}
+    lengths = lengths_asked_for(expand(grid, f"{height}x{width}")[2])
     for growth in [0, -1, 1, 2, 6]:
         arguments = [f"{height + growth}x{width + growth}"]
         arguments += [f"-l{name}={length + rng.choice([0, growth])}" for name, length in lengths.items()]

@@ -1,4 +1,4 @@
-"""Reads, adds up and writes entries with names, from the words of README.md, for the other scripts.
+"""Reads, adds up and writes entries with names, from the words of README.md.
 
 `letters` gives a number for each letter that isn't a name.
 """
