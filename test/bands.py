@@ -4,13 +4,10 @@
 The drawings are tangles of runs among large zeros, with more entries beside the slanting runs' ends.
 A 0 there is never a band, so the same drawing with 0s shows where the entries and the zeros go.
 """
-import random
-import sys
-from collections import Counter
-
 from helpers.generators import tangle
 from helpers.grids import SIDES, is_entry, is_slanting, moved, runs_of, words_of
 from helpers.program import expand, own_lengths
+from helpers.seeds import check_many
 from helpers.slow_model import Model
 
 
@@ -58,14 +55,7 @@ def check(grid, rng, seen):
 
 
 def main():
-    count = int(sys.argv[1]) if len(sys.argv) > 1 else 400
-    seen = Counter()
-    for seed in range(count):
-        rng = random.Random(seed)
-        check(tangle(rng), rng, seen)
-    print(dict(seen))
-    kinds = ["one lost band", "several lost bands", "matrices"]
-    assert all(seen[kind] >= count // 20 for kind in kinds), "a kind of case is too rare for this to show much"
+    check_many(check, [(400, tangle)], ["one lost band", "several lost bands", "matrices"], at_least=20)
 
 
 if __name__ == "__main__":

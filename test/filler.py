@@ -4,15 +4,13 @@
 Random drawings are compared with the same drawings with those dots rubbed out. The shapes that the
 dots allow are read from the rules that are printed for a drawing's own size.
 """
-import random
 import re
-import sys
-from collections import Counter
 
 from helpers.entries import evaluate, terms_of, value_of
 from helpers.generators import blocks, framed, random_drawing, tangle
 from helpers.grids import is_slanting, moved, part_holding, rubbed_out, runs_of, with_ones, words_of
 from helpers.program import expand, own_lengths
+from helpers.seeds import check_many
 from helpers.slow_model import Model, objection_to_filler, regions_of
 
 REPLACED = "a large zero would take the place of the dots at {} in the drawing\n"
@@ -134,25 +132,21 @@ def check(grid, rng, seen):
         check_zeros(grid, seen)
 
 
-def main():
-    count = int(sys.argv[1]) if len(sys.argv) > 1 else 600
-    seen = Counter()
-    for seed in range(count + count // 2):
-        rng = random.Random(seed)
-        grid = (rng.choice([blocks, random_drawing, tangle]) if seed < count else framed)(rng)
+def with_fewer_zeros(grid, rng):
+    """Drops some large zeros. Rubbing dots out by hand can leave a 0 standing alone, so no entry is 0."""
+    share = rng.choice([0, 0.3, 0.6, 0.9, 1])
+    return [[{"0": "3", "O": "O" if rng.random() < share else ""}.get(word, word) for word in row] for row in grid]
 
-        # Rubbing dots out by hand can leave a 0 standing alone, so no entry is 0.
-        share = rng.choice([0, 0.3, 0.6, 0.9, 1])
-        grid = [[{"0": "3", "O": "O" if rng.random() < share else ""}.get(word, word) for word in row] for row in grid]
-        try:
-            check(grid, rng, seen)
-        except AssertionError:
-            print(f"seed {seed}:", *("".join(word.center(5) for word in row) for row in grid), sep="\n")
-            raise
-    print(dict(seen))
+
+def main():
+    batches = [
+        (600, lambda rng: with_fewer_zeros(rng.choice([blocks, random_drawing, tangle])(rng), rng)),
+        # Those seldom close filler in with a frame, which it takes for a region's rule to miss the dots' ends.
+        (300, lambda rng: with_fewer_zeros(framed(rng), rng)),
+    ]
     kinds = ["allowed shapes", "matrices", "other refusals"]
     kinds += ["rules that don't give the dots' ends", "large zeros in the dots' place", "large zeros that keep to their regions"]
-    assert all(seen[kind] >= count // 20 for kind in kinds), "a kind of case is too rare for this to show much"
+    check_many(check, batches, kinds, at_least=30)
 
 
 if __name__ == "__main__":

@@ -5,13 +5,10 @@ The drawings are tangles of runs with a 1 for every entry, so a cell is 0 just w
 They're expanded at their own size, and at any other where each region still has the same border,
 since there's no doubt then about which region is which. The regions are found a cell at a time.
 """
-import random
-import sys
-from collections import Counter
-
 from helpers.generators import tangle
 from helpers.printed_rules import check_rules
 from helpers.program import expand, lengths_asked_for
+from helpers.seeds import check_many
 from helpers.slow_model import Model, regions_of
 
 
@@ -66,19 +63,13 @@ def check(grid, rng, seen):
 
 
 def main():
-    count = int(sys.argv[1]) if len(sys.argv) > 1 else 500
-    seen = Counter()
-    for seed in range(count + count // 5):
-        rng = random.Random(seed)
-        grid = tangle(rng, at_corners=seed >= count)
-        try:
-            check(grid, rng, seen)
-        except AssertionError:
-            print(f"seed {seed}:", *("".join(word.center(5) for word in row) for row in grid), sep="\n")
-            raise
-    print(dict(seen))
+    batches = [
+        (500, tangle),
+        # Those seldom have a run that starts at the corner of another's end, where a zero could get through.
+        (100, lambda rng: tangle(rng, at_corners=True)),
+    ]
     kinds = ["own sizes", "other sizes", "open regions refused", "closed regions left alone"]
-    assert all(seen[kind] >= count // 4 for kind in kinds), "a kind of case is too rare for this to show much"
+    check_many(check, batches, kinds, at_least=125)
 
 
 if __name__ == "__main__":

@@ -4,15 +4,13 @@
 The same drawing with a 1 for every entry shows whether its diagonal dots are filler, which filler.py
 checks.
 """
-import random
 import re
-import sys
-from collections import Counter
 
 from helpers.generators import blocks, random_drawing, with_names, with_values
 from helpers.grids import rubbed_out, with_ones, words_of
 from helpers.printed_rules import check_rules
 from helpers.program import expand, lengths_asked_for
+from helpers.seeds import check_many
 from helpers.slow_model import Model, is_whole, objection_to_filler
 
 
@@ -73,29 +71,26 @@ def check(grid, rng, seen):
             assert not expand(grid, *arguments)[0], f"{arguments}: it's refused with a 1 for every entry"
 
 
-def check_many(count, fill, more_kinds):
-    seen = Counter()
+def check_with(fill, more_kinds):
+    """`fill` gives a drawing's entries their values."""
 
-    # Diagonal dots with values of their own can't be filler, so the last drawings have none.
-    for seed in range(count + count // 6):
-        rng = random.Random(seed)
-        grid = fill(rng.choice([blocks, blocks, random_drawing])(rng), rng, is_uniform=seed >= count)
-        try:
-            check(grid, rng, seen)
-        except AssertionError:
-            print(f"seed {seed}:", *(" ".join(word.center(7) for word in row) for row in grid), sep="\n")
-            raise
-    print(dict(seen))
+    def draw(rng, is_uniform=False):
+        return fill(rng.choice([blocks, blocks, random_drawing])(rng), rng, is_uniform)
+
+    batches = [
+        (300, draw),
+        # Diagonal dots with values of their own can't be filler, so these have one value for every entry.
+        (50, lambda rng: draw(rng, is_uniform=True)),
+    ]
     kinds = ["runs that stop short", "regions that they fill", "regions that they can't fill"]
     kinds += ["terms that fit", "terms that don't fit", "matrices", "matrices with filler"]
     kinds += ["filler beside runs that stop short", *more_kinds]
-    assert all(seen[kind] >= count // 10 for kind in kinds), "a kind of case is too rare for this to show much"
+    check_many(check, batches, kinds, at_least=30)
 
 
 def main():
-    count = int(sys.argv[1]) if len(sys.argv) > 1 else 300
-    check_many(count, with_values, [])
-    check_many(count, with_names, ["runs with unlike ends", "cells that aren't whole"])
+    check_with(with_values, [])
+    check_with(with_names, ["runs with unlike ends", "cells that aren't whole"])
 
 
 if __name__ == "__main__":

@@ -4,13 +4,11 @@
 It reads the printed rules as a person would, and checks that they give the printed matrix. It also
 checks that a drawing is reproduced at its own size, and that transposing it transposes the matrix.
 """
-import random
-import sys
-
 from helpers.generators import random_drawing
 from helpers.grids import transposed
 from helpers.printed_rules import check_rules
 from helpers.program import expand, lengths_asked_for
+from helpers.seeds import check_many
 
 
 def check_own_size(grid, matrix):
@@ -20,9 +18,7 @@ def check_own_size(grid, matrix):
                 assert value == (0 if word == "O" else int(word)), word
 
 
-def check(grid, rng):
-    """Returns how many matrices were checked."""
-    checked = 0
+def check(grid, rng, seen):
     for growth in [0, -1, 1, 4]:
         rows, columns = len(grid) + growth, len(grid[0]) + growth
         matrix, report, message = expand(grid, f"{rows}x{columns}")
@@ -38,23 +34,11 @@ def check(grid, rng):
             check_rules(matrix, report)
             if growth == 0 and not choices:
                 check_own_size(grid, matrix)
-            checked += 1
-    return checked
+            seen["matrices"] += 1
 
 
 def main():
-    count = int(sys.argv[1]) if len(sys.argv) > 1 else 300
-    checked = 0
-    for seed in range(count):
-        rng = random.Random(seed)
-        grid = random_drawing(rng)
-        try:
-            checked += check(grid, rng)
-        except AssertionError:
-            print(f"seed {seed}:", *("".join(word.center(5) for word in row) for row in grid), sep="\n")
-            raise
-    print(f"{checked} matrices checked")
-    assert checked >= count, "too many drawings were refused for this to show much"
+    check_many(check, [(300, random_drawing)], ["matrices"], at_least=300)
 
 
 if __name__ == "__main__":
