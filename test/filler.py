@@ -33,11 +33,18 @@ def dots_among_zeros(grid):
     return [cell for cell in dots if any(words[other] == "O" for other in part_holding(cell, blanks))]
 
 
+def are_across_a_run(runs, border, other):
+    """Whether some run has one of two regions on just one side, and the other on just the other."""
+    sides = [[{side for side in (1, -1) if (run, side) in each} for each in (border, other)] for run in runs]
+    return [{1}, {-1}] in sides or [{-1}, {1}] in sides
+
+
 def wiped_out(grid, arguments, matrix, rules):
     """Returns a refusal for each region in the dots' place that's a large zero's, or doesn't give an end.
 
     `matrix` and `rules` are those of the drawing with the dots rubbed out. The regions in their place
-    are found by typing large zeros there. One that has a zero already goes by the entries on its border.
+    are found by typing large zeros there. One that has a zero already goes by the entries on its border,
+    unless it's across a run from the dots' region.
     """
     left = with_ones(rubbed_out(grid))
     ones, report, _ = expand(left, *arguments)
@@ -52,9 +59,10 @@ def wiped_out(grid, arguments, matrix, rules):
         dots = [moved(run.start, run.way, k) for k in range(1, run.end[0] - run.start[0])]
         marked = [["O" if (i + 1, j + 1) in dots else word for j, word in enumerate(row)] for i, row in enumerate(left)]
         taken = zeros_of(expand(marked, *arguments)[0]) - zeros_of(ones)
-        around = {contact for region, border in drawn if region & set(dots) for contact in border if contact[0] in places}
+        origins = [border for region, border in drawn if region & set(dots)]
         for (region, border), formula in zip(regions, formulas, strict=True):
-            if region <= zeros_of(ones) and border & around:
+            near = [origin for origin in origins if not are_across_a_run(model.runs, origin, border)]
+            if region <= zeros_of(ones) and any(part in places for origin in near for part, _ in origin & border):
                 refusals.append(REPLACED.format(dots[0]))
             for i, j in [places[run.start], places[run.end]] if region <= taken else []:
                 value, given = words_of(matrix)[i, j], value_of(terms_of(formula, {**model.size, "i": i, "j": j}))
