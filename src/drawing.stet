@@ -155,6 +155,11 @@ pub fn Drawing.slanting_ends(self) -> Set<Size> {
   ends
 }
 
+// Names an entry for a message.
+pub fn Drawing.describe_entry(self, index: Size) -> Text {
+  "the entry drawn at {@entries[index].cell}"
+}
+
 // Names a run for a message.
 pub fn Drawing.describe_run(self, index: Size) -> Text { @describe(@runs[index]) }
 

@@ -2,16 +2,15 @@
 import ./band
 import ./expression
 import ./filling { Filling }
-import ./matrix { Clash, Matrix, NotWhole }
+import ./matrix { Matrix }
 import ./placed { Placed }
-import ./refusal { Refusal }
 import ./request { Request }
 import ./shape
 import ./sketch { Sketch }
-import ./span { Piece }
+import ./span
 import ./stop
 import ./sum { Value }
-import ./terms { Mismatch }
+import ./terms
 
 pub type Expansion {
   pub readonly placed: Placed,
@@ -56,21 +55,15 @@ pub fn of_sketch(sketch: Sketch, request: Request) -> Expansion {
   }
 
   at_size = placed.of_drawing(sketch.drawing, request)
-  if terms.first_mismatch(at_size) is some(mismatch) { fail explain_mismatch(mismatch, at_size) }
+  terms.check(at_size)
   fillings = filling.of_regions(at_size, sketch)
   band.check(at_size, fillings)
   full = matrix.assemble(at_size, fillings)
   var column_widths = List<Size>.filled(full.width, 0)
   for row in 1..=full.spans.size {
-    values = full.row(row) catch e {
-      fail match e {
-        Clash(clash) => explain(clash, at_size, full)
-        NotWhole(found) => Refusal(describe_not_whole(found, at_size))
-      }
-    }
-
+    values = full.checked_row(row, at_size)
     for column, value in values {
-      column_widths[column] = max(column_widths[column], written(value, at_size).char_count())
+      column_widths[column] = max(column_widths[column], at_size.text_of(value).char_count())
     }
   }
 
@@ -158,58 +151,10 @@ pub fn Expansion.line(self, row: Int) -> Text {
   var line = ""
   for column, value in @values(row) {
     if column > 0 { line.add("  ") }
-    text = written(value, @placed)
+    text = @placed.text_of(value)
     for _ in text.char_count()..@column_widths[column] { line.push(' ') }
     line.add(text)
   }
 
   line + "\n"
-}
-
-fn written(value: Value, at_size: Placed) -> Text {
-  sum.cell_text(value, at_size.drawing.has_decimals)
-}
-
-fn explain(clash: Clash, at_size: Placed, full: Matrix) -> Refusal {
-  sides = [clash.earlier, clash.later].map(piece => {
-    value = full.value(piece, clash.cell.row, clash.cell.column)
-    "{describe(piece, at_size)} gives {written(value, at_size)}"
-  })
-
-  Refusal("the drawing disagrees with itself at {clash.cell} in the matrix: {sides.join(", but ")}")
-}
-
-fn explain_mismatch(mismatch: Mismatch, at_size: Placed) -> Refusal {
-  entry = describe(:entry(mismatch.entry), at_size)
-  run = describe(:run(mismatch.run), at_size)
-  step = at_size.describe_steps(mismatch.run)
-  fit = written(mismatch.fit.to_sum(), at_size)
-  value = written(at_size.entries[mismatch.entry].to_sum(), at_size)
-  var reason = "{entry} doesn't carry on {run}: at this size the run's step is {step}, so the entry would have to be {fit}, and not {value}"
-
-  // The value that would fit is no cure if the run can't take its first step, as in a_0 a_1 ...
-  // a_n.
-  dots = at_size.drawing.runs[mismatch.run]
-  next = NotWhole {
-    cell: at_size.layout.cells[dots.start].moved(dots.direction.down, dots.direction.right),
-    value: expression.value_of(at_size.term(mismatch.run, 1)),
-  }
-
-  if not sum.has_whole_scripts(next.value) {
-    reason.add(". Besides, {describe_not_whole(next, at_size)}")
-  }
-
-  Refusal(reason)
-}
-
-fn describe_not_whole(found: NotWhole, at_size: Placed) -> Text {
-  "the cell {found.cell} in the matrix would be {written(found.value, at_size)}, but subscripts and powers have to be whole"
-}
-
-fn describe(piece: Piece, at_size: Placed) -> Text {
-  match piece {
-    :entry(index) => "the entry drawn at {at_size.drawing.entries[index].cell}"
-    :run(index) => at_size.drawing.describe_run(index)
-    :region(_) => panic("a region shares no cell")
-  }
 }

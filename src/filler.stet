@@ -14,7 +14,6 @@ import ./request { Request }
 import ./shape
 import ./sketch { Origin, Sketch }
 import ./stop
-import ./sum
 
 // `refused` says why the drawing gave no matrix with its dots as runs. That refusal stands unless
 // the dots don't allow the rows and columns.
@@ -129,9 +128,8 @@ fn check_end(placed: Placed, filling: Filling, run: Run, end: Size) {
   cell = placed.layout.cells[end]
   (entry, given) = (placed.value(end), filling.pattern.value(cell))
   if given != entry {
-    in_decimals = placed.drawing.has_decimals
     fail Refusal(
-      "{placed.drawing.describe(run)} ends in {sum.cell_text(entry, in_decimals)} at {cell} in the matrix, but the rule of the region that would take its place gives {sum.cell_text(given, in_decimals)} there"
+      "{placed.drawing.describe(run)} ends in {placed.text_of(entry)} at {cell} in the matrix, but the rule of the region that would take its place gives {placed.text_of(given)} there"
     )
   }
 }

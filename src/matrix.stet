@@ -5,6 +5,7 @@ import ./filling { Filling }
 import ./formula { Pattern }
 import ./fraction { Fraction }
 import ./placed { Placed }
+import ./refusal { Refusal }
 import ./region { Gap }
 import ./span { Piece, Span }
 import ./sum { Value }
@@ -201,6 +202,40 @@ pub fn Matrix.row(self, row: Int) -> List<Value> {
   }
 
   values
+}
+
+// The same as `row`, with the failure put in words.
+pub fn Matrix.checked_row(self, row: Int, placed: Placed) -> List<Value> {
+  require 1 <= row <= @spans.size
+  claim if succeeds { @row(row) returns _ }
+
+  @row(row) catch e {
+    fail Refusal(match e {
+      Clash(clash) => clash.describe(self, placed)
+      NotWhole(found) => found.describe(placed)
+    })
+  }
+}
+
+fn Clash.describe(self, matrix: Matrix, placed: Placed) -> Text {
+  sides = [@earlier, @later].map(piece => {
+    value = matrix.value(piece, @cell.row, @cell.column)
+    "{describe_piece(piece, placed)} gives {placed.text_of(value)}"
+  })
+
+  "the drawing disagrees with itself at {@cell} in the matrix: {sides.join(", but ")}"
+}
+
+fn describe_piece(piece: Piece, placed: Placed) -> Text {
+  match piece {
+    :entry(index) => placed.drawing.describe_entry(index)
+    :run(index) => placed.drawing.describe_run(index)
+    :region(_) => panic("a region shares no cell")
+  }
+}
+
+pub fn NotWhole.describe(self, placed: Placed) -> Text {
+  "the cell {@cell} in the matrix would be {placed.text_of(@value)}, but subscripts and powers have to be whole"
 }
 
 // A cell's value, and the index of the first span that gave it.

@@ -9,7 +9,7 @@ import ./request { Letters, Request }
 import ./shape { Shape }
 import ./span
 import ./stop { Stop }
-import ./sum { Value }
+import ./sum { Sum, Value }
 
 pub type Placed {
   pub readonly drawing: Drawing,
@@ -84,6 +84,9 @@ pub fn Placed.anchor(self, entry: Size) -> Anchor {
 
 pub fn Placed.value(self, entry: Size) -> Value { expression.value_of(@entries[entry]) }
 
+// Writes a value as it's printed, in a cell or a message. It's in decimals if the drawing has any.
+pub fn Placed.text_of(self, value: Value) -> Text { sum.cell_text(value, @drawing.has_decimals) }
+
 // The even step of each number from a run's start to its end, at this size.
 pub fn Placed.steps(self, index: Size) -> List<Fraction> {
   require index < @drawing.runs.size
@@ -110,7 +113,7 @@ pub fn Placed.describe_steps(self, index: Size) -> Text {
   var phrases = List<Text>()
   for k, step in @steps(index) {
     if step.is_zero() { continue }
-    amount = if @drawing.has_decimals { step.decimal_text() } else { step.text() }
+    amount = @text_of(Sum { terms: [], plain: step })
     phrases.push(if start.form.is_empty() { amount } else { "{amount} in {roles[k]}" })
   }
 

@@ -7,7 +7,6 @@ import ./filling { Filling }
 import ./placed { Placed }
 import ./polynomial { variable }
 import ./shape { Position }
-import ./sum
 
 pub fn text(expanded: Expansion) -> Text {
   placed = expanded.placed
@@ -39,6 +38,7 @@ pub fn notes(placed: Placed) -> List<Text> {
 }
 
 // People often write 1 ... 0 to mean a one and then zeros, so say when that has been read as steps.
+// Someone who writes decimals expects values that aren't whole, and gets no such note.
 fn warning(placed: Placed) -> Text? {
   if placed.drawing.has_decimals { return none }
   for index, run in placed.drawing.runs {
@@ -46,8 +46,8 @@ fn warning(placed: Placed) -> Text? {
     ends = placed.entries[run.start].numbers + placed.entries[run.end].numbers
     if ends.all(number => number.is_whole())
         and placed.steps(index).any(step => not step.is_whole()) {
-      first = sum.cell_text(placed.value(run.start), in_decimals: false)
-      last = sum.cell_text(placed.value(run.end), in_decimals: false)
+      first = placed.text_of(placed.value(run.start))
+      last = placed.text_of(placed.value(run.end))
       return "{placed.drawing.describe_run(index)} goes from {first} to {last} in steps of {placed.describe_steps(index)}. For a constant run, write the same entry at both ends"
     }
   }

@@ -5,10 +5,13 @@ import ./drawing { Run }
 import ./expression { Expression }
 import ./fraction { Fraction }
 import ./mark { Direction }
+import ./matrix { NotWhole }
 import ./placed { Placed }
+import ./refusal { Refusal }
+import ./sum
 
 // An entry that doesn't carry on a run's step. `fit` is the value that would.
-pub data Mismatch { run: Size, entry: Size, fit: Expression<Fraction> }
+data Mismatch { run: Size, entry: Size, fit: Expression<Fraction> }
 
 // Whether an entry is a written term of a run, `taken` steps from its start. It has to be like
 // the run's ends, be just before or just after the run, both in the drawing and in the matrix, and
@@ -47,7 +50,34 @@ pub spec fn all_carry_on(placed: Placed, run: Run) -> Bool {
     and carries_on(placed, run, placed.layout.distance(run) + 1)
 }
 
-pub fn first_mismatch(placed: Placed) -> Mismatch? {
+pub fn check(placed: Placed) {
+  if first_mismatch(placed) is some(mismatch) { fail Refusal(mismatch.describe(placed)) }
+}
+
+fn Mismatch.describe(self, placed: Placed) -> Text {
+  entry = placed.drawing.describe_entry(@entry)
+  run = placed.drawing.describe_run(@run)
+  step = placed.describe_steps(@run)
+  fit = placed.text_of(@fit.to_sum())
+  value = placed.text_of(placed.entries[@entry].to_sum())
+  reason = "{entry} doesn't carry on {run}: at this size the run's step is {step}, so the entry would have to be {fit}, and not {value}"
+
+  // The value that would fit is no cure if the run can't take its first step, as in a_0 a_1 ...
+  // a_n.
+  dots = placed.drawing.runs[@run]
+  next = NotWhole {
+    cell: placed.layout.cells[dots.start].moved(dots.direction.down, dots.direction.right),
+    value: expression.value_of(placed.term(@run, 1)),
+  }
+
+  if sum.has_whole_scripts(next.value) {
+    reason
+  } else {
+    "{reason}. Besides, {next.describe(placed)}"
+  }
+}
+
+fn first_mismatch(placed: Placed) -> Mismatch? {
   claim if result is none {
     every index, run in placed.drawing.runs {
       placed.has_fixed_steps(index) or placed.stops.has(index) or all_carry_on(placed, run)

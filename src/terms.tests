@@ -1,5 +1,4 @@
 import ./request { Count, Request }
-import ./sum
 
 // Returns where the first entry that doesn't fit is drawn, and the value that would fit there.
 fn mismatch(text: Str, n: Count, lengths: List<(Text, Count)> = []) -> Text {
