@@ -2,6 +2,7 @@
 import ./drawing
 import ./expansion { Expansion }
 import ./filler
+import ./pipeline
 import ./request { Request }
 import ./shape
 import ./sketch { Sketch }
@@ -17,13 +18,11 @@ pub fn expand(text: Str, request: Request) -> Expansion {
   }
 
   claim if succeeds {
-    expansion.of_sketch(Sketch(result.placed.drawing), request) returns given
-      and identical(result, given)
+    pipeline.run(Sketch(result.placed.drawing), request) returns given and identical(result, given)
   }
 
   // Filler never takes the place of a matrix that the dots give as runs.
-  claim if drawing.read(text) returns typed
-      and expansion.of_sketch(Sketch(typed), request) returns given {
+  claim if drawing.read(text) returns typed and pipeline.run(Sketch(typed), request) returns given {
     succeeds and identical(result, given) and result.placed.drawing.filler.is_empty()
   }
 
@@ -42,7 +41,7 @@ pub fn expand(text: Str, request: Request) -> Expansion {
   }
 
   as_typed = Sketch(drawing.read(text))
-  expansion.of_sketch(as_typed, request) catch refused {
+  pipeline.run(as_typed, request) catch refused {
     filler.expand(as_typed.drawing, request, refused)
   }
 }

@@ -1,73 +1,36 @@
-// Expands a drawing to a matrix that's known to have a value in every cell.
-import ./band
+// A matrix that's known to have a value in every cell, and the main claims about those values.
+import ./columns { Columns }
 import ./expression
 import ./filling { Filling }
 import ./matrix { Matrix }
 import ./placed { Placed }
-import ./request { Request }
-import ./shape
-import ./sketch { Sketch }
 import ./span
-import ./stop
 import ./sum { Value }
-import ./terms
 
 pub type Expansion {
   pub readonly placed: Placed,
   pub readonly fillings: List<Filling>,
   pub readonly matrix: Matrix,
-  column_widths: List<Size>,
+  columns: Columns,
 }
   claim @matrix.has_entries_and_runs(@placed) and @matrix.has_regions(@fillings)
   claim every filling in @fillings { filling.is_justified(@placed) }
 
 // Every row is worked out here, so that a refusal comes before anything is printed.
-pub fn of_sketch(sketch: Sketch, request: Request) -> Expansion {
-  spec drawn = sketch.drawing
-
-  // There's no matrix unless the terms beside each run carry on its step.
+pub fn Expansion.new(take placed: Placed, take fillings: List<Filling>) -> Expansion {
+  proved require every filling in fillings { filling.is_justified(placed) }
   claim if succeeds {
-    every index, run in result.placed.drawing.runs {
-      result.placed.has_fixed_steps(index)
-        or result.placed.stops.has(index)
-        or terms.all_carry_on(result.placed, run)
-    }
+    identical(result.placed, old placed) and identical(result.fillings, old fillings)
   }
 
-  claim if succeeds {
-    identical(result.placed.drawing, drawn)
-      and identical(result.placed.stops, stop.find(drawn, shape.solve(drawn)))
-      and result.placed.layout.has_size(request.size)
-  }
-
-  // The claims on these two steps hold of the result.
-  claim if succeeds {
-    placed.of_drawing(drawn, request) returns given and identical(result.placed, given)
-  }
-
-  claim if succeeds {
-    filling.of_regions(result.placed, sketch) returns found and identical(result.fillings, found)
-  }
-
-  // No row is left to be refused after others have been printed.
   claim if succeeds {
     every row in 1..=result.matrix.spans.size { result.matrix.row(row) returns _ }
   }
 
-  at_size = placed.of_drawing(sketch.drawing, request)
-  terms.check(at_size)
-  fillings = filling.of_regions(at_size, sketch)
-  band.check(at_size, fillings)
-  full = matrix.assemble(at_size, fillings)
-  var column_widths = List<Size>.filled(full.width, 0)
-  for row in 1..=full.spans.size {
-    values = full.checked_row(row, at_size)
-    for column, value in values {
-      column_widths[column] = max(column_widths[column], at_size.text_of(value).char_count())
-    }
-  }
-
-  Expansion { placed: at_size, fillings, matrix: full, column_widths }
+  full = matrix.assemble(placed, fillings)
+  var columns = Columns(full.width)
+  for row in 1..=full.spans.size { columns.measure(full.checked_row(row, placed), placed) }
+  Expansion { placed, fillings, matrix: full, columns }
 }
 
 // The values in one row of the matrix, which are what's printed.
@@ -146,15 +109,5 @@ pub fn Expansion.values(self, row: Int) -> List<Value> {
   values
 }
 
-// One row of the matrix, with its line break. The columns are aligned on the right.
-pub fn Expansion.line(self, row: Int) -> Text {
-  var line = ""
-  for column, value in @values(row) {
-    if column > 0 { line.add("  ") }
-    text = @placed.text_of(value)
-    for _ in text.char_count()..@column_widths[column] { line.push(' ') }
-    line.add(text)
-  }
-
-  line + "\n"
-}
+// One row of the matrix as it's printed.
+pub fn Expansion.line(self, row: Int) -> Text { @columns.line(@values(row), @placed) }

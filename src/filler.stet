@@ -8,6 +8,7 @@ import ./drawing { Drawing, Run }
 import ./expansion { Expansion }
 import ./filling { Filling }
 import ./layout
+import ./pipeline
 import ./placed { Placed }
 import ./refusal { Refusal }
 import ./request { Request }
@@ -23,8 +24,7 @@ pub fn expand(typed: Drawing, request: Request, refused: Refusal) -> Expansion {
   }
 
   claim if succeeds {
-    expansion.of_sketch(Sketch(result.placed.drawing), request) returns given
-      and identical(result, given)
+    pipeline.run(Sketch(result.placed.drawing), request) returns given and identical(result, given)
   }
 
   claim if succeeds { stop.find(typed, shape.solve(typed)).is_empty() }
@@ -40,7 +40,7 @@ pub fn expand(typed: Drawing, request: Request, refused: Refusal) -> Expansion {
 
 fn expand_what_is_left(typed: Drawing, left: Sketch, request: Request) -> Expansion {
   claim if succeeds {
-    expansion.of_sketch(left, request) returns given and identical(result, given)
+    pipeline.run(left, request) returns given and identical(result, given)
   }
 
   claim if succeeds { stop.find(typed, shape.solve(typed)).is_empty() }
@@ -48,7 +48,7 @@ fn expand_what_is_left(typed: Drawing, left: Sketch, request: Request) -> Expans
 
   check_stops(typed)
   check_zeros(left)
-  expanded = expansion.of_sketch(left, request)
+  expanded = pipeline.run(left, request)
 
   // This needs only the regions' rules, but it waits until every row is worked out. If what's left
   // is refused for a reason of its own, such as runs that disagree, that's the reason to give.
