@@ -11,10 +11,11 @@ import ./region { Gap, Region }
 data Limit { general: Polynomial, level: Int }
 
 // The cells whose level is strictly between two limits.
-data Band { direction: Direction, low: Limit?, high: Limit? }
+data Interval { direction: Direction, low: Limit?, high: Limit? }
 
-// The cells that are in all of the bands. They include the whole region, and may include others.
-pub type Bounds { bands: List<Band> }
+// The cells that are in all of the intervals. They include the whole region, and may include
+// others.
+pub type Bounds { intervals: List<Interval> }
 
 // A cell's level is the same all along a run. These are the weights of its row and its column.
 table weights(direction: Direction) -> (Int, Int) {
@@ -39,7 +40,7 @@ fn levels(direction: Direction, gap: Gap) -> (Int, Int) {
 
 pub fn of_region(region: Region, placed: Placed) -> Bounds {
   runs = bordering_runs(region, placed)
-  var bands = List<Band>()
+  var intervals = List<Interval>()
   for direction in Direction.all {
     (per_row, per_column) = weights(direction)
     limits = runs.filter(run => run.direction == direction).map(run => {
@@ -55,10 +56,10 @@ pub fn of_region(region: Region, placed: Placed) -> Bounds {
     high = copy limits.first_where(
       limit => region.gaps.all(gap => levels(direction, gap).1 < limit.level)
     )
-    if low is not none or high is not none { bands.push(Band { direction, low, high }) }
+    if low is not none or high is not none { intervals.push(Interval { direction, low, high }) }
   }
 
-  Bounds { bands }
+  Bounds { intervals }
 }
 
 // A run that has shrunk to its two ends counts if the region touches one of them.
@@ -79,14 +80,14 @@ fn bordering_runs(region: Region, placed: Placed) -> List<Run> {
 
 pub fn Bounds.include_any(self, gap: Gap) -> Bool {
   var first = gap.first, last = gap.last
-  for band in @bands {
-    (least, greatest) = levels(band.direction, gap)
-    if band.low is some(low) and least <= low.level {
+  for interval in @intervals {
+    (least, greatest) = levels(interval.direction, gap)
+    if interval.low is some(low) and least <= low.level {
       if greatest <= low.level { return false }
       first = max(first, gap.first + low.level - least + 1)
     }
 
-    if band.high is some(high) and high.level <= greatest {
+    if interval.high is some(high) and high.level <= greatest {
       if high.level <= least { return false }
       last = min(last, gap.last + high.level - greatest - 1)
     }
@@ -96,9 +97,9 @@ pub fn Bounds.include_any(self, gap: Gap) -> Bool {
 }
 
 // Returns inequalities such as "1 < i < n" and "j > i + 1".
-pub fn Bounds.conditions(self) -> List<Text> { @bands.map(band => band.condition()) }
+pub fn Bounds.conditions(self) -> List<Text> { @intervals.map(interval => interval.condition()) }
 
-fn Band.condition(self) -> Text {
+fn Interval.condition(self) -> Text {
   subject = match @direction {
     :horizontal => "i"
     :vertical | :diagonal => "j"
@@ -109,12 +110,12 @@ fn Band.condition(self) -> Text {
     (some(low), some(high)) => "{@text_of(low)} < {subject} < {@text_of(high)}"
     (some(low), none) => "{subject} > {@text_of(low)}"
     (none, some(high)) => "{subject} < {@text_of(high)}"
-    (none, none) => panic("a band has a limit")
+    (none, none) => panic("an interval has a limit")
   }
 }
 
 // j > i + 1 reads better than j - i > 1.
-fn Band.text_of(self, limit: Limit) -> Text {
+fn Interval.text_of(self, limit: Limit) -> Text {
   if @direction is :diagonal {
     variable(:i).plus(limit.general).text()
   } else {

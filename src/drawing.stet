@@ -161,8 +161,6 @@ pub fn Drawing.describe_entry(self, index: Size) -> Text {
 }
 
 // Names a run for a message.
-pub fn Drawing.describe_run(self, index: Size) -> Text { @describe(@runs[index]) }
-
-pub fn Drawing.describe(self, run: Run) -> Text {
+pub fn Drawing.describe_run(self, run: Run) -> Text {
   "the run drawn from {@entries[run.start].cell} to {@entries[run.end].cell}"
 }

@@ -10,7 +10,7 @@ test "dots join the entries at their ends, however many cells they take" {
     Run { start: 0, end: 3, direction: :diagonal },
     Run { start: 1, end: 2, direction: :antidiagonal },
   ]
-  expect drawing.describe_run(2) == "the run drawn from (1, 4) to (4, 1)"
+  expect drawing.describe_run(drawing.runs[2]) == "the run drawn from (1, 4) to (4, 1)"
 }
 
 test "dots that don't join two entries are refused" {

@@ -78,16 +78,17 @@ pub spec fn is_value_of(value: Value, exact: Expression<Fraction>) -> Bool {
     and (exact.form.size == 0 or (value_of(exact) returns _ and value_of(exact) == value))
 }
 
-// Whether this is reached by `taken` steps from `first`, where `steps` equal ones reach `last`.
+// Whether this is reached by `taken` steps from `first`, where `step_count` equal ones reach
+// `last`.
 pub spec fn is_in_step(
   exact: Expression<Fraction>,
   first: Expression<Fraction>,
   last: Expression<Fraction>,
   taken: Int,
-  steps: Int,
+  step_count: Int,
 ) -> Bool {
   exact.is_like(first) and exact.is_like(last) and every k, number in exact.numbers {
-    number.is_in_step(first.numbers[k], last.numbers[k], taken, steps)
+    number.is_in_step(first.numbers[k], last.numbers[k], taken, step_count)
   }
 }
 

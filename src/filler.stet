@@ -61,7 +61,9 @@ fn check_stops(typed: Drawing) {
   claim if succeeds { stop.find(typed, shape.solve(typed)).is_empty() }
 
   if stop.find(typed, shape.solve(typed)).keys().first() is some(index) {
-    fail Refusal("{typed.describe_run(index)} stops short, and it wouldn't without them")
+    fail Refusal(
+      "{typed.describe_run(typed.runs[index])} stops short, and it wouldn't without them"
+    )
   }
 }
 
@@ -129,7 +131,7 @@ fn check_end(placed: Placed, filling: Filling, run: Run, end: Size) {
   (entry, given) = (placed.value(end), filling.pattern.value(cell))
   if given != entry {
     fail Refusal(
-      "{placed.drawing.describe(run)} ends in {placed.text_of(entry)} at {cell} in the matrix, but the rule of the region that would take its place gives {placed.text_of(given)} there"
+      "{placed.drawing.describe_run(run)} ends in {placed.text_of(entry)} at {cell} in the matrix, but the rule of the region that would take its place gives {placed.text_of(given)} there"
     )
   }
 }

@@ -151,9 +151,9 @@ fn rule_from_border(placed: Placed, found: Region) -> (Formula, Pattern) {
     fail undetermined(found, "the entries on its border don't all have the same names")
   }
 
-  steps = runs.map(index => placed.shape.lengths[index].plus_int(-1))
+  step_counts = runs.map(index => placed.shape.lengths[index].plus_int(-1))
   for third in anchors[2..] {
-    fit = formula.through(anchors[0], anchors[1], third, placed.letters, steps) else continue
+    fit = formula.through(anchors[0], anchors[1], third, placed.letters, step_counts) else continue
     pattern = fit.pattern(placed.letters)
     if entries.all(index => placed.fits(index, pattern)) { return (fit, pattern) }
 
@@ -242,7 +242,7 @@ fn rule_from_short_run(
   if not agrees {
     fail undetermined(
       found,
-      "{placed.drawing.describe_run(index)} stops short and gives it {expression.text(placed.shape.values[short.source])}, but the rest of its border has other values",
+      "{placed.drawing.describe_run(placed.drawing.runs[index])} stops short and gives it {expression.text(placed.shape.values[short.source])}, but the rest of its border has other values",
     )
   }
 

@@ -121,18 +121,18 @@ pub proof fn steps_evenly(
   down: Int,
   right: Int,
   taken: Int,
-  steps: Int,
+  step_count: Int,
   first: Expression<Fraction>,
   last: Expression<Fraction>,
   exact: Expression<Fraction>,
 ) {
-  require steps > 0, pattern.gives(start.row, start.column, first)
-  require pattern.gives(start.row + down * steps, start.column + right * steps, last)
+  require step_count > 0, pattern.gives(start.row, start.column, first)
+  require pattern.gives(start.row + down * step_count, start.column + right * step_count, last)
   require pattern.gives(start.row + down * taken, start.column + right * taken, exact)
-  claim expression.is_in_step(exact, first, last, taken, steps)
+  claim expression.is_in_step(exact, first, last, taken, step_count)
 
   prove every k, number in exact.numbers {
-    number.is_in_step(first.numbers[k], last.numbers[k], taken, steps)
+    number.is_in_step(first.numbers[k], last.numbers[k], taken, step_count)
   } by {
     rule.steps_evenly(
       pattern.planes[k],
@@ -140,7 +140,7 @@ pub proof fn steps_evenly(
       down,
       right,
       taken,
-      steps,
+      step_count,
       first.numbers[k],
       last.numbers[k],
       number,

@@ -19,25 +19,26 @@ pub Fraction is Shown {
   }
 }
 
-// Whether this is reached by `taken` steps from `first`, where `steps` equal ones reach `last`.
+// Whether this is reached by `taken` steps from `first`, where `step_count` equal ones reach
+// `last`.
 pub spec fn Fraction.is_in_step(
   self,
   first: Fraction,
   last: Fraction,
   taken: Int,
-  steps: Int,
+  step_count: Int,
 ) -> Bool {
   @is_ratio(
-    first.top() * last.bottom() * (steps - taken) + last.top() * first.bottom() * taken,
-    first.bottom() * last.bottom() * steps,
+    first.top() * last.bottom() * (step_count - taken) + last.top() * first.bottom() * taken,
+    first.bottom() * last.bottom() * step_count,
   )
 }
 
-// Whether `steps` of this lead from `first` to `last`.
-pub spec fn Fraction.is_step(self, first: Fraction, last: Fraction, steps: Int) -> Bool {
+// Whether `step_count` of this lead from `first` to `last`.
+pub spec fn Fraction.is_step(self, first: Fraction, last: Fraction, step_count: Int) -> Bool {
   @is_ratio(
     last.top() * first.bottom() - first.top() * last.bottom(),
-    first.bottom() * last.bottom() * steps,
+    first.bottom() * last.bottom() * step_count,
   )
 }
 
@@ -151,19 +152,19 @@ pub fn Fraction.over(self, divisor: Fraction) -> Fraction {
   reduced(@numerator.mul(divisor.denominator), @denominator.mul(divisor.numerator))
 }
 
-pub fn step_between(first: Fraction, last: Fraction, steps: Int) -> Fraction {
-  require steps > 0
-  claim result.is_step(first, last, steps)
+pub fn step_between(first: Fraction, last: Fraction, step_count: Int) -> Fraction {
+  require step_count > 0
+  claim result.is_step(first, last, step_count)
 
   rise = last.minus(first)
-  step = rise.over(whole(steps))
+  step = rise.over(whole(step_count))
   spec top = last.top() * first.bottom() - first.top() * last.bottom()
   proof change_terms(
     step,
     rise.top(),
-    rise.bottom() * steps,
+    rise.bottom() * step_count,
     top,
-    first.bottom() * last.bottom() * steps,
+    first.bottom() * last.bottom() * step_count,
   )
   step
 }
@@ -221,21 +222,21 @@ pub proof fn steps_from_first(
   step: Fraction,
   term: Fraction,
   taken: Int,
-  steps: Int,
+  step_count: Int,
 ) {
-  require step.is_step(first, last, steps)
+  require step.is_step(first, last, step_count)
   require term.is_ratio(
     first.top() * step.bottom() + step.top() * taken * first.bottom(),
     first.bottom() * step.bottom(),
   )
-  claim term.is_in_step(first, last, taken, steps)
+  claim term.is_in_step(first, last, taken, step_count)
 
-  bottom = first.bottom() * last.bottom() * steps
+  bottom = first.bottom() * last.bottom() * step_count
   change_terms(
     term,
     first.top() * step.bottom() + step.top() * taken * first.bottom(),
     first.bottom() * step.bottom(),
-    first.top() * last.bottom() * (steps - taken) + last.top() * first.bottom() * taken,
+    first.top() * last.bottom() * (step_count - taken) + last.top() * first.bottom() * taken,
     bottom,
   )
 }
@@ -249,11 +250,13 @@ pub proof fn numerators_in_step(
   rise: Int,
   bottom: Int,
   taken: Int,
-  steps: Int,
+  step_count: Int,
 ) {
-  require steps > 0, first.is_ratio(top, bottom), last.is_ratio(top + rise * steps, bottom)
+  require step_count > 0,
+    first.is_ratio(top, bottom),
+    last.is_ratio(top + rise * step_count, bottom)
   require value.is_ratio(top + rise * taken, bottom)
-  claim value.is_in_step(first, last, taken, steps)
+  claim value.is_in_step(first, last, taken, step_count)
 }
 
 // If a fraction is p/q, and p/q = r/s, then it's r/s.

@@ -121,29 +121,29 @@ test "full rows that are typed with single spaces are read in order, at any inde
 }
 
 // The tests below draw up to three columns, which are three characters wide and three apart.
-table Filler | typed: Str {
-  blank      | "   "
-  at_left    | "1  "
-  at_right   | " -1"
-  dots       | " : "
-  slant      | "\\  "
-  large_zero | " O "
-  full       | "100"
+table Content | typed: Str {
+  blank       | "   "
+  at_left     | "1  "
+  at_right    | " -1"
+  dots        | " : "
+  slant       | "\\  "
+  large_zero  | " O "
+  full        | "100"
 }
 
 type Spaces = Int where 0 <= it <= 2
 type Side = Int where 1 <= it <= 3
 
 // `outside` has the spaces between a large zero and the first column, and likewise for the last.
-data Row { fillers: [Filler; 3], outside: [Spaces?; 2], has_zeros_between: Bool = false }
+data Row { contents: [Content; 3], outside: [Spaces?; 2], has_zeros_between: Bool = false }
 
 fn typed(rows: [Row], width: Side) -> Text {
   rows
     .map(row => {
       [left, right] = row.outside.map(spaces => spaces.map(count => " ".repeat(count)))
         else panic("there are two sides")
-      middle = row.fillers[..width]
-        .map(filler => filler.typed)
+      middle = row.contents[..width]
+        .map(content => content.typed)
         .join(if row.has_zeros_between { " O " } else { "   " })
       (left.map(gap => "O{gap}") else "").pad_start(3)
         + middle
@@ -157,12 +157,12 @@ fn with_edges(rows: [Row], width: Side, is_full_row_last: Bool) -> List<Row> {
   var all = copy rows
   for edit row in all {
     for side, column in [0, width - 1] {
-      if row.outside[side] == 0 and row.fillers[column] is not :blank { row.outside[side] = 1 }
+      if row.outside[side] == 0 and row.contents[column] is not :blank { row.outside[side] = 1 }
     }
   }
 
   all.insert(if is_full_row_last { all.size } else { 0 }, Row {
-    fillers: [:full; 3],
+    contents: [:full; 3],
     outside: [none; 2],
   })
 
@@ -174,11 +174,12 @@ fn moved_in(rows: [Row], width: Side) -> List<Row> {
   var moved = copy rows
   for side, column in [0, width - 1] {
     is_stuck = moved.any(
-      row => row.outside[side] is some(spaces) and (spaces > 1 or row.fillers[column] is not :blank)
+      row => row.outside[side] is some(spaces)
+        and (spaces > 1 or row.contents[column] is not :blank)
     )
     if is_stuck { continue }
     for edit row in moved {
-      if row.outside[side].take() is not none { row.fillers[column] = :large_zero }
+      if row.outside[side].take() is not none { row.contents[column] = :large_zero }
     }
   }
 
@@ -201,7 +202,7 @@ test "large zeros beyond an outer column all move into it, or all keep a column 
   rows = with_edges(plain, width, is_full_row_last)
   moved = moved_in(rows, width)
   expected = moved.map(row => {
-    var marks = row.fillers[..width].map(filler => mark_of(filler.typed))
+    var marks = row.contents[..width].map(content => mark_of(content.typed))
     for side in 0..2 {
       if moved.any(other => other.outside[side] is not none) {
         marks.insert(

@@ -12,7 +12,7 @@ import ./shape { Shape }
 pub data Layout { height: Int, width: Int, cells: List<Cell> }
 
 // How many steps lead from a run's start to its end. That's one fewer than it has cells.
-pub fn Layout.steps(self, run: Run) -> Int {
+pub fn Layout.step_count(self, run: Run) -> Int {
   claim if @is_straight(run) { result == @distance(run) }
 
   (start, end) = (@cells[run.start], @cells[run.end])
@@ -131,8 +131,10 @@ fn lay_out(drawing: Drawing, shape: Shape, request: Request, letters: Letters) -
 
   check_sides(shape, request.size, letters)
   var lengths = List<Int>()
-  for run, length in shape.lengths {
-    lengths.push(count(length, letters, 2, "the length of {drawing.describe_run(run)}"))
+  for index, run in drawing.runs {
+    lengths.push(
+      count(shape.lengths[index], letters, 2, "the length of {drawing.describe_run(run)}")
+    )
   }
 
   height = count(shape.height, letters, 1, "the number of rows")
@@ -170,9 +172,14 @@ fn check_runs(drawing: Drawing, layout: Layout, lengths: [Int]) {
   claim every run in drawing.runs { layout.is_straight(run) }
 
   for index, run in drawing.runs {
-    steps = lengths[index] - 1
-    reached = layout.cells[run.start].moved(steps * run.direction.down, steps * run.direction.right)
-    if steps < 1 or reached != layout.cells[run.end] { panic("the shape joins each run's ends") }
+    step_count = lengths[index] - 1
+    reached = layout.cells[run.start].moved(
+      step_count * run.direction.down,
+      step_count * run.direction.right,
+    )
+    if step_count < 1 or reached != layout.cells[run.end] {
+      panic("the shape joins each run's ends")
+    }
   }
 }
 

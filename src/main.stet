@@ -34,21 +34,24 @@ fn print(expanded: Expansion, matrix_only: Bool) {
 }
 
 // Prints the message on standard error, with any control characters escaped, and returns the code.
-fn stop(exit_code: u8, message: Str) -> u8 {
+fn exit_with(exit_code: u8, message: Str) -> u8 {
   io.report(exit_code, "dots: {system.unquoted_line(message)}")
 }
 
 fn main() -> u8 {
   options = cli.read<Options>("dots") catch e { return cli.report(e) }
   input = io.reader_or_stdin(options.file?.path()).read_all() catch e {
-    return stop(unreadable, "{e}")
+    return exit_with(unreadable, "{e}")
   }
 
-  text = input.utf8() else return stop(unreadable, "the drawing isn't UTF-8 text")
+  text = input.utf8() else return exit_with(unreadable, "the drawing isn't UTF-8 text")
   request = Request { size: options.size, lengths: options.lengths }
-  expanded = expander.expand(text, request) catch refusal { return stop(refused, refusal.reason) }
+  expanded = expander.expand(text, request) catch refusal {
+    return exit_with(refused, refusal.reason)
+  }
+
   print(expanded, options.matrix_only) catch e {
-    return stop(output_lost, "the output is incomplete: {e}")
+    return exit_with(output_lost, "the output is incomplete: {e}")
   }
 
   for note in report.notes(expanded.placed) { io.print_error("dots: note: {note}") }

@@ -229,7 +229,7 @@ fn Clash.describe(self, matrix: Matrix, placed: Placed) -> Text {
 fn describe_piece(piece: Piece, placed: Placed) -> Text {
   match piece {
     :entry(index) => placed.drawing.describe_entry(index)
-    :run(index) => placed.drawing.describe_run(index)
+    :run(index) => placed.drawing.describe_run(placed.drawing.runs[index])
     :region(_) => panic("a region shares no cell")
   }
 }

@@ -62,7 +62,7 @@ pub fn of_drawing(drawn: Drawing, request: Request) -> Placed {
     (first, last) = (inferred.values[run.start], inferred.values[run.end])
     if not (stops.has(index) or first.is_like(last)) {
       fail Refusal(
-        "{drawn.describe_run(index)} can't step from {expression.text(first)} to {expression.text(last)}. Its ends need the same names, with as many subscripts, in the same order"
+        "{drawn.describe_run(run)} can't step from {expression.text(first)} to {expression.text(last)}. Its ends need the same names, with as many subscripts, in the same order"
       )
     }
   }
@@ -103,7 +103,7 @@ pub fn Placed.steps(self, index: Size) -> List<Fraction> {
 
   run = @drawing.runs[index]
   (first, last) = (@entries[run.start].numbers, @entries[run.end].numbers)
-  List.filled_by(first.size, k => fraction.step_between(first[k], last[k], @layout.steps(run)))
+  List.filled_by(first.size, k => fraction.step_between(first[k], last[k], @layout.step_count(run)))
 }
 
 // Gives a run's steps for a message. With names, it says which of the numbers change.
@@ -212,7 +212,7 @@ pub fn Placed.has_only(self, index: Size, value: Value) -> Bool {
   if @entries[run.start] == @entries[run.end] { return @value(run.start) == value }
 
   // Terms that cancel can hide a step, in some cells or in all of them.
-  every taken in 0..=@layout.steps(run) { expression.value_of(@term(index, taken)) == value }
+  every taken in 0..=@layout.step_count(run) { expression.value_of(@term(index, taken)) == value }
 }
 
 // What belongs `taken` steps along a run. Before its start, `taken` is negative.
@@ -274,7 +274,8 @@ pub proof fn pattern_gives_run_term(
   } else {
     start = placed.layout.cells[run.start]
     taken = max(row - start.row, column - start.column)
-    (down, right, steps) = (run.direction.down, run.direction.right, placed.layout.distance(run))
+    (down, right, step_count) =
+      (run.direction.down, run.direction.right, placed.layout.distance(run))
 
     formula.steps_evenly(
       pattern,
@@ -282,7 +283,7 @@ pub proof fn pattern_gives_run_term(
       down,
       right,
       taken,
-      steps,
+      step_count,
       placed.entries[run.start],
       placed.entries[run.end],
       exact,

@@ -42,10 +42,10 @@ test "division is quick however many lengths were chosen" (
   rise = sum_of([Term { coefficient: whole(1), factors }])
   start =
     sum_of(List.filled_by(choices, k => Term { coefficient: whole(1), factors: [:choice(k)] }))
-  steps = variable(:n).minus(start)
-  expect rise.divided_by(steps) is none
-  expect rise.times(variable(:j).minus(start)).divided_by(steps) is none
-  expect rise.times(steps).divided_by(steps) == rise
+  step_count = variable(:n).minus(start)
+  expect rise.divided_by(step_count) is none
+  expect rise.times(variable(:j).minus(start)).divided_by(step_count) is none
+  expect rise.times(step_count).divided_by(step_count) == rise
 }
 
 test "a polynomial is written as people write it" {

@@ -33,13 +33,13 @@ pub fn notes(placed: Placed) -> List<Text> {
     )
   }
 
-  if warning(placed) is some(note) { notes.push(note) }
+  if fraction_note(placed) is some(note) { notes.push(note) }
   notes
 }
 
 // People often write 1 ... 0 to mean a one and then zeros, so say when that has been read as steps.
 // Someone who writes decimals expects values that aren't whole, and gets no such note.
-fn warning(placed: Placed) -> Text? {
+fn fraction_note(placed: Placed) -> Text? {
   if placed.drawing.has_decimals { return none }
   for index, run in placed.drawing.runs {
     if placed.stops.has(index) { continue }
@@ -48,7 +48,7 @@ fn warning(placed: Placed) -> Text? {
         and placed.steps(index).any(step => not step.is_whole()) {
       first = placed.text_of(placed.value(run.start))
       last = placed.text_of(placed.value(run.end))
-      return "{placed.drawing.describe_run(index)} goes from {first} to {last} in steps of {placed.describe_steps(index)}. For a constant run, write the same entry at both ends"
+      return "{placed.drawing.describe_run(run)} goes from {first} to {last} in steps of {placed.describe_steps(index)}. For a constant run, write the same entry at both ends"
     }
   }
 

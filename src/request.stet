@@ -75,9 +75,9 @@ pub fn Request.letters(self, drawing: Drawing, shape: Shape) -> Letters {
   }
 
   var missing = List<Text>()
-  for name, run in shape.chosen_runs {
+  for name, index in shape.chosen_runs {
     if not values.has(name) {
-      missing.push("--length {name}=N for {drawing.describe_run(run)}")
+      missing.push("--length {name}=N for {drawing.describe_run(drawing.runs[index])}")
     }
   }
 

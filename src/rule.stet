@@ -75,14 +75,14 @@ pub fn constant(take value: Polynomial) -> Rule {
 
 // The rule for a run. It's written in j if the run is horizontal, and otherwise in i.
 pub fn between(start: Point, end: Point, direction: Direction) -> Rule {
-  (steps, taken) = if direction is :horizontal {
+  (step_count, taken) = if direction is :horizontal {
     (end.at.column.minus(start.at.column), variable(:j).minus(start.at.column))
   } else {
     (end.at.row.minus(start.at.row), variable(:i).minus(start.at.row))
   }
 
   rise = end.value.minus(start.value)
-  simplified(start.value.times(steps).plus(rise.times(taken)), steps, [])
+  simplified(start.value.times(step_count).plus(rise.times(taken)), step_count, [])
 }
 
 // The rule that passes through three points, or none if they're in line at this size. Any of
@@ -155,19 +155,19 @@ pub proof fn steps_evenly(
   down: Int,
   right: Int,
   taken: Int,
-  steps: Int,
+  step_count: Int,
   first: Fraction,
   last: Fraction,
   value: Fraction,
 ) {
-  require steps > 0, plane.gives(start.row, start.column, first)
-  require plane.gives(start.row + down * steps, start.column + right * steps, last)
+  require step_count > 0, plane.gives(start.row, start.column, first)
+  require plane.gives(start.row + down * step_count, start.column + right * step_count, last)
   require plane.gives(start.row + down * taken, start.column + right * taken, value)
-  claim value.is_in_step(first, last, taken, steps)
+  claim value.is_in_step(first, last, taken, step_count)
 
   top = plane.top(start.row, start.column)
   rise = plane.top(down, right) - plane.top(0, 0)
-  fraction.numerators_in_step(first, last, value, top, rise, plane.bottom(), taken, steps)
+  fraction.numerators_in_step(first, last, value, top, rise, plane.bottom(), taken, step_count)
 }
 
 // A level plane gives no value but its own.

@@ -35,11 +35,11 @@ test "a run steps evenly from one end to the other" (first: i16, last: i16, extr
 test "three points give a rule, unless they're in line" {
   corner = point("1", "1", "1")
   far = point("n", "n", "1")
-  steps = [parsed("n-1")]
-  expect through(corner, point("1", "n", "n"), far, with_n(5), steps)?.text() == "j - i + 1"
-  expect through(corner, point("1", "n", "0"), far, with_n(5), steps)?.text()
+  step_counts = [parsed("n-1")]
+  expect through(corner, point("1", "n", "n"), far, with_n(5), step_counts)?.text() == "j - i + 1"
+  expect through(corner, point("1", "n", "0"), far, with_n(5), step_counts)?.text()
     == "(n + i - j - 1)/(n - 1)"
-  expect through(corner, point("2", "2", "5"), far, with_n(5), steps) is none
+  expect through(corner, point("2", "2", "5"), far, with_n(5), step_counts) is none
 }
 
 test "each half of a rule is in parentheses unless it's one letter or a multiple of one" {

@@ -156,9 +156,9 @@ fn Solver.join_runs(edit self, drawing: Drawing) {
   for index, run in drawing.runs {
     start = @positions[run.start]
     end = @positions[run.end]
-    steps = @lengths[index].plus_int(-1)
-    @equations.equate(end.row, start.row.plus(steps.times_int(run.direction.down)))
-    @equations.equate(end.column, start.column.plus(steps.times_int(run.direction.right)))
+    step_count = @lengths[index].plus_int(-1)
+    @equations.equate(end.row, start.row.plus(step_count.times_int(run.direction.down)))
+    @equations.equate(end.column, start.column.plus(step_count.times_int(run.direction.right)))
   }
 }
 

@@ -10,7 +10,7 @@ fn filled(picture: Str, rows: Count, columns: Count, lengths: [Count] = []) -> T
     lengths: List.filled_by(lengths.size, at => ("pqrs"[at..at + 1], lengths[at])),
   }
 
-  var marks = List.filled(rows, List.filled(columns, "#"))
+  var labels = List.filled(rows, List.filled(columns, "#"))
   for letter in "a b c d e f g".words() {
     typed = picture.lines()
       .map(
@@ -28,17 +28,17 @@ fn filled(picture: Str, rows: Count, columns: Count, lengths: [Count] = []) -> T
     for index, origins in Sketch(drawn).follow(at_size, found) {
       is_filled = origins.any(origin => origin.has_large_zero)
       for gap in found[index].gaps {
-        for edit mark in marks[gap.row - 1][gap.first - 1..gap.last] {
-          if mark == "#" { mark = "." }
+        for edit label in labels[gap.row - 1][gap.first - 1..gap.last] {
+          if label == "#" { label = "." }
           if is_filled {
-            mark = if mark == "." { letter } else { "+" }
+            label = if label == "." { letter } else { "+" }
           }
         }
       }
     }
   }
 
-  marks.map(row => row.join("")).join(" ")
+  labels.map(row => row.join("")).join(" ")
 }
 
 test "a zero doesn't follow an entry across a run" {

@@ -55,8 +55,9 @@ pub fn check(placed: Placed) {
 }
 
 fn Mismatch.describe(self, placed: Placed) -> Text {
+  dots = placed.drawing.runs[@run]
   entry = placed.drawing.describe_entry(@entry)
-  run = placed.drawing.describe_run(@run)
+  run = placed.drawing.describe_run(dots)
   step = placed.describe_steps(@run)
   fit = placed.text_of(@fit.to_sum())
   value = placed.text_of(placed.entries[@entry].to_sum())
@@ -64,7 +65,6 @@ fn Mismatch.describe(self, placed: Placed) -> Text {
 
   // The value that would fit is no cure if the run can't take its first step, as in a_0 a_1 ...
   // a_n.
-  dots = placed.drawing.runs[@run]
   next = NotWhole {
     cell: placed.layout.cells[dots.start].moved(dots.direction.down, dots.direction.right),
     value: expression.value_of(placed.term(@run, 1)),
@@ -98,8 +98,8 @@ fn first_mismatch(placed: Placed) -> Mismatch? {
   for index, run in placed.drawing.runs {
     // A step that's the same at every size was chosen, so n 1 ... n-1 may start with anything.
     if placed.has_fixed_steps(index) or placed.stops.has(index) { continue }
-    found =
-      mismatch_at(placed, index, -1) else mismatch_at(placed, index, placed.layout.steps(run) + 1)
+    found = mismatch_at(placed, index, -1)
+      else mismatch_at(placed, index, placed.layout.step_count(run) + 1)
     if found is not none { return found }
   }
 

@@ -79,14 +79,14 @@ class Model:
     def are_alike(self, a, b):
         return form(self.terms(a, self.size)) == form(self.terms(b, self.size))
 
-    def steps(self, run, letters):
+    def step_count(self, run, letters):
         axis = 0 if run.way[0] else 1
         return self.place(run.end, letters)[axis] - self.place(run.start, letters)[axis]
 
     def step(self, run, letters):
         """Returns the step of each number."""
         first, last = (numbers_of(self.terms(end, letters)) for end in (run.start, run.end))
-        return [(b - a) / self.steps(run, letters) for a, b in zip(first, last)]
+        return [(b - a) / self.step_count(run, letters) for a, b in zip(first, last)]
 
     def source(self, run):
         """Returns the end that gives a run its value if it stops short, and otherwise None."""
@@ -104,11 +104,11 @@ class Model:
     def cells(self, run):
         """Returns the value of each cell of a run, with both of its ends."""
         start, first, step = self.place(run.start, self.size), self.terms(run.start, self.size), self.step(run, self.size)
-        steps = int(self.steps(run, self.size))
+        step_count = int(self.step_count(run, self.size))
         if source := self.source(run):
-            values = [self.value(end, self.size) for end in [run.start, *[source] * (steps - 1), run.end]]
+            values = [self.value(end, self.size) for end in [run.start, *[source] * (step_count - 1), run.end]]
         else:
-            values = [value_of(stepped(first, step, k)) for k in range(steps + 1)]
+            values = [value_of(stepped(first, step, k)) for k in range(step_count + 1)]
         return {moved(start, run.way, k): value for k, value in enumerate(values)}
 
     def misfits(self, seen):
