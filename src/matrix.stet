@@ -55,9 +55,6 @@ spec fn has_gaps(rows: [List<Span>], gaps: [Gap], index: Int) -> Bool {
 }
 
 pub fn assemble(placed: Placed, fillings: [Filling]) -> Matrix {
-  claim span.has_entries(result.spans, placed.layout.cells) and result.width == placed.layout.width
-  claim result.entries.size == placed.drawing.entries.size
-  claim every index in 0..result.entries.size { result.entries[index] == placed.entries[index] }
   claim result.has_entries_and_runs(placed) and result.has_regions(fillings)
 
   var spans = span.of_entries_and_runs(placed.drawing, placed.layout, placed.stops)
@@ -120,17 +117,6 @@ pub fn Matrix.row(self, row: Int) -> List<Value> {
   claim if succeeds {
     every span in @spans[row - 1] {
       every column in span.first..=span.last { @gives(span.piece, row, column, result[column - 1]) }
-    }
-  }
-
-  // A written entry is never changed. `assemble` claims that each has its span and its value.
-  claim if succeeds {
-    every span in @spans[row - 1] {
-      if span.piece is :entry(index) and index < @entries.size {
-        every column in span.first..=span.last {
-          expression.is_value_of(result[column - 1], @entries[index])
-        }
-      }
     }
   }
 

@@ -27,7 +27,6 @@ pub type Placed {
   claim every run in @drawing.runs {
     @layout.is_straight(run) and @layout.distance(run) + 1 <= 1_000_000
   }
-  claim every run in @drawing.runs { @layout.is_straight(run) }
   claim every index, short in @stops {
     index < @drawing.runs.size and short.is_for(@drawing.runs[index])
   }
