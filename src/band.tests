@@ -1,9 +1,8 @@
-import ./drawing
-import ./request { Count, Request }
+import ./request { Count }
 
 // Returns the places of the two entries that the refusal names, or "" if there's none.
 fn lost(text: Str, n: Count) -> Text {
-  at_size = placed.of_drawing(drawing.read(text), Request { size: :letters(n) })
+  at_size = placed.of_text(text, :letters(n))
   fillings = filling.fillings_of(at_size)
   check(at_size, fillings) catch refused {
     return refused.reason.cut('.').0

@@ -1,8 +1,8 @@
-import ./request { Count, Request }
+import ./request { Count }
 import ./samples { sample }
 
 fn whereabouts(text: Str, n: Count) -> Text {
-  at_size = placed.of_drawing(drawing.read(text), Request { size: :letters(n) })
+  at_size = placed.of_text(text, :letters(n))
   region.find(at_size.drawing, at_size.layout)
     .map(found => of_region(found, at_size).conditions().join(", "))
     .join("; ")
@@ -19,7 +19,7 @@ test "a region is on one side of each run around it" {
 type Place = Int where 1 <= it <= 8
 
 test "bounds include a gap if they include one of its cells" (row: Place, a: Place, b: Place) {
-  at_size = placed.of_drawing(drawing.read(sample("circulant")), Request { size: :letters(8) })
+  at_size = placed.of_text(sample("circulant"), :letters(8))
   upper = of_region(region.find(at_size.drawing, at_size.layout)[0], at_size)
   expect upper.conditions() == ["i > 1", "j < n", "j > i + 1"]
   gap = Gap { row, first: min(a, b), last: max(a, b) }

@@ -1,5 +1,4 @@
-import ./drawing
-import ./request { Count, Request }
+import ./request { Count, Dimensions }
 import ./samples { sample }
 
 pub fn fillings_of(at_size: Placed) -> List<Filling> {
@@ -8,9 +7,7 @@ pub fn fillings_of(at_size: Placed) -> List<Filling> {
 
 // Returns each region's rule, or the reason for refusing, without its advice.
 fn rules(text: Str, n: Count) -> Text {
-  fillings = fillings_of(placed.of_drawing(drawing.read(text), Request {
-    size: :letters(n),
-  })) catch refused {
+  fillings = fillings_of(placed.of_text(text, :letters(n))) catch refused {
     return refused.reason.cut('.').0
   }
 
@@ -60,10 +57,8 @@ test "a region takes the value of a run that stops short" {
 }
 
 test "a run that stops short borders a region that's only beside its end" {
-  at_size = placed.of_drawing(drawing.read("1 ⋯ 0 0 ⋯ 0\n⋮ ⋱       ⋮\n0 ⋯ 1 0 ⋯ 0"), Request {
-    size: :exactly(3, each(5, 9)),
-    lengths: [("p", 3)],
-  })
+  at_size =
+    placed.of_text("1 ⋯ 0 0 ⋯ 0\n⋮ ⋱       ⋮\n0 ⋯ 1 0 ⋯ 0", :exactly(3, each(5, 9)), [("p", 3)])
 
   expect fillings_of(at_size).map(filling => filling.rule) == [formula.zero()]
 }
@@ -122,8 +117,7 @@ test "a run that stops short doesn't border a region that lies beyond its end" {
       ⋱  O   ⋮   ⋮
     O    -1  0 ⋯ 2
     """
-  at_size =
-    placed.of_drawing(drawing.read(box), Request { size: :exactly(7, 8), lengths: [("p", 3)] })
+  at_size = placed.of_text(box, :exactly(7, 8), [("p", 3)])
   expect at_size.stops.size == 1
   expect fillings_of(at_size)
       .filter(filling => not filling.is_large_zero)
@@ -153,17 +147,14 @@ test "a region has to fit both ends of the runs around it, at every size" (
     if i == top + 1 { ":" } else if j == left + 1 { "..." } else { "1" }
   }))
 
-  request = Request {
-    size: :exactly(max(3, height - 1 + growths[0]), max(3, width - 1 + growths[1])),
-  }
-
-  level = placed.of_drawing(drawing.read(words.map(row => row.join("&")).join("\n")), request)
+  size = Dimensions.exactly(max(3, height - 1 + growths[0]), max(3, width - 1 + growths[1]))
+  level = placed.of_text(words.map(row => row.join("&")).join("\n"), size)
   expect fillings_of(level).map(filling => filling.rule.text()) == ["1"]
 
   ends = level.drawing.runs.flat_map(run => List.filled(1, run.start) + [run.end])
   cell = level.drawing.entries[ends[Int(spoiled) % ends.size]].cell
   words[cell.row - 1][cell.column - 1] = "2"
-  uneven = placed.of_drawing(drawing.read(words.map(row => row.join("&")).join("\n")), request)
+  uneven = placed.of_text(words.map(row => row.join("&")).join("\n"), size)
   expect fillings_of(uneven) fails Refusal(refused)
     and refused.reason.contains("no evenly stepping rule fits")
 }
@@ -195,7 +186,7 @@ test "a run that stops short borders a region that's drawn along it, at the smal
     ⋮ ⋮ ⋱ ⋮
     0 0 ⋯ 5
     """
-  at_size = placed.of_drawing(drawing.read(above), Request { size: :exactly(7, each(3, 4, 5)) })
+  at_size = placed.of_text(above, :exactly(7, each(3, 4, 5)))
   expect fillings_of(at_size)[0].rule == formula.zero()
 }
 

@@ -1,8 +1,7 @@
 import ./fraction { whole }
 import ./polynomial { number, variable }
-import ./request { Request }
+import ./request { with_n }
 import ./sum { Name }
-import ./drawing
 
 // The numbers are the plain part, and then the coefficient, subscript and power of x.
 fn anchor(row: Polynomial, column: Polynomial, numbers: [Polynomial]) -> Anchor {
@@ -10,11 +9,6 @@ fn anchor(row: Polynomial, column: Polynomial, numbers: [Polynomial]) -> Anchor 
     at: Position { row, column },
     value: Expression { form: [[Name { letter: 'x', subscript_count: 1 }]], numbers },
   }
-}
-
-fn with_n(n: request.Count) -> Letters {
-  row = drawing.read("1 ... n")
-  Request { size: :letters(n) }.letters(row, shape.infer(row))
 }
 
 test "each number has a rule of its own" {

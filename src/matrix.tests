@@ -1,9 +1,8 @@
-import ./drawing
-import ./request { Count, Request }
+import ./request { Count }
 import ./samples { sample }
 
 fn expanded(text: Str, n: Count) -> Text {
-  at_size = placed.of_drawing(drawing.read(text), Request { size: :letters(n) })
+  at_size = placed.of_text(text, :letters(n))
   matrix = assemble(at_size, filling.fillings_of(at_size))
   List
     .filled_by(matrix.spans.size, index => index + 1)

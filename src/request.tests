@@ -1,5 +1,11 @@
 import ./samples { sample }
 
+// The letters of a shape that has just n, for every module's tests.
+pub fn with_n(n: Count) -> Letters {
+  row = drawing.read("1 ... n")
+  Request { size: :letters(n) }.letters(row, shape.infer(row))
+}
+
 fn letters_for(text: Str, request: Request) -> Text {
   drawn = drawing.read(text)
   request.letters(drawn, shape.infer(drawn)).values

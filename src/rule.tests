@@ -1,5 +1,4 @@
-import ./request { Request }
-import ./drawing
+import ./request { with_n }
 
 fn parsed(text: Str) -> Polynomial {
   some(:entry(value)) = mark.parse(text) else panic("it's an entry")
@@ -8,11 +7,6 @@ fn parsed(text: Str) -> Polynomial {
 
 fn point(row: Str, column: Str, value: Str) -> Point {
   Point { at: Position { row: parsed(row), column: parsed(column) }, value: parsed(value) }
-}
-
-fn with_n(n: request.Count) -> Letters {
-  row = drawing.read("1 ... n")
-  Request { size: :letters(n) }.letters(row, shape.infer(row))
 }
 
 test "a run's rule is as simple as its ends allow" {

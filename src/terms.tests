@@ -1,8 +1,8 @@
-import ./request { Count, Request }
+import ./request { Count }
 
 // Returns where the first entry that doesn't fit is drawn, and the value that would fit there.
 fn mismatch(text: Str, n: Count, lengths: List<(Text, Count)> = []) -> Text {
-  at_size = placed.of_drawing(drawing.read(text), Request { size: :letters(n), lengths })
+  at_size = placed.of_text(text, :letters(n), lengths)
   found = first_mismatch(at_size) else return ""
   "{at_size.drawing.entries[found.entry].cell} should be {sum.cell_text(found.fit.to_sum(), in_decimals: false)}"
 }
