@@ -7,6 +7,7 @@ import ./samples { sample }
 
 type Small = Int where -9 <= it <= 9
 type Growth = Int where 0 <= it <= 9
+type Margin = Int where 0 <= it <= 2
 
 // Types a drawing whose cell (row, column) is given by a function.
 fn draw(height: Int, width: Int, cell: fn(Int, Int) -> Text) -> Text {
@@ -36,25 +37,6 @@ fn model(height: Int, width: Int, cell: fn(Int, Int) -> Int) -> List<List<Text>>
   List.filled_by(height, row => List.filled_by(width, column => "{cell(row + 1, column + 1)}"))
 }
 
-type Diagonals = List<Small> where it.size <= 3
-
-test "a band matrix" (main: Small, above: Diagonals, below: Diagonals, growth: Growth) {
-  band = below.reversed() + [main] + above
-  reach = max(above.size, below.size)
-  drawn = reach + 4
-  typed = draw(drawn, drawn, (i, j) => {
-    value = band.get(j - i + below.size)
-      else return if (i - j).abs() == drawn - 1 { "O" } else { "" }
-    if min(i, j) == 1 or max(i, j) == drawn { "{value}" } else { "\\" }
-  })
-
-  n = reach + 2 + growth
-  expect printed(typed, Request { size: :letters(n) })
-    == model(n, n, (i, j) => band.get(j - i + below.size) else 0)
-  expect expand(typed, Request { size: :letters(reach + 1) }) fails Refusal(refused)
-    and refused.reason.contains("too small")
-}
-
 test "a rectangle that steps both ways" (
   base: Small,
   down: Small,
@@ -67,48 +49,6 @@ test "a rectangle that steps both ways" (
   corners = model(m, n, (i, j) => base + down * i + right * j)
   typed = "{corners[0][0]} & ... & {corners[0][n - 1]}\n: & & :\n{corners[m - 1][0]} & ... & {corners[m - 1][n - 1]}"
   expect printed(typed, Request { size: :exactly(m, n) }) == corners
-}
-
-type Offset = Int where -1 <= it <= 1
-
-// The frame is a + bi + cj, but the two corners that the dots join may be off by one. Then they're
-// the ends of a diagonal with values of its own, which a matrix that isn't square has no place for.
-test "filler gives the matrix that the dots belong to, or else is refused" (
-  slopes: [Small; 3],
-  offsets: [Offset; 2],
-  has_zero: Bool,
-  is_mirrored: Bool,
-  taller: Growth,
-  wider: Growth,
-) {
-  [base, down, right] = slopes
-  typed = draw_with_ampersands(4, 4, (i, column) => {
-    j = if is_mirrored { 5 - column } else { column }
-    if (i, j) is (2, 2) | (3, 3) {
-      return if is_mirrored { "/" } else { "\\" }
-    }
-
-    if (i, j) is (2, 3) | (3, 2) {
-      return if has_zero and i == 2 { "O" } else { "" }
-    }
-
-    if (i, j) is (1, 3) | (4, 2) { return "..." }
-    if (i, j) is (3, 1) | (2, 4) { return ":" }
-
-    // The last two rows and columns count from m and n.
-    (ms, ns) = ((i - 1) / 2, (column - 1) / 2)
-    offset = if i == j { offsets[ms] } else { 0 }
-    plain = base + down * (i - 4 * ms) + right * (column - 4 * ns) + offset
-    "{down * ms}m+{right * ns}n+{plain}".replace("+-", "-")
-  })
-
-  (m, n) = (3 + taller, if wider < taller { 3 + wider } else { 4 + wider })
-  request = Request { size: :exactly(m, n) }
-  if has_zero or offsets != [0, 0] {
-    expect expand(typed, request) fails Refusal(refused) and refused.reason.contains("place")
-  } else {
-    expect printed(typed, request) == model(m, n, (i, j) => base + down * i + right * j)
-  }
 }
 
 type Slope = Int where -2 <= it <= 2
@@ -170,8 +110,6 @@ fn typed_sum(slope: [Slope; 3], i: Str, j: Str, names: Str = "") -> Text {
     .join("")
 }
 
-type Margin = Int where 0 <= it <= 2
-
 // Books draw one row and one column of dots, and write out the rows and columns around them. Uneven
 // margins move the diagonal off the center, as in a companion matrix.
 test "a diagonal between two constants, drawn as books print it" (
@@ -208,74 +146,6 @@ test "a diagonal between two constants, drawn as books print it" (
     across = (if is_mirrored { n + 1 - j } else { j }) - left
     if across > down { upper } else if across < down { lower } else { 50 + step * down }
   })
-}
-
-type Place = Int where 0 <= it <= 99
-
-// The band's first and last rows are written out, so its entries are side by side or touch.
-test "a large zero may be typed anywhere in its region's part of a line" (
-  above: Diagonals,
-  below: Diagonals,
-  margin: Margin,
-  places: [Place; 2],
-  growth: Growth,
-) {
-  band = below.reversed() + [1] + above
-  reach = max(above.size, below.size)
-  drawn = reach + 2 * margin + 4
-  var lines = draw(drawn, drawn, (i, j) => {
-    value = band.get(j - i + below.size) else return ""
-    if min(i, j) <= margin + 1 or max(i, j) >= drawn - margin { "{value}" } else { "\\" }
-  })
-    .lines()
-    .map(line => "{line}")
-
-  // The first line is blank after its words, and the last is blank before them.
-  blanks = [
-    (lines[0].trim_end().size + 1, 8 * drawn),
-    (7, 8 * drawn - lines[drawn - 1].trim_start().size - 1),
-  ]
-  for k, (first, end) in blanks {
-    at = first + places[k] % (end - first)
-    edit line = lines[k * (drawn - 1)]
-    line = "{line[..at]}O{line[at + 1..]}"
-  }
-
-  n = drawn - 2 + growth
-  expect printed(lines.join("\n"), Request { size: :letters(n) })
-    == model(n, n, (i, j) => band.get(j - i + below.size) else 0)
-}
-
-// The outermost diagonal on each side is written at both ends, but has no dots.
-test "a band matrix comes out whole, or else is refused" (
-  above: Diagonals,
-  below: Diagonals,
-  margin: Margin,
-  is_mirrored: Bool,
-  growth: Growth,
-) {
-  band = below.reversed() + [1] + above
-  reach = max(above.size, below.size)
-  drawn = reach + 2 * margin + 4
-  undotted = [-below.size, above.size].filter(offset => offset != 0)
-  typed = draw(drawn, drawn, (i, column) => {
-    j = if is_mirrored { drawn + 1 - column } else { column }
-    value = band.get(j - i + below.size)
-      else return if (i - j).abs() == drawn - 1 { "O" } else { "" }
-    if min(i, j) <= margin + 1 or max(i, j) >= drawn - margin { return "{value}" }
-    if undotted.has(j - i) { "" } else if is_mirrored { "/" } else { "\\" }
-  })
-
-  n = drawn - 2 + growth
-  request = Request { size: :letters(n) }
-  if undotted.any(offset => band[offset + below.size] != 0 and n - offset.abs() > 2 * margin + 2) {
-    expect expand(typed, request) fails Refusal(refused) and refused.reason.contains("draw dots")
-  } else {
-    expect printed(typed, request) == model(n, n, (i, column) => {
-      j = if is_mirrored { n + 1 - column } else { column }
-      band.get(j - i + below.size) else 0
-    })
-  }
 }
 
 // The terms are a + bk + ck^2. The first two or three are written out, and so is the last, in n.
@@ -328,6 +198,103 @@ fn term_at(direction: Direction, is_reversed: Bool, length: Int, i: Int, j: Int)
   is_off_line =
     (direction is :diagonal and j != i) or (direction is :antidiagonal and i + j != length + 1)
   if is_off_line { none } else if is_reversed { length + 1 - k } else { k }
+}
+
+type Diagonals = List<Small> where it.size <= 3
+
+// A band matrix. `margin` more rows than the first and the last are written out, and the rest of
+// each diagonal has dots, unless its offset from the main one is in `undotted`.
+data BandMatrix {
+  main: Small = 1,
+  above: Diagonals,
+  below: Diagonals,
+  margin: Margin = 0,
+  is_mirrored: Bool = false,
+  undotted: List<Int> = [],
+}
+
+// The value on the diagonal that's `offset` above the main one, or none outside the band.
+fn BandMatrix.diagonal(self, offset: Int) -> Small? {
+  try (@below.reversed() + [@main] + @above).get(offset + @below.size)
+}
+
+fn BandMatrix.reach(self) -> Int { max(@above.size, @below.size) }
+fn BandMatrix.drawn_size(self) -> Int { @reach() + 2 * @margin + 4 }
+
+// `corner` goes in the two corners outside the band.
+fn BandMatrix.typed(self, corner: Str) -> Text {
+  drawn = @drawn_size()
+  draw(drawn, drawn, (i, column) => {
+    j = if @is_mirrored { drawn + 1 - column } else { column }
+    value = @diagonal(j - i) else return if (i - j).abs() == drawn - 1 { corner } else { "" }
+    if min(i, j) <= @margin + 1 or max(i, j) >= drawn - @margin { return "{value}" }
+    if @undotted.has(j - i) { "" } else if @is_mirrored { "/" } else { "\\" }
+  })
+}
+
+fn BandMatrix.at_size(self, n: Int) -> List<List<Text>> {
+  model(n, n, (i, column) => {
+    j = if @is_mirrored { n + 1 - column } else { column }
+    @diagonal(j - i) else 0
+  })
+}
+
+test "a band matrix" (main: Small, above: Diagonals, below: Diagonals, growth: Growth) {
+  band = BandMatrix { main, above, below }
+  n = band.reach() + 2 + growth
+  expect printed(band.typed("O"), Request { size: :letters(n) }) == band.at_size(n)
+  expect expand(band.typed("O"), Request { size: :letters(band.reach() + 1) }) fails Refusal(
+    refused
+  ) and refused.reason.contains("too small")
+}
+
+// The outermost diagonal on each side is written at both ends, but has no dots.
+test "a band matrix comes out whole, or else is refused" (
+  above: Diagonals,
+  below: Diagonals,
+  margin: Margin,
+  is_mirrored: Bool,
+  growth: Growth,
+) {
+  undotted = [-below.size, above.size].filter(offset => offset != 0)
+  band = BandMatrix { above, below, margin, is_mirrored, undotted }
+  n = band.drawn_size() - 2 + growth
+  request = Request { size: :letters(n) }
+  if undotted.any(offset => band.diagonal(offset) != 0 and n - offset.abs() > 2 * margin + 2) {
+    expect expand(band.typed("O"), request) fails Refusal(refused)
+      and refused.reason.contains("draw dots")
+  } else {
+    expect printed(band.typed("O"), request) == band.at_size(n)
+  }
+}
+
+type Place = Int where 0 <= it <= 99
+
+// The band's first and last rows are written out, so its entries are side by side or touch.
+test "a large zero may be typed anywhere in its region's part of a line" (
+  above: Diagonals,
+  below: Diagonals,
+  margin: Margin,
+  places: [Place; 2],
+  growth: Growth,
+) {
+  band = BandMatrix { above, below, margin }
+  drawn = band.drawn_size()
+  var lines = band.typed("").lines().map(line => "{line}")
+
+  // The first line is blank after its words, and the last is blank before them.
+  blanks = [
+    (lines[0].trim_end().size + 1, 8 * drawn),
+    (7, 8 * drawn - lines[drawn - 1].trim_start().size - 1),
+  ]
+  for k, (first, end) in blanks {
+    at = first + places[k] % (end - first)
+    edit line = lines[k * (drawn - 1)]
+    line = "{line[..at]}O{line[at + 1..]}"
+  }
+
+  n = drawn - 2 + growth
+  expect printed(lines.join("\n"), Request { size: :letters(n) }) == band.at_size(n)
 }
 
 // Which of eight slices a cell is in, going round from the right. The even numbers are the spokes.
@@ -435,6 +402,48 @@ fn staircase(jogs: Jogs, length: Int) -> List<(Int, Int)> {
   }
 
   cells
+}
+
+type Offset = Int where -1 <= it <= 1
+
+// The frame is a + bi + cj, but the two corners that the dots join may be off by one. Then they're
+// the ends of a diagonal with values of its own, which a matrix that isn't square has no place for.
+test "filler gives the matrix that the dots belong to, or else is refused" (
+  slopes: [Small; 3],
+  offsets: [Offset; 2],
+  has_zero: Bool,
+  is_mirrored: Bool,
+  taller: Growth,
+  wider: Growth,
+) {
+  [base, down, right] = slopes
+  typed = draw_with_ampersands(4, 4, (i, column) => {
+    j = if is_mirrored { 5 - column } else { column }
+    if (i, j) is (2, 2) | (3, 3) {
+      return if is_mirrored { "/" } else { "\\" }
+    }
+
+    if (i, j) is (2, 3) | (3, 2) {
+      return if has_zero and i == 2 { "O" } else { "" }
+    }
+
+    if (i, j) is (1, 3) | (4, 2) { return "..." }
+    if (i, j) is (3, 1) | (2, 4) { return ":" }
+
+    // The last two rows and columns count from m and n.
+    (ms, ns) = ((i - 1) / 2, (column - 1) / 2)
+    offset = if i == j { offsets[ms] } else { 0 }
+    plain = base + down * (i - 4 * ms) + right * (column - 4 * ns) + offset
+    "{down * ms}m+{right * ns}n+{plain}".replace("+-", "-")
+  })
+
+  (m, n) = (3 + taller, if wider < taller { 3 + wider } else { 4 + wider })
+  request = Request { size: :exactly(m, n) }
+  if has_zero or offsets != [0, 0] {
+    expect expand(typed, request) fails Refusal(refused) and refused.reason.contains("place")
+  } else {
+    expect printed(typed, request) == model(m, n, (i, j) => base + down * i + right * j)
+  }
 }
 
 table Stray  | text: Str {
