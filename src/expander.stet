@@ -18,11 +18,11 @@ pub fn expand(text: Str, request: Request) -> Expansion {
   }
 
   claim if succeeds {
-    pipeline.run(Sketch(result.placed.drawing), request) returns given and identical(result, given)
+    pipeline.run(result.placed.drawing, request) returns given and identical(result, given)
   }
 
   // Filler never takes the place of a matrix that the dots give as runs.
-  claim if drawing.read(text) returns typed and pipeline.run(Sketch(typed), request) returns given {
+  claim if drawing.read(text) returns typed and pipeline.run(typed, request) returns given {
     succeeds and identical(result, given) and result.placed.drawing.filler.is_empty()
   }
 
@@ -40,8 +40,6 @@ pub fn expand(text: Str, request: Request) -> Expansion {
     result.matrix.spans.size == rows and result.matrix.width == columns
   }
 
-  as_typed = Sketch(drawing.read(text))
-  pipeline.run(as_typed, request) catch refused {
-    filler.expand(as_typed.drawing, request, refused)
-  }
+  drawn = drawing.read(text)
+  pipeline.run(drawn, request) catch refused { filler.expand(drawn, request, refused) }
 }

@@ -24,7 +24,7 @@ pub fn expand(typed: Drawing, request: Request, refused: Refusal) -> Expansion {
   }
 
   claim if succeeds {
-    pipeline.run(Sketch(result.placed.drawing), request) returns given and identical(result, given)
+    pipeline.run(result.placed.drawing, request) returns given and identical(result, given)
   }
 
   claim if succeeds { stop.find(typed, shape.solve(typed)).is_empty() }
@@ -33,26 +33,29 @@ pub fn expand(typed: Drawing, request: Request, refused: Refusal) -> Expansion {
   if request.size is :letters(_) { fail refused }
   left = typed.without_slanting_dots() else fail refused
   unsuited = layout.why_unsuited(shape.solve(typed), request.size) else fail refused
-  expand_what_is_left(typed, Sketch(left), request) catch again {
+  expand_what_is_left(typed, left, request) catch again {
     fail Refusal("{unsuited}. Taking its diagonal dots as filler doesn't help: {again.reason}")
   }
 }
 
-fn expand_what_is_left(typed: Drawing, left: Sketch, request: Request) -> Expansion {
+fn expand_what_is_left(typed: Drawing, left: Drawing, request: Request) -> Expansion {
   claim if succeeds {
     pipeline.run(left, request) returns given and identical(result, given)
   }
 
   claim if succeeds { stop.find(typed, shape.solve(typed)).is_empty() }
-  claim if succeeds { keeps_values(left, result) }
+  claim if succeeds { keeps_values(Sketch(result.placed.drawing), result) }
 
   check_stops(typed)
-  check_zeros(left)
-  expanded = pipeline.run(left, request)
+  sketch = Sketch(left)
+  check_zeros(sketch)
+
+  // This is pipeline.run, with the sketch that's already made.
+  expanded = pipeline.fill(pipeline.place(left, request), sketch)
 
   // This needs only the regions' rules, but it waits until every row is worked out. If what's left
   // is refused for a reason of its own, such as runs that disagree, that's the reason to give.
-  check_regions(left, expanded)
+  check_regions(sketch, expanded)
   expanded
 }
 

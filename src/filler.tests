@@ -80,7 +80,7 @@ test "a region knows which filler it takes the place of, even if another has shr
     else panic("there are slanting dots")
   (p, expected) = each((3, "diagonal; ; antidiagonal"), (2, "; antidiagonal"))
   sketch = Sketch(left)
-  expanded = pipeline.run(sketch, Request { size: :exactly(5, 9), lengths: [("p", p), ("q", 3)] })
+  expanded = pipeline.run(left, Request { size: :exactly(5, 9), lengths: [("p", p), ("q", 3)] })
   replaced = expanded.fillings.map(
     filling => filling.origins.flat_map(
       origin => left.filler.filter(run => was_drawn_in(sketch, run, origin))

@@ -1,18 +1,17 @@
 // The steps from a drawing to its matrix. Any of them may refuse it, so their order decides which
 // reason is given.
 import ./band
+import ./drawing { Drawing }
 import ./expansion { Expansion }
 import ./filling
-import ./placed
+import ./placed { Placed }
 import ./request { Request }
 import ./shape
 import ./sketch { Sketch }
 import ./stop
 import ./terms
 
-pub fn run(sketch: Sketch, request: Request) -> Expansion {
-  spec drawn = sketch.drawing
-
+pub fn run(drawn: Drawing, request: Request) -> Expansion {
   // There's no matrix unless the terms beside each run carry on its step.
   claim if succeeds {
     every index, run in result.placed.drawing.runs {
@@ -34,7 +33,8 @@ pub fn run(sketch: Sketch, request: Request) -> Expansion {
   }
 
   claim if succeeds {
-    filling.of_regions(result.placed, sketch) returns found and identical(result.fillings, found)
+    filling.of_regions(result.placed, Sketch(drawn)) returns found
+      and identical(result.fillings, found)
   }
 
   // No row is left to be refused after others have been printed.
@@ -42,8 +42,21 @@ pub fn run(sketch: Sketch, request: Request) -> Expansion {
     every row in 1..=result.matrix.spans.size { result.matrix.row(row) returns _ }
   }
 
-  at_size = placed.of_drawing(sketch.drawing, request)
+  at_size = place(drawn, request)
+  fill(at_size, Sketch(drawn))
+}
+
+// The steps that need just the entries and the runs.
+pub fn place(drawn: Drawing, request: Request) -> Placed {
+  at_size = placed.of_drawing(drawn, request)
   terms.check(at_size)
+  at_size
+}
+
+// The steps that need the regions too.
+pub fn fill(take at_size: Placed, sketch: Sketch) -> Expansion {
+  proved require identical(sketch.drawing, at_size.drawing)
+
   fillings = filling.of_regions(at_size, sketch)
   band.check(at_size, fillings)
   Expansion(at_size, fillings)

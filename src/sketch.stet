@@ -8,7 +8,7 @@ import ./region { Contact, Region }
 
 // A drawing with its regions as they're drawn. Only large zeros and filler need those, so they're
 // left out if it has neither.
-pub type Sketch { pub readonly drawing: Drawing, pub readonly regions: List<Region> }
+pub type Sketch { pub readonly drawing: read Drawing, pub readonly regions: List<Region> }
   claim if needs_regions(@drawing) {
     identical(@regions, region.find(@drawing, layout.as_drawn(@drawing)))
   }
@@ -17,8 +17,8 @@ fn needs_regions(drawing: Drawing) -> Bool {
   not drawing.large_zeros.is_empty() or not drawing.filler.is_empty()
 }
 
-pub fn Sketch.new(take drawing: Drawing) -> Sketch {
-  claim identical(result.drawing, old drawing)
+pub fn Sketch.new(drawing: Drawing) -> Sketch {
+  claim identical(result.drawing, drawing)
 
   regions = if needs_regions(drawing) { region.find(drawing, layout.as_drawn(drawing)) } else { [] }
   Sketch { drawing, regions }
