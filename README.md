@@ -1,7 +1,10 @@
 # dots
 
-Expands a matrix that's drawn with dots to any size, and prints a rule for each part of it.
+Mathematicians write a large matrix by giving a few entries and joining them with dots. This command
+reads such a drawing, and prints the full matrix at the size that you ask for, with a rule for each part
+of it. If the drawing doesn't settle every cell at that size, it refuses, and says why.
 
+## Running it
 Build it with `stet build -o tmp/dots`. Then give it a size, and a drawing in a file or on standard
 input:
 
@@ -30,41 +33,62 @@ input:
       a(i, j) = 0          for j < i                (large zero)
       a(i, j) = j - i + 1  for i > 1, j < n, j > i  (from its border)
 
-`a(i, j)` is the value in row i and column j, counted from 1. `-m` prints just the matrix. There are
-more drawings in examples/.
+A **run** is a line of dots, with the entries at its two ends. A **region** is an area that the runs and
+entries leave, and the `O` is a **large zero**, which fills its region. `a(i, j)` is the value in row i
+and column j, counted from 1. There are more drawings in examples/.
 
-## Drawing
-Line the cells up in columns, or put `&` between them.
+### Giving a size
+m is the number of rows, and n is the number of columns. But if the drawing lets only its rows vary,
+n is the number of rows too.
+
+A size is either rows and columns, such as `2x4`, or one number. That number is the value of n, and of m
+too if the rows vary on their own. If the size doesn't settle the length of every run, the command says
+which lengths to give with `--length`. The option `-m` prints just the matrix.
+
+    $ tmp/dots -m 2x4 examples/counting.txt
+    1  2  3  4
+    5  6  7  8
+    $ tmp/dots -m 5 --length p=2 --length q=2 examples/blocks.txt
+    1  1  0  0  0
+    1  1  0  0  0
+    0  0  2  2  2
+    0  0  2  2  2
+    0  0  2  2  2
+
+### When there's no matrix
+The command refuses a size that's too small, a run with unlike ends, a term that doesn't carry on its
+run, a band with no dots, runs that disagree where they meet, a region with no determined value, and a
+subscript or a power that isn't whole. It then explains why, and exits with 1. It exits with 2 for a
+wrong command line or a file that can't be read, and with 3 if the output can't be written.
+
+## Writing a drawing
+Line the cells up in columns, or put `&` between them. Without `&`, the columns are
+[guessed](#limits-of-reading-a-drawing) from where the words fall on the screen.
 
 | Write | For |
 |-|-|
-| `3`, `-1/2`, `0.25`, `2n-1`, `mn`, `n^2` | an entry. m is the number of rows, and n of columns |
+| `3`, `-1/2`, `0.25`, `2n-1`, `mn`, `n^2` | an entry |
 | `λ`, `-c_0`, `3a/2`, `a_{n,n-1}`, `x_2^{n-1}`, `k_1+k_2` | an entry with [names](#names) |
 | `...` or `⋯`, and `:` or `⋮` | horizontal and vertical dots |
 | `\` or `⋱`, and `/` or `⋰` | diagonal dots |
-| `O`, or a `0` that stands alone | a large zero, which fills its region |
+| `O`, or a `0` that stands alone | a large zero |
 
-Dots join two entries, and the run steps evenly from one to the other, in exact fractions. So
-`1 ... 1` is constant and `1 ... n` counts, but `1 ... 0` steps down through fractions. A region with
-no large zero has to be closed in by a border that steps evenly, and then it does too. Where one
-slanting run stops and a parallel one starts at its corner, the border is closed. A band between runs
-that lie side by side is one region.
+Dots may take several cells, and need a written entry at each end. The run steps evenly from the one to
+the other, in exact fractions. So `1 ... 1` is constant and `1 ... n` counts, but `1 ... 0` steps down
+through fractions, with a note on standard error.
 
-### What's guessed
-Without `&`, the columns are guessed from where the words fall on the screen. A large zero needn't be
-right in a column: one that's between two, or at most a space beyond the first or last, moves to a
-blank in its row. **`&` settles the columns for certain.** The guesses have these limits:
-- A large zero with two or more spaces between it and the outer column is a block of zeros. So is one
-  with no blank in that column, and then so are all the others on that side.
-- Between two columns that no dots cross, a large zero is a block too, if it has no blank beside it or
-  the gap has room for a column.
-- A `0` that touches an entry is an entry, so `O` is the sure way to write a large zero.
+A large zero fills its region, whatever the border holds. A blank is never taken for zero, so a region
+with no large zero has to be closed in by a border that steps evenly, and then it steps evenly too.
+Where one slanting run stops and a parallel one starts at its corner, the border is closed. A band
+between runs that lie side by side is one region.
 
-That last one holds with `&` as well, and so do these:
-- A loose entry, which no run, edge or touching entry places, follows the first of its neighbors in
-  reading order. So a mirrored drawing can give another matrix.
-- Entries that touch at a corner stay together, and corners that pull against each other can get a
-  drawing refused.
+**To get a constant for certain, write the same entry at both ends of the run,** as in `n-1 0 ... 0`.
+For a region, put an `O` in it, or close it in with constant runs, as these slanting sevens do:
+
+    3   7  ...  7
+    7   \   \   :
+    :   \   \   7
+    7  ...  7   3
 
 The next four rules make allowance for the way that books draw matrices.
 
@@ -84,9 +108,9 @@ Such a run has the value of that other end in every cell but the one where the s
 That entry keeps its value, and the run's printed rule leaves it out. Its length still counts both
 ends.
 
-A closed region that such a run borders takes the run's value. The rest of its border has to have that
-value too, leaving aside slanting runs and their ends, or else the region has no determined value. A
-large zero still overrules.
+A closed region that such a run borders, and that has no large zero, takes the run's value. The rest of
+its border has to have that value too, leaving aside slanting runs and their ends, or else the region has
+no determined value.
 
 ### Terms beside a run
 If a run doesn't stop short, and its step isn't the same number at every size, an entry that's drawn
@@ -110,8 +134,7 @@ A drawing is refused when all three of these hold:
 - At the size that you ask for, a large zero would fill a cell of that diagonal between them.
 
 The message names the first such pair in reading order. Draw dots along that diagonal, as
-examples/tridiagonal.txt does. **A band that's written at only one end isn't noticed,** and nor is one
-that doesn't touch a slanting run's ends.
+examples/tridiagonal.txt does.
 
 ### Diagonal dots that only fill space
     a_{11}  a_{12}  ...  a_{1n}
@@ -127,28 +150,16 @@ the size doesn't suit the drawing, and then why filler didn't help.
 
 - A size that's one number, or a shape that the dots allow, keeps them as runs, even if it's then
   refused.
-- Filler still needs an entry at each end, and a `0` there stays an entry.
+- Filler needs an entry at each end, and a `0` there stays an entry.
 - If any run [stops short](#runs-that-stop-short) with the dots as runs, they can't be filler.
 - A large zero never takes the place of filler, even from both sides. So examples/triangle.txt and
   examples/identity.txt are refused at 3x4.
 - The rule of each region that does take its place has to give the entries at both ends of the dots
   too, or else the drawing is refused. A region with no large zero that shrinks to nothing isn't checked.
 
-### What the rules can't guess
-- `n-1 ... 0` still counts down from a diagonal, since its step is -1, and `1 ... n` still counts up.
-- A `1 ... 0` that neither rule covers steps through fractions, with a note on standard error.
-- A sequence that doesn't step evenly, such as the squares, can't be drawn with dots. Only the nearest
-  term on each side is checked, so not every attempt is refused: `1 2 4 ... n+1` steps by 1 from the 4.
-
-**To get a constant for certain, write the same entry at both ends of the run,** as in `n-1 0 ... 0`.
-For a region, put an `O` in it, or close it in with constant runs, as these slanting sevens do:
-
-    3   7  ...  7
-    7   \   \   :
-    :   \   \   7
-    7  ...  7   3
-
 ## Names
+An entry can have names as well as numbers, and their subscripts and powers step too:
+
     $ cat examples/vandermonde.txt
     1  x_1  ...  x_1^{n-1}
     :   :            :
@@ -191,36 +202,55 @@ avoids a leading minus, as in `1-λ`. Coefficients and powers of 1 aren't printe
 subscripts always get a comma. Rules use the same notation, as in `a(i, j) = x_i^{j-1}`. Lengths to
 choose skip any letter that the drawing uses as a name, so with p and q in it the first is r.
 
-### Their limits
-- n still counts columns, so write `a_0 ... a_{n-1}`, and not `a_0 ... a_n`.
-- `1` isn't like `x`, so begin such a run with `x^0`.
-- `a_{10}` may be read as two subscripts.
+## Limits
+Many of these can give a matrix that you didn't mean, with no warning.
 
-## Sizes
-A size is the value of n, or rows and columns. If that doesn't settle the length of every run, the
-command says which to give:
+### Limits of reading a drawing
+Without `&`, a large zero needn't be right in a column. One that's between two, or at most a space
+beyond the first or last, usually moves to a blank beside it. One that doesn't move is a block of zeros,
+with a column of its own, and NOTES.md says just when that happens. **`&` settles the columns for
+certain.** These limits hold with `&` as well:
+- A `0` that touches an entry is an entry, so `O` is the sure way to write a large zero.
+- A loose entry, which no run, edge or touching entry places, follows the first of its neighbors in
+  reading order. So a mirrored drawing can give another matrix.
+- Entries that touch at a corner stay together, and corners that pull against each other can get a
+  drawing refused.
+- Some slips are read as something else. With an `&` missing, `2 -1 & 0 & ... & 0` begins with the one
+  entry `1`. The row `x_1 ... x_m` is all `x_1`s, since m is 1. Rows that end in a CR alone are joined.
+- If only the rows can vary, n counts them even when you give both sides. So a drawing whose rows are
+  `1 n`, `: :` and `m mn` begins `1 4` at size 4x2.
 
-    $ tmp/dots -m 2x4 examples/counting.txt
-    1  2  3  4
-    5  6  7  8
-    $ tmp/dots -m 5 --length p=2 --length q=2 examples/blocks.txt
-    1  1  0  0  0
-    1  1  0  0  0
-    0  0  2  2  2
-    0  0  2  2  2
-    0  0  2  2  2
+### Limits of dots
+- A sequence that doesn't step evenly, such as the squares, can't be drawn with dots, and nor can a
+  block that repeats, such as a 2 by 2 block down the diagonal.
+- Only the nearest term on each side of a run is checked, and not even that if the step is fixed. So at
+  size 6, `1 2 4 ... n+1` is `1 2 4 5 6 7`, and `x -x^2 x^3 ... x^n` has just the one minus.
+- `n-1 ... 0` counts down even from a diagonal, since its step is -1, and `1 ... n` counts up. So a
+  diagonal matrix from `n-1` down to `0`, drawn as the identity is above, isn't zero off its diagonal.
+- A band with no dots isn't noticed if it's written at only one end, or doesn't touch a slanting run's
+  ends.
+- Written entries can cut a large zero off from its band. If the terms at a band's ends close its `O`s
+  in, each fills just its own cell, and the rest of the band follows its border.
+- Filler lets a drawing that's written as n by n skip rows. If its corners are `a_{11}`, `a_{1n}`,
+  `a_{n1}` and `a_{nn}`, size 3x5 gives the rows of a that are numbered 1, 3 and 5.
 
-A size that's too small, a run with unlike ends, a term that doesn't carry on its run, a band with no
-dots, runs that disagree where they meet, a region with no determined value, and a subscript or a
-power that isn't whole are refused with an explanation, and the exit code is 1. It's 2 for a wrong
-command line or a file that can't be read, and 3 if the output can't be written.
+### Limits of names
+- A run across a whole row has n cells, so write `a_0 ... a_{n-1}`, and not `a_0 ... a_n`.
+- `1` isn't like `x`, so begin a run of powers with `x^0`.
+- Some subscripts are misread. `a_{10} ... a_{14}` goes from `a_{1,0}` to `a_{1,4}`, so a printed
+  `a_{12}` may not read back as itself. `a_{1n-1}` is read as `a_{n-1}`, which makes `a_{11}` a single
+  subscript too, so write `a_{1,n-1}`.
+- A cell can look like another number. `e-1 ... ne-1` prints `2e-1`, which other programs read as 0.2,
+  and which this one refuses to read back.
 
+### Limits of size
 A side or a length is at most 1,000,000. Beyond that, the exit code is 2 for a number on the command
-line, and 1 for a side or a length that's worked out. A million cells take from 0.2 to 2 seconds. Each
-column takes about 240 bytes of memory. Each row takes about 50, and 40 more for each run or region
-that crosses it, so a million rows with fifty runs down them would need about 2 GB. Each
-name in a cell adds about a second to a million cells, and about 350 bytes to a column, so a million
-columns with five or six names in each would need about 2 GB too.
+line, and 1 for a side or a length that's worked out.
+
+A million cells take from 0.2 to 2 seconds. Each column takes about 240 bytes of memory. Each row takes
+about 50, and 40 more for each run or region that crosses it, so a million rows with fifty runs down them
+would need about 2 GB. Each name in a cell adds about a second to a million cells, and about 350 bytes to
+a column, so a million columns with five or six names in each would need about 2 GB too.
 
 ## What's proved
 The proofs start from the entries and runs that were read from the drawing, and end at the exact
@@ -264,15 +294,17 @@ The proofs rest on four things that are checked on every call, so that a slip wo
 and not print a wrong value: that a run's dots lead to its end, that its rule fits both of its ends,
 that no cell is left uncovered, and that reducing a fraction leaves no remainder.
 
-These are only tested too:
-- That a good drawing is accepted, up to a side of 1,000,000. A program that refused every drawing
-  would meet most of the claims.
-- Reading the drawing, working out lengths and positions, and refusing a size that's too small.
-- Refusing a band with no dots.
-- The algebra in letters that the rules for stopping short and for terms rely on: whether two entries
-  are equal, whether a step has a letter in its denominator, and whether it's the same at every size.
-- Keeping fractions in lowest terms, the printing, that values are equal just when they print the
-  same, and that the printed rules give the printed matrix.
+## What's only tested
+Besides the parts that are named above, the proofs leave these things to the tests:
+- They don't show that a good drawing is accepted, up to a side of 1,000,000. A program that refused
+  every drawing would meet most of the claims.
+- They don't cover reading the drawing, working out lengths and positions, or refusing a size that's too
+  small or a band with no dots.
+- The rules for stopping short and for terms rely on algebra in letters, which isn't proved. It decides
+  whether two entries are equal, whether a step has a letter in its denominator, and whether it's the
+  same at every size.
+- They don't show that fractions are in lowest terms, that the printing is right, that values are equal
+  just when they print the same, or that the printed rules give the printed matrix.
 
 The tests compare whole matrices with plain models. On random drawings, with names and without, they
 compare the rules for runs, terms and bands with slow models, and check the printed rules against the
@@ -281,3 +313,8 @@ their borders. Where regions split, merge or vanish, there are only examples, in
 Generated drawings also check that a large zero that moves is read as if it were typed where it went,
 that a 0 that stands alone is read as an `O`, that every other 0 keeps its place, and that filler gives
 what rubbing the dots out by hand would, or is refused just when its rules say.
+
+To check a change, run `stet prove --thorough`, and then `stet test --thorough --scripts`. The tests of the
+whole command are in src/main.tests and src/command/. The scripts in test/ try the built program, and
+share what's in test/helpers/. To try more random drawings, give one of the Python scripts a count, as
+in `PROGRAM=tmp/dots test/model.py 1500`.
