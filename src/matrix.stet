@@ -138,6 +138,7 @@ pub fn Matrix.row(self, row: Int) -> List<Value> {
   spans = @spans[row - 1]
   var painted = List<Painted?>.filled(@width, none)
   for index, span in spans {
+    // No value is made up, and the spans that are done agree with what's painted.
     invariant painted.size == @width and @is_faithful(row, painted)
     invariant @agrees(row, painted, spans[..index])
     invariant @agrees_exactly(row, painted, spans[..index])

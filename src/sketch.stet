@@ -148,6 +148,7 @@ pub fn Sketch.follow(self, at_size: Layout, found: [Region]) -> List<List<Origin
     if not (has_large_zero or filler.any(cell => @regions[drawn].has(cell))) { continue }
     closest_after = after.filter_map(later => likeness(earlier, later)).max()
     for index, later in after {
+      // Each origin is sound when it's added, as the lemma below shows.
       invariant @are_origins(origins, at_size, found)
 
       alike = likeness(earlier, later) else continue
